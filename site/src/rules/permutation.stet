@@ -1,0 +1,118 @@
+// Permutations of the numbers 1 to 9. One that shuffles fewer numbers leaves the others fixed.
+
+// With nine at most, every number is one digit, so a textbook's (132) has only one reading.
+pub const last_point = 9
+
+pub type Point = Int where 1 <= it <= last_point
+
+// `images` says where each point goes, and `sources` says where it came from. Each undoes the
+// other, so no two points can land in the same place.
+pub type Permutation { images: List<Point>, sources: List<Point> }
+  where images.size == last_point and sources.size == last_point
+  claim every point in 1..=last_point { @sources[@images[point - 1] - 1] == point }
+  claim every point in 1..=last_point { @images[@sources[point - 1] - 1] == point }
+
+pub fn points_up_to(last: Point) -> List<Point> {
+  claim result.size == last and every i in 0..last { result[i] == i + 1 }
+
+  List.filled_by(last, i => Point(i + 1))
+}
+
+pub fn identity() -> Permutation {
+  claim every point in 1..=last_point { result.image(point) == point }
+
+  Permutation { images: points_up_to(last_point), sources: points_up_to(last_point) }
+}
+
+// Exchanges two points, and leaves the rest alone.
+pub fn swap(a: Point, b: Point) -> Permutation {
+  claim result.image(a) == b and result.image(b) == a
+  claim every point in 1..=last_point { point == a or point == b or result.image(point) == point }
+
+  var images = points_up_to(last_point)
+  images.swap(a - 1, b - 1)
+  Permutation { images, sources: images }
+}
+
+pub fn Permutation.image(self, point: Point) -> Point { @images[point - 1] }
+
+pub fn Permutation.source(self, point: Point) -> Point { @sources[point - 1] }
+
+pub fn Permutation.moves(self, point: Point) -> Bool { @image(point) != point }
+
+// Applies this permutation first, and `next` after it. This doesn't depend on any convention.
+pub fn Permutation.then(self, next: Permutation) -> Permutation {
+  claim every point in 1..=last_point { result.image(point) == next.image(@image(point)) }
+
+  Permutation {
+    images: @images.map(point => next.image(point)),
+    sources: next.sources.map(point => @source(point)),
+  }
+}
+
+pub fn Permutation.inverse(self) -> Permutation {
+  claim every point in 1..=last_point { result.image(@image(point)) == point }
+  claim every point in 1..=last_point { @image(result.image(point)) == point }
+
+  Permutation { images: @sources, sources: @images }
+}
+
+// Returns the lowest point that the two send to different places.
+pub fn Permutation.first_difference(self, other: Permutation) -> Point? {
+  claim if result is some(point) { @image(point) != other.image(point) } else { self == other }
+
+  points_up_to(last_point).first_where(point => @image(point) != other.image(point))
+}
+
+// Where a point is once `permutation` has been applied `times` times.
+pub spec fn after_repeats(permutation: Permutation, point: Point, times: Int) -> Point {
+  if times <= 0 {
+    point
+  } else {
+    permutation.image(after_repeats(permutation, point, times - 1))
+  }
+}
+
+fn Permutation.repeated(self, times: Size) -> Permutation {
+  claim every point in 1..=last_point { result.image(point) == after_repeats(self, point, times) }
+
+  var total = identity()
+  for _ in 0..times { total = total.then(self) }
+
+  total
+}
+
+pub fn Permutation.power(self, exponent: Int) -> Permutation {
+  spec step = if exponent < 0 { @inverse() } else { self }
+  claim every point in 1..=last_point {
+    result.image(point) == after_repeats(step, point, exponent.abs())
+  }
+
+  if exponent < 0 { @inverse().repeated(-exponent) } else { @repeated(exponent) }
+}
+
+pub spec fn restores_start(permutation: Permutation, times: Int) -> Bool {
+  every point in 1..=last_point { after_repeats(permutation, point, times) == point }
+}
+
+// The fewest repeats that bring every point home. They're counted out, which takes 20 at most, so
+// the answer doesn't rest on the rule about least common multiples that the page teaches.
+pub fn Permutation.order(self) -> Size {
+  claim result >= 1 and restores_start(self, result)
+  claim every fewer in 1..result { not restores_start(self, fewer) }
+
+  var times: Size = 1, total = self
+  while total.first_difference(identity()) is not none {
+    invariant times >= 1
+    invariant every point in 1..=last_point {
+      total.image(point) == after_repeats(self, point, times)
+    }
+
+    invariant every fewer in 1..times { not restores_start(self, fewer) }
+
+    total = total.then(self)
+    times += 1
+  }
+
+  times
+}
