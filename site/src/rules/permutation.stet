@@ -24,6 +24,14 @@ pub fn identity() -> Permutation {
   Permutation { images: points_up_to(last_point), sources: points_up_to(last_point) }
 }
 
+pub fn from_tables(take images: List<Point>, take sources: List<Point>) -> Permutation {
+  proved require images.size == last_point and sources.size == last_point
+  proved require every point in 1..=last_point { sources[images[point - 1] - 1] == point }
+  proved require every point in 1..=last_point { images[sources[point - 1] - 1] == point }
+
+  Permutation { images, sources }
+}
+
 // Exchanges two points, and leaves the rest alone.
 pub fn swap(a: Point, b: Point) -> Permutation {
   claim result.image(a) == b and result.image(b) == a

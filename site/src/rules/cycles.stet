@@ -1,0 +1,192 @@
+// Cycles, and how a list of them stands for a permutation.
+import ./direction { Direction }
+import ./permutation { Permutation, Point, last_point }
+
+// Each point goes to the one after it, and the last goes back to the first.
+pub type Cycle { pub readonly points: List<Point> }
+  claim every later in 0..@points.size {
+    every earlier in 0..later { @points[earlier] != @points[later] }
+  }
+
+pub data Repeated { point: Point }
+
+pub fn Cycle.new(take points: List<Point>) -> Cycle {
+  claim if succeeds { result.points == points }
+
+  for at, point in points {
+    if points[..at].has(point) { fail Repeated { point } }
+  }
+
+  Cycle { points }
+}
+
+pub fn Cycle.after(self, at: Size) -> Point {
+  require at < @points.size
+
+  if at + 1 == @points.size { @points[0] } else { @points[at + 1] }
+}
+
+fn Cycle.before(self, at: Size) -> Point {
+  require at < @points.size
+
+  if at == 0 { @points[@points.size - 1] } else { @points[at - 1] }
+}
+
+fn Cycle.image(self, point: Point) -> Point {
+  if @points.find(point) is some(at) { @after(at) } else { point }
+}
+
+fn Cycle.source(self, point: Point) -> Point {
+  if @points.find(point) is some(at) { @before(at) } else { point }
+}
+
+pub fn Cycle.permutation(self) -> Permutation {
+  claim follows(self, result)
+  claim every point in 1..=last_point { @points.has(point) or result.image(point) == point }
+
+  points = permutation.points_up_to(last_point)
+  permutation.from_tables(points.map(point => @image(point)), points.map(point => @source(point)))
+}
+
+// The permutation sends each of the cycle's points to the next one.
+pub spec fn follows(cycle: Cycle, permutation: Permutation) -> Bool {
+  every at in 0..cycle.points.size { permutation.image(cycle.points[at]) == cycle.after(at) }
+}
+
+pub fn mentions(cycles: [Cycle], point: Point) -> Bool {
+  cycles.any(cycle => cycle.points.has(point))
+}
+
+pub spec fn are_disjoint(cycles: [Cycle]) -> Bool {
+  every later in 0..cycles.size {
+    every point in cycles[later].points { not mentions(cycles[..later], point) }
+  }
+}
+
+// What it means for `cycles` to be a cycle notation for a permutation. It says nothing about which
+// cycle comes first, where each one starts, or whether fixed points are written.
+pub spec fn is_notation_for(cycles: [Cycle], permutation: Permutation) -> Bool {
+  are_disjoint(cycles)
+    and (every cycle in cycles { follows(cycle, permutation) })
+    and every point in 1..=last_point { mentions(cycles, point) or not permutation.moves(point) }
+}
+
+// Returns a point that's in two of the cycles.
+pub fn shared_point(cycles: [Cycle]) -> Point? {
+  claim (result is none) == are_disjoint(cycles)
+
+  for at, cycle in cycles {
+    if cycle.points.first_where(point => mentions(cycles[..at], point)) is some(point) {
+      return point
+    }
+  }
+
+  none
+}
+
+// Multiplies cycles that are written side by side. They may overlap.
+pub fn product(cycles: [Cycle], direction: Direction) -> Permutation {
+  claim if are_disjoint(cycles) { is_notation_for(cycles, result) }
+
+  var total = permutation.identity()
+  for at, cycle in cycles {
+    invariant if are_disjoint(cycles) { is_notation_for(cycles[..at], total) }
+
+    proof if are_disjoint(cycles) { next_cycle_joins(cycles, at, total, direction) }
+    total = direction.multiply(total, cycle.permutation())
+  }
+
+  total
+}
+
+// The cycle that `start` is in, beginning there.
+pub fn orbit(sigma: Permutation, start: Point) -> Cycle {
+  claim result.points.first() == start and follows(result, sigma)
+
+  var points: List<Point> = [start], next = sigma.image(start)
+  while next != start {
+    invariant points.first() == start and next == sigma.image(points[points.size - 1])
+    invariant every at in 1..points.size { points[at] == sigma.image(points[at - 1]) }
+    invariant every later in 0..points.size {
+      every earlier in 0..later { points[earlier] != points[later] }
+    }
+
+    points.push(next)
+    next = sigma.image(next)
+  }
+
+  Cycle { points }
+}
+
+// The usual notation: each cycle starts at its lowest point, and fixed points are left out.
+pub fn cycles_of(sigma: Permutation) -> List<Cycle> {
+  claim is_notation_for(result, sigma)
+
+  var found = List<Cycle>()
+  for point in 1..=last_point {
+    invariant are_disjoint(found) and every cycle in found { follows(cycle, sigma) }
+    invariant every lower in 1..point { mentions(found, lower) or not sigma.moves(lower) }
+
+    if not sigma.moves(point) or mentions(found, point) { continue }
+    cycle = orbit(sigma, point)
+    prove every at in 0..cycle.points.size { not mentions(found, cycle.points[at]) } by {
+      orbit_stays_apart(found, cycle, sigma, at)
+    }
+
+    found.push(cycle)
+  }
+
+  found
+}
+
+pub fn lengths_of(sigma: Permutation) -> List<Int> {
+  cycles_of(sigma).map(cycle => cycle.points.size)
+}
+
+// One way to write a permutation as a product of swaps. In each cycle, the first point is swapped
+// with each of the others in turn.
+pub fn swaps_of(sigma: Permutation, direction: Direction) -> List<Cycle> {
+  cycles_of(sigma).flat_map(cycle => {
+    swaps = cycle.points[1..].map(other => Cycle { points: [cycle.points[0], other] })
+    direction.acting_order(swaps)
+  })
+}
+
+// A cycle that a permutation follows holds both a point and its image, or neither.
+proof fn is_closed(cycle: Cycle, sigma: Permutation, point: Point) {
+  require follows(cycle, sigma)
+  claim cycle.points.has(point) == cycle.points.has(sigma.image(point))
+
+  if cycle.points.find(point) is some(at) { prove sigma.image(point) == cycle.after(at) }
+  if cycle.points.find(sigma.image(point)) is some(at) {
+    prove sigma.image(cycle.before(at)) == sigma.image(point)
+  }
+}
+
+proof fn orbit_stays_apart(found: [Cycle], cycle: Cycle, sigma: Permutation, at: Size) {
+  require at < cycle.points.size and not mentions(found, cycle.points[0])
+  require follows(cycle, sigma) and every other in found { follows(other, sigma) }
+  claim not mentions(found, cycle.points[at])
+
+  if at > 0 {
+    orbit_stays_apart(found, cycle, sigma, at - 1)
+    prove sigma.image(cycle.points[at - 1]) == cycle.points[at]
+    prove every other in found { not other.points.has(cycle.points[at]) } by {
+      is_closed(other, sigma, cycle.points[at - 1])
+    }
+  }
+}
+
+// A cycle that shares no point with the earlier ones is simply added to them, in either direction.
+proof fn next_cycle_joins(cycles: [Cycle], at: Size, total: Permutation, direction: Direction) {
+  require at < cycles.size and are_disjoint(cycles) and is_notation_for(cycles[..at], total)
+  claim is_notation_for(cycles[..at + 1], direction.multiply(total, cycles[at].permutation()))
+
+  next = direction.multiply(total, cycles[at].permutation())
+  prove follows(cycles[at], next)
+  prove every other in cycles[..at] { follows(other, next) } by {
+    prove every point in other.points { not cycles[at].points.has(point) }
+  }
+
+  prove are_disjoint(cycles[..at + 1])
+}
