@@ -1,0 +1,104 @@
+// What the drill can ask, and what the right answer is.
+import ./direction { Direction, commute }
+import ./permutation { Permutation, Point, last_point }
+
+// The two factors of a product, as they're written. Every question about a product holds one of
+// these, so none of them can have the same answer in both directions.
+pub type Pair { pub readonly left: Permutation, pub readonly right: Permutation }
+  claim any point in 1..=last_point {
+    @left.image(@right.image(point)) != @right.image(@left.image(point))
+  }
+
+pub fn Pair.of(left: Permutation, right: Permutation) -> Pair? {
+  claim (result is none) == commute(left, right)
+
+  if commute(left, right) { none } else { Pair { left, right } }
+}
+
+pub fn Pair.product(self, direction: Direction) -> Permutation { direction.multiply(@left, @right) }
+
+pub proof fn directions_disagree(pair: Pair) {
+  claim pair.product(:right_to_left) != pair.product(:left_to_right)
+}
+
+// A permutation to be factored into swaps. Swaps that are read the other way make the inverse, so
+// one that's its own inverse couldn't show which way they were meant.
+pub type Asymmetric { pub readonly sigma: Permutation }
+  claim @sigma != @sigma.inverse()
+
+pub fn Asymmetric.of(sigma: Permutation) -> Asymmetric? {
+  if sigma == sigma.inverse() { none } else { Asymmetric { sigma } }
+}
+
+pub type Exponent = Int where -999 <= it <= 999
+
+pub type Question =
+  | product(Pair)
+  | inverse(Permutation)
+  | inverse_of_product(Pair)
+  | power(Permutation, Exponent)
+  | order(Permutation)
+  | order_of_product(Pair)
+  | into_cycles(Permutation)
+  | into_swaps(Asymmetric)
+
+// A question without its numbers.
+pub type Form =
+  | product
+  | inverse
+  | inverse_of_product
+  | power
+  | order
+  | order_of_product
+  | into_cycles
+  | into_swaps
+
+pub fn Form.asks_for_count(self) -> Bool { self is :order | :order_of_product }
+
+// The problem is about the numbers from 1 to `size`.
+pub data Problem { question: Question, size: Point, direction: Direction }
+
+// What an answer means, however it was written.
+pub type Answer = permutation(Permutation) | count(Int)
+
+pub fn Problem.form(self) -> Form {
+  match @question {
+    :product(_) => :product
+    :inverse(_) => :inverse
+    :inverse_of_product(_) => :inverse_of_product
+    :power(_, _) => :power
+    :order(_) => :order
+    :order_of_product(_) => :order_of_product
+    :into_cycles(_) => :into_cycles
+    :into_swaps(_) => :into_swaps
+  }
+}
+
+pub fn Problem.pair(self) -> Pair? {
+  match @question {
+    :product(pair) | :inverse_of_product(pair) | :order_of_product(pair) => pair
+    else => none
+  }
+}
+
+// The permutation that the question starts from, which is the product if it gives two.
+pub fn Problem.subject(self) -> Permutation {
+  match @question {
+    :product(pair) | :inverse_of_product(pair) | :order_of_product(pair) => pair.product(@direction)
+    :inverse(sigma) | :power(sigma, _) | :order(sigma) | :into_cycles(sigma) => sigma
+    :into_swaps(given) => given.sigma
+  }
+}
+
+// The permutation that has to be written down, or whose order has to be found.
+pub fn Problem.target(self) -> Permutation {
+  match @question {
+    :inverse(_) | :inverse_of_product(_) => @subject().inverse()
+    :power(sigma, exponent) => sigma.power(exponent)
+    else => @subject()
+  }
+}
+
+pub fn Problem.solution(self) -> Answer {
+  if @form().asks_for_count() { :count(@target().order()) } else { :permutation(@target()) }
+}
