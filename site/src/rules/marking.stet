@@ -1,0 +1,74 @@
+// Marking an answer. What counts is the permutation that it stands for, and never its spelling.
+import ./cycles { Cycle, are_disjoint, follows, is_notation_for, mentions }
+import ./notation
+import ./permutation { Permutation, Point, last_point, restores_start }
+import ./problem { Answer, Problem }
+import ./slips { Slip }
+
+// `written` is what she wrote, and is empty if she gave a count.
+pub data Mistake { answer: Answer, written: List<Cycle>, slip: Slip? }
+
+// The last two are neither right nor wrong, since they aren't yet in the form that was asked for.
+pub type Mark =
+  | right
+  | wrong(Mistake)
+  | overlapping(point: Point, is_equal: Bool)
+  | not_a_swap(Cycle)
+
+// Fails with `notation.Unreadable` if the text isn't an answer.
+pub fn mark(problem: Problem, typed: Str) -> Mark {
+  if problem.form().asks_for_count() { return mark_count(problem, notation.read_count(typed)) }
+  written = notation.read_cycles(typed, problem.size)
+  if problem.form() == :into_swaps {
+    mark_swaps(problem, written)
+  } else {
+    mark_cycles(problem, written)
+  }
+}
+
+fn mark_cycles(problem: Problem, written: [Cycle]) -> Mark {
+  // Every cycle notation for the answer is accepted, and nothing else is.
+  claim (result is :right) == is_notation_for(written, problem.target())
+
+  meant = cycles.product(written, problem.direction)
+  proof if are_disjoint(written) { notation_has_one_meaning(written, meant, problem.target()) }
+  if cycles.shared_point(written) is some(point) {
+    return :overlapping(point, meant == problem.target())
+  }
+
+  if meant == problem.target() { :right } else { wrong(problem, :permutation(meant), written) }
+}
+
+fn mark_swaps(problem: Problem, written: [Cycle]) -> Mark {
+  // Any swaps will do if they make the permutation in the course's direction.
+  claim (result is :right)
+    == (written.all(cycle => cycle.points.size <= 2)
+      and cycles.product(written, problem.direction) == problem.target())
+
+  if written.first_where(cycle => cycle.points.size > 2) is some(long) { return :not_a_swap(long) }
+  meant = cycles.product(written, problem.direction)
+  if meant == problem.target() { :right } else { wrong(problem, :permutation(meant), written) }
+}
+
+fn mark_count(problem: Problem, count: notation.Count) -> Mark {
+  // The one count that's accepted is the first that restores the start.
+  claim (result is :right)
+    == (restores_start(problem.target(), count)
+      and every fewer in 1..count { not restores_start(problem.target(), fewer) })
+
+  if count == problem.target().order() { :right } else { wrong(problem, :count(count), []) }
+}
+
+fn wrong(problem: Problem, answer: Answer, written: [Cycle]) -> Mark {
+  :wrong(Mistake { answer, written, slip: slips.diagnose(problem, answer) })
+}
+
+proof fn notation_has_one_meaning(written: [Cycle], meant: Permutation, other: Permutation) {
+  require is_notation_for(written, meant)
+  claim is_notation_for(written, other) == (meant == other)
+
+  if is_notation_for(written, other) {
+    prove every point in 1..=last_point { meant.image(point) == other.image(point) }
+    prove meant.first_difference(other) is none
+  }
+}
