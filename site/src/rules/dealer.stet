@@ -1,0 +1,104 @@
+// Making up problems. Candidates are drawn at random until one is worth asking.
+import random { Rng }
+import ./cycles { Cycle }
+import ./direction { Direction }
+import ./permutation { Permutation, Point }
+import ./problem { Asymmetric, Exponent, Form, Pair, Problem, Question }
+import ./slips { Slip }
+
+pub table Level | label: Str | size: Point {
+  gentle        | "Gentle"   | 5
+  standard      | "Standard" | 7
+  hard          | "Hard"     | 9
+}
+
+// `trap` is a shortcut that has to fail on the problem.
+pub data Request { form: Form, level: Level, direction: Direction, trap: Slip? = none }
+
+// The string diagram of a power has a layer for each repeat, and more than this would be a chore.
+const max_layers = 5
+
+// The rarest kind of problem takes about a hundred tries.
+const max_tries = 20_000
+
+// Returns a problem that isn't one of the `recent` ones.
+pub fn deal(request: Request, recent: [Question], seed: Int) -> Problem {
+  claim result.direction == request.direction and result.form() == request.form
+  claim not recent.has(result.question)
+  claim if request.trap is some(slip) { slip.fails_on(result) }
+
+  // She can't get it right by the shortcut, which is what the problem is for.
+  claim if request.trap is some(slip) {
+    every answer in slip.answers(result) { answer != result.solution() }
+  }
+
+  var rng = random.new(seed)
+  size = size_for(request)
+  for _ in 0..max_tries {
+    question = draw_question(edit rng, request, size) else continue
+    problem = Problem { question, size, direction: request.direction }
+    if request.trap is some(slip) and not slip.fails_on(problem) { continue }
+    if not recent.has(question) and is_worth_asking(problem) { return problem }
+  }
+
+  panic("no problem fits the request")
+}
+
+// Six numbers are the fewest on which adding, multiplying and the least common multiple all differ.
+fn size_for(request: Request) -> Point {
+  if request.form.asks_for_count() { max(request.level.size, 6) } else { request.level.size }
+}
+
+fn is_worth_asking(problem: Problem) -> Bool {
+  target = problem.target()
+  has_a_point = match problem.question {
+    :inverse(_) | :inverse_of_product(_) => target != problem.subject()
+    :power(sigma, exponent) => target != sigma and exponent.abs() % sigma.order() <= max_layers
+    :order(sigma) => cycles.cycles_of(sigma).size > 1
+    else => true
+  }
+
+  has_a_point and target != permutation.identity() and slips.tells_slips_apart(problem)
+}
+
+fn draw_question(edit rng: Rng, request: Request, size: Point) -> Question? {
+  claim if result is some(question) {
+    Problem { question, size, direction: request.direction }.form() == request.form
+  }
+
+  sigma = draw_permutation(edit rng, size)
+  tau = draw_permutation(edit rng, size)
+  match request.form {
+    :product => Question.product(try Pair.of(sigma, tau))
+    :inverse => Question.inverse(sigma)
+    :inverse_of_product => Question.inverse_of_product(try Pair.of(sigma, tau))
+    :power => Question.power(sigma, try rng.choice(exponents(request.level)))
+    :order => Question.order(sigma)
+    :order_of_product => Question.order_of_product(try Pair.of(sigma, tau))
+    :into_cycles => Question.into_cycles(sigma)
+    :into_swaps => Question.into_swaps(try Asymmetric.of(sigma))
+  }
+}
+
+fn exponents(level: Level) -> List<Exponent> {
+  match level {
+    :gentle => [2, 2, 3, -2]
+    :standard => [2, 3, 4, 5, -2, -3]
+    :hard => [3, 4, -2, -3, -5, 14, 27, 50, 100, 365, -20]
+  }
+}
+
+// Shuffles the numbers, and cuts a few cycles off the front. That looks more like a textbook's
+// exercises than a uniform choice would, which is mostly one long cycle.
+fn draw_permutation(edit rng: Rng, size: Point) -> Permutation {
+  var points = permutation.points_up_to(size), drawn = List<Cycle>()
+  rng.shuffle(edit points)
+  while points.size >= 2 and (drawn.is_empty() or rng.chance(0.85)) {
+    length = rng.between(2, min(points.size, size / 2 + 2))
+    cut = points.split_off(points.size - length)
+    drawn.push(Cycle(cut) catch _ { panic("a shuffle repeated a point") })
+  }
+
+  // The cycles are disjoint, so either direction would do.
+  cycles.product(drawn, :left_to_right)
+}
