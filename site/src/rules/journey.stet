@@ -1,0 +1,126 @@
+// The layers of a string diagram, and the one element whose journey through them shows a mistake.
+import ./cycles { Cycle }
+import ./direction { Direction }
+import ./marking { Mistake }
+import ./notation
+import ./permutation { Permutation, Point, last_point }
+import ./problem { Problem }
+
+// One factor of a product. Lists of layers are always in the order in which they act.
+pub data Layer { name: Text, sigma: Permutation }
+
+// Where a point is once it has been through all the layers.
+spec fn destination(layers: [Layer], start: Point) -> Point {
+  last = layers.last() else return start
+  last.sigma.image(destination(layers[..layers.size - 1], start))
+}
+
+// Where a point is before the first layer, and after each one.
+pub fn stops(layers: [Layer], start: Point) -> List<Point> {
+  claim result.size == layers.size + 1
+  claim every at in 0..=layers.size { result[at] == destination(layers[..at], start) }
+
+  var found: List<Point> = [start]
+  for at, layer in layers { found.push(layer.sigma.image(found[at])) }
+
+  found
+}
+
+pub fn combined(layers: [Layer]) -> Permutation {
+  claim every point in 1..=last_point { result.image(point) == destination(layers, point) }
+
+  var total = permutation.identity()
+  for layer in layers { total = total.then(layer.sigma) }
+
+  total
+}
+
+pub fn layers_of_cycles(written: [Cycle], direction: Direction) -> List<Layer> {
+  if written.is_empty() { return [Layer { name: "e", sigma: permutation.identity() }] }
+  layers =
+    written.map(cycle => Layer { name: notation.write_cycle(cycle), sigma: cycle.permutation() })
+  direction.acting_order(layers)
+}
+
+fn layers_of_subject(problem: Problem) -> List<Layer> {
+  pair = problem.pair() else return [Layer { name: "σ", sigma: problem.subject() }]
+  written = [Layer { name: "σ", sigma: pair.left }, Layer { name: "τ", sigma: pair.right }]
+  problem.direction.acting_order(written)
+}
+
+fn undone(layers: [Layer]) -> List<Layer> {
+  layers.reversed().map(layer => Layer { name: "{layer.name}⁻¹", sigma: layer.sigma.inverse() })
+}
+
+// The layers that make the problem's target. A power leaves out the repeats that cancel.
+pub fn layers_of_solution(problem: Problem) -> List<Layer> {
+  tested claim combined(result) == problem.target()
+
+  given = layers_of_subject(problem)
+  match problem.question {
+    :inverse(_) | :inverse_of_product(_) => undone(given)
+    :power(sigma, exponent) => {
+      step = if exponent < 0 { undone(given) } else { given }
+      step.repeat(exponent.abs() % sigma.order())
+    }
+    :into_swaps(_) => {
+      layers_of_cycles(cycles.swaps_of(problem.target(), problem.direction), problem.direction)
+    }
+    else => given
+  }
+}
+
+// If her answer were right, `start` would end at `expected`.
+pub data Journey { layers: List<Layer>, start: Point, expected: Point }
+
+pub fn Journey.stops(self) -> List<Point> { stops(@layers, @start) }
+
+pub fn Journey.end(self) -> Point {
+  claim result == destination(@layers, @start)
+
+  combined(@layers).image(@start)
+}
+
+pub fn for_mistake(problem: Problem, mistake: Mistake) -> Journey {
+  // The element that she's given to trace is always one that shows the mistake.
+  claim if mistake.answer is :permutation(_) { result.end() != result.expected }
+
+  hers = match mistake.answer {
+    :permutation(sigma) => sigma
+    :count(count) => return for_count(problem, count)
+  }
+
+  match problem.form() {
+    :inverse | :inverse_of_product => {
+      there_and_back = layers_of_subject(problem) + [Layer { name: "yours", sigma: hers }]
+      parting(there_and_back, permutation.identity())
+    }
+    :into_swaps => parting(layers_of_cycles(mistake.written, problem.direction), problem.target())
+    else => parting(layers_of_solution(problem), hers)
+  }
+}
+
+fn parting(take layers: List<Layer>, expected: Permutation) -> Journey {
+  start = combined(layers).first_difference(expected) else panic("the answer wasn't wrong")
+  Journey { layers, start, expected: expected.image(start) }
+}
+
+// Every sum of cycle lengths is this short, so that mistake is always walked in full.
+const longest_walk = last_point
+
+// Follows a point that her count of repeats leaves away from home. If there's none, her count is a
+// multiple of the order, and this goes once round the longest cycle.
+fn for_count(problem: Problem, count: Int) -> Journey {
+  sigma = problem.target()
+  layer = Layer { name: if problem.pair() is none { "σ" } else { "στ" }, sigma }
+  if sigma.power(count).first_difference(permutation.identity()) is some(stray) {
+    lap = cycles.orbit(sigma, stray).points.size
+    repeats = if count <= longest_walk { count } else { count % lap }
+    return Journey { layers: List.filled(repeats, layer), start: stray, expected: stray }
+  }
+
+  all = cycles.cycles_of(sigma)
+  longest = all.max_by(cycle => cycle.points.size) else panic("the identity is never asked about")
+  start = longest.points[0]
+  Journey { layers: List.filled(longest.points.size, layer), start, expected: start }
+}

@@ -1,0 +1,73 @@
+import ./dealer { Level, Request }
+import ./notation { parse }
+import ./permutation { from_swaps }
+import ./problem { Form, pair, posed, swaps_question }
+
+fn traced(problem: Problem, typed: Str) -> Journey {
+  :wrong(mistake) = marking.mark(problem, typed) else panic("that isn't a wrong answer")
+  for_mistake(problem, mistake)
+}
+
+fn Journey.names(self) -> List<Text> { @layers.map(layer => layer.name) }
+
+test "a product is traced through its factors in the course's direction" {
+  factors = pair("(1 3 2)", "(2 4)")
+  leftward = traced(posed(:product(factors)), "(1 3 4 2)")
+  expect leftward.names() == ["τ", "σ"] and leftward.stops() == [2, 4, 4] and leftward.expected == 1
+  rightward = traced(posed(:product(factors), direction: :left_to_right), "(1 3 2 4)")
+  expect rightward.names() == ["σ", "τ"]
+    and rightward.stops() == [2, 1, 1]
+    and rightward.expected == 4
+}
+
+test "an inverse is traced there and back" {
+  journey = traced(posed(:inverse(parse("(1 2)(3 4 5)"))), "(1 2)")
+  expect journey.names() == ["σ", "yours"]
+    and journey.stops() == [3, 4, 4]
+    and journey.expected == 3
+}
+
+test "a factoring is traced through her own swaps" {
+  journey = traced(posed(swaps_question("(1 2 3)")), "(1 2)(1 3)")
+  expect journey.names() == ["(1 3)", "(1 2)"]
+    and journey.stops() == [1, 3, 3]
+    and journey.expected == 2
+  expect traced(posed(swaps_question("(1 2 3)")), "e").stops() == [1, 1]
+}
+
+test "a large power leaves out the repeats that cancel" {
+  journey = traced(posed(:power(parse("(1 2 3)(4 5)"), -20)), "(1 3 2)")
+  expect journey.names() == ["σ⁻¹", "σ⁻¹"] and journey.stops() == [1, 3, 2]
+}
+
+test "a wrong order is traced by a point that it leaves away from home" {
+  problem = posed(:order(parse("(1 2)(3 4 5)")))
+  expect traced(problem, "5").stops() == [1, 2, 1, 2, 1, 2]
+  expect traced(problem, "2").stops() == [3, 4, 5]
+  expect traced(problem, "998").stops() == [3, 4, 5]
+  expect traced(problem, "12").stops() == [3, 4, 5, 3]
+}
+
+test "every wrong answer has a journey" (
+  request: (Form, Level, Direction),
+  seed: Int,
+  swaps: List<(Point, Point)>,
+  count: notation.Count,
+) {
+  (form, level, direction) = request
+  problem = dealer.deal(Request { form, level, direction }, [], seed)
+  expect combined(layers_of_solution(problem)) == problem.target()
+
+  sigma = from_swaps(swaps.filter(((a, b)) => max(a, b) <= problem.size))
+  typed = match form {
+    :order | :order_of_product => "{count}"
+    :into_swaps => notation.write_cycles(cycles.swaps_of(sigma, direction))
+    else => notation.write(sigma)
+  }
+
+  if marking.mark(problem, typed) is :right { return }
+  journey = traced(problem, typed)
+  is_multiple = form.asks_for_count() and count % problem.target().order() == 0
+  expect not journey.layers.is_empty() and journey.stops().all(stop => stop <= problem.size)
+  expect (journey.stops().last() == journey.expected) == is_multiple
+}
