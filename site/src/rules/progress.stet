@@ -1,0 +1,119 @@
+// What the drill remembers about a student, and how that chooses her next problem.
+import ./dealer { Level }
+import ./problem { Form }
+import ./slips { Slip, can_happen }
+
+pub table Topic | label: Str {
+  products      | "Products"
+  inverses      | "Inverses"
+  powers        | "Powers"
+  orders        | "Order"
+  factoring     | "Factoring"
+  mixed         | "Mixed"
+}
+
+pub table topic_of(form: Form) -> Topic {
+  :product                        => :products
+  :inverse or :inverse_of_product => :inverses
+  :power                          => :powers
+  :order or :order_of_product     => :orders
+  :into_cycles or :into_swaps     => :factoring
+}
+
+pub fn Topic.covers(self, form: Form) -> Bool { self == :mixed or self == topic_of(form) }
+
+// The gentle level leaves out the questions that take two steps.
+pub fn Topic.forms(self, level: Level) -> List<Form> {
+  Form.all.filter(form => {
+    @covers(form) and (level != :gentle or form is not :inverse_of_product | :order_of_product)
+  })
+}
+
+// A shortcut is cleared by getting this many of its problems right at the first try.
+pub const problems_to_clear = 3
+
+pub type Owed = Int where 0 <= it <= problems_to_clear
+
+// A shortcut that she has been caught taking, most recently on a question of this form.
+pub data Habit { slip: Slip, form: Form, times_caught: Size, owed: Owed }
+  where can_happen(slip, form)
+
+// The habits are listed with the most recently caught first.
+pub data Progress { habits: List<Habit> = [], tried: Size = 0, right: Size = 0 }
+
+// Only the first try at a problem is a pass or a miss, but a slip may come at any try.
+pub type Event = passed(trap: Slip?) | missed | slipped(slip: Slip, form: Form)
+
+pub fn Progress.record(edit self, event: Event) {
+  match event {
+    :passed(trap) => {
+      @tried += 1
+      @right += 1
+      if trap is some(slip) { @pay_off(slip) }
+    }
+    :missed => @tried += 1
+    :slipped(slip, form) => @catch_taking(slip, form)
+  }
+}
+
+fn Progress.pay_off(edit self, slip: Slip) {
+  for edit habit in @habits {
+    if habit.slip == slip and habit.owed > 0 { habit.owed -= 1 }
+  }
+}
+
+fn Progress.catch_taking(edit self, slip: Slip, form: Form) {
+  // Her very next problem is aimed at this slip, unless she changes the topic.
+  claim every topic: Topic {
+    if topic.covers(form) { @due(topic) is some(habit) and habit.slip == slip }
+  }
+
+  times_caught = (@habit(slip)?.times_caught else 0) + 1
+  @habits.retain(habit => habit.slip != slip)
+  @habits.insert(0, Habit { slip, form, times_caught, owed: problems_to_clear })
+}
+
+pub fn Progress.habit(self, slip: Slip) -> Habit? {
+  @habits.first_where(habit => habit.slip == slip)
+}
+
+// The habit that the next problem in this topic should be aimed at.
+pub fn Progress.due(self, topic: Topic) -> Habit? {
+  @habits.first_where(habit => habit.owed > 0 and topic.covers(habit.form))
+}
+
+test "a slip is cleared by three passes at its own problems, and by nothing else" {
+  var progress = Progress {}
+  progress.record(:slipped(:backward, :product))
+  for event in [Event.passed(none), :passed(Slip.one_cycle), :missed] { progress.record(event) }
+  expect progress.due(:products)?.owed == 3
+  for _ in 0..3 { progress.record(:passed(Slip.backward)) }
+  expect progress.due(:mixed) is none and progress.habit(:backward)?.owed == 0
+  expect (progress.right, progress.tried) == (5, 6)
+}
+
+test "slipping again starts the count over" {
+  var progress = Progress {}
+  for event in [
+    Event.slipped(:backward, :product),
+    :passed(Slip.backward),
+    :slipped(:backward, :into_swaps),
+  ] {
+    progress.record(event)
+  }
+
+  expect progress.habits == [Habit { slip: :backward, form: :into_swaps, times_caught: 2, owed: 3 }]
+}
+
+test "the latest slip comes first, within the topic that she chose" {
+  var progress = Progress {}
+  progress.record(:slipped(:backward, :product))
+  progress.record(:slipped(:added_lengths, :order))
+  expect progress.due(:mixed)?.slip == Slip.added_lengths
+  expect progress.due(:products)?.slip == Slip.backward
+  expect progress.due(:powers) is none
+}
+
+test "every topic has something to ask at every level" (topic: Topic, level: Level) {
+  expect not topic.forms(level).is_empty()
+}
