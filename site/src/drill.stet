@@ -1,0 +1,88 @@
+// The drill's state. Other files can read it, and change it only by calling the functions here.
+import json { Json }
+import storage
+import ./rules/dealer { Level, Request }
+import ./rules/direction { Direction }
+import ./rules/marking { Mark }
+import ./rules/problem { Question }
+import ./rules/progress { Event, Progress, Topic }
+import ./rules/round { Round }
+
+// The direction is none until she has said which one her course uses.
+data Saved {
+  direction: Direction? = none,
+  topic: Topic = :products,
+  level: Level = :gentle,
+  progress: Progress = Progress {},
+}
+
+Saved is Json
+
+// A question isn't asked again until this many others have been.
+const questions_remembered = 11
+
+live store = storage.slot("permutation-drill", Saved {})
+
+pub live course_direction = @store.value.direction
+pub live record = @store.value.progress
+
+// Each tab has its own topic and level, and starts with the last that were chosen.
+pub var topic = @store.value.topic
+pub var level = @store.value.level
+
+pub var current: Round? = none
+pub var rounds_dealt = 0
+var recent: List<Question> = []
+
+// This deals the first problem. It also deals a new one when the direction changes, even in another
+// tab, so that nothing on the page is left in the old direction.
+task follow_direction {
+  restart on @course_direction
+
+  next_problem()
+}
+
+pub fn next_problem() {
+  direction = @course_direction else return
+  forms = @topic.forms(@level)
+  due = @record.due(@topic)
+  form = due?.form else forms[Random.below(forms.size)]
+  request = Request { form, level: @level, direction, trap: due?.slip }
+  problem = dealer.deal(request, @recent, Random.below(1_000_000_000))
+
+  @recent = @recent.last_items(questions_remembered - 1).list() + [problem.question]
+  @current = Round(problem, request.trap)
+  @rounds_dealt += 1
+}
+
+pub fn answer(mark: Mark) {
+  if edit @current is some(playing) { save(playing.answer(mark)) }
+}
+
+pub fn show_solution() {
+  if edit @current is some(playing) { save(playing.give_up()) }
+}
+
+fn save(events: [Event]) {
+  @store.change(saved => {
+    for event in events { saved.progress.record(event) }
+  })
+}
+
+pub fn choose_direction(direction: Direction) {
+  @store.change(saved => saved.direction = direction)
+}
+
+pub fn choose_topic(chosen: Topic) {
+  if chosen == @topic { return }
+  @topic = chosen
+  @store.change(saved => saved.topic = chosen)
+  next_problem()
+}
+
+pub fn choose_level(chosen: Level) {
+  if chosen == @level { return }
+  @level = chosen
+  @store.change(saved => saved.level = chosen)
+  next_problem()
+}
