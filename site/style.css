@@ -42,8 +42,48 @@ main { display: grid; grid-template-columns: minmax(0, 1fr); gap: 1.1rem; paddin
 }
 
 .math { font-family: var(--font-math); font-variant-numeric: lining-nums; }
-.verdict { font-size: 1.45rem; }
+.sheet > header { display: flex; flex-wrap: wrap; align-items: start; justify-content: space-between; gap: 0.7rem; }
+.sheet { --tone: var(--primary-text); }
+.sheet.right { --tone: var(--right); }
+.sheet.wrong { --tone: var(--wrong); }
+.verdict { color: var(--tone); font-size: 1.45rem; }
+.result { font-size: clamp(1.25rem, 4vw, 1.6rem); }
 
 @media (max-width: 56rem) {
   .desk { grid-template-columns: minmax(0, 1fr); }
 }
+
+/* Each number has a color, which its string keeps from one end of a diagram to the other. */
+.point-1 { --point: light-dark(#c8372d, #ff8a7a); }
+.point-2 { --point: light-dark(#1f68c1, #79b4ff); }
+.point-3 { --point: light-dark(#23803f, #6ed08a); }
+.point-4 { --point: light-dark(#ad6400, #f5b34d); }
+.point-5 { --point: light-dark(#8341c2, #c69cff); }
+.point-6 { --point: light-dark(#00808a, #4fd3d9); }
+.point-7 { --point: light-dark(#c22f86, #ff8cc8); }
+.point-8 { --point: light-dark(#6d7700, #c6d152); }
+.point-9 { --point: light-dark(#55607a, #b3bdd6); }
+
+.bead {
+  display: grid;
+  place-items: center;
+  width: 2rem;
+  height: 2rem;
+  min-height: 0;
+  padding: 0;
+  border: 2px solid var(--point, var(--rule));
+  border-radius: 50%;
+  background: var(--paper);
+  color: var(--point, var(--muted-foreground));
+  font: 600 1.1rem / 1 var(--font-math);
+  font-variant-numeric: lining-nums;
+  transition: background-color 0.2s, color 0.2s, scale 0.15s;
+}
+
+.bead.filled { background: var(--point); color: var(--paper); }
+button.bead { cursor: pointer; }
+button.bead:hover { scale: 1.12; }
+
+figure { display: grid; grid-template-columns: minmax(0, 1fr); gap: 0.4rem; margin: 0; }
+figcaption { min-height: 1.9rem; margin: 0; color: var(--muted-foreground); font-size: 0.875rem; text-align: center; }
+.route { color: var(--foreground); font-size: 1.25rem; }

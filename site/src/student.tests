@@ -118,3 +118,16 @@ pub fn work_out(tab: BrowserTab, direction: Str = "right to left") -> Text {
   is_raised = asked.starts_with("Write") and not asked.starts_with("Write στ ")
   write(if is_raised { power(subject, asked) } else { subject })
 }
+
+// Where each string of a diagram's layer leads, read from the rows at the two ends of its curve.
+pub fn drawn_layer(tab: BrowserTab, layer: Int) -> List<Int> {
+  var shuffle = unshuffled
+  for string in 1..=tab.count(css(".beads:first-child .bead")) {
+    path = css(".layer:nth-child({2 * layer}) .strings svg:not(.lit) path:nth-child({string})")
+    ["M", _, from, .., to] =
+      (tab.attribute(path, "d") else "").words().list() else panic("not a curve")
+    shuffle[(from.to_int() else -1) / 10] = (to.to_int() else -1) / 10 + 1
+  }
+
+  shuffle
+}

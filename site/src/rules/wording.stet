@@ -2,6 +2,7 @@
 import ./cycles
 import ./marking { Mark }
 import ./notation
+import ./permutation { Permutation, Point }
 import ./problem { Problem }
 
 // What the answer stands for, as in "στ" or "σ⁻¹".
@@ -49,4 +50,57 @@ pub fn unfinished(mark: Mark) -> Text? {
       "{notation.write_cycle(cycle)} isn't a swap. Use only cycles of two, like (1 2)."
     :right | :wrong(_) => none
   }
+}
+
+pub fn route(stops: [Point]) -> Text { stops.map(stop => "{stop}").join(" → ") }
+
+// How the solution is reached, in a sentence or two.
+pub fn method(problem: Problem) -> Text {
+  match problem.question {
+    :product(_) => {
+      "{which_acts_first(problem)} Follow a number through both, then follow the number that it lands on, until the cycle closes."
+    }
+    :inverse(_) =>
+      "The inverse runs every string the other way, so each cycle is written in reverse."
+    :inverse_of_product(_) => "The last thing done is the first to be undone, so (στ)⁻¹ = τ⁻¹σ⁻¹."
+    :power(sigma, exponent) => power_method(sigma, exponent)
+    :order(sigma) => order_method(sigma)
+    :order_of_product(_) => {
+      "Multiply first: στ = {notation.write(problem.target())}. {order_method(problem.target())}"
+    }
+    :into_cycles(_) => {
+      "Follow a number until it comes home. Then start again from one that's left, until none is."
+    }
+    :into_swaps(_) => {
+      "That's one way of many. In each cycle, swap the first number with each of the others in turn, starting from the {problem.direction.first_factor}."
+    }
+  }
+}
+
+pub fn which_acts_first(problem: Problem) -> Text {
+  first = problem.direction.acting_order(["σ", "τ"])[0]
+  "Your course multiplies {problem.direction.label}, so in στ, {first} acts first."
+}
+
+fn power_method(sigma: Permutation, exponent: Int) -> Text {
+  way = if exponent < 0 { "back" } else { "on" }
+  steps = "Each number moves {exponent.abs()} places {way} round its own cycle."
+  if cancelled_repeats(sigma, exponent) is some(note) { "{steps} {note}" } else { steps }
+}
+
+// Says why a power's diagram has fewer layers than its exponent, if it has.
+pub fn cancelled_repeats(sigma: Permutation, exponent: Int) -> Text? {
+  order = sigma.order()
+  if exponent.abs() < order { return none }
+  (asked, left) = (notation.superscript(exponent), notation.superscript(exponent % order))
+  "Every {order} repeats restore the start, so σ{asked} = σ{left}."
+}
+
+fn order_method(sigma: Permutation) -> Text {
+  lengths = cycles.lengths_of(sigma).map(length => "{length}")
+  if lengths is [only] {
+    return "That's a single cycle of {only}, so it's first home after {only} repeats."
+  }
+
+  "The cycles are first home together at the least common multiple of their lengths: lcm({lengths.join(", ")}) = {sigma.order()}."
 }

@@ -4,6 +4,7 @@ import ../rules/marking
 import ../rules/round { Round }
 import ../rules/wording
 import ./question { Question }
+import ./solution { Solution }
 
 pub view Exercise(round: Round) {
   var typed = ""
@@ -56,16 +57,6 @@ pub view Exercise(round: Round) {
         <h2 class="verdict">{mistake.slip?.title else "Not quite"}</h2>
       </section>
     }
-    :solved | :shown => {
-      <section class="sheet">
-        <h2 class="verdict">
-          if round.stage is :solved { "Right" } else { "The solution" }
-        </h2>
-        <p class="math result">
-          "{wording.unknown(round.problem)} = {wording.solution(round.problem)}"
-        </p>
-        <button class="primary" autofocus on.click={drill.next_problem()}>"Next problem"</button>
-      </section>
-    }
+    :solved | :shown => <Solution round={round}/>
   }
 }

@@ -1,0 +1,35 @@
+.diagram {
+  --row: 2.5rem;
+  display: flex;
+  align-items: end;
+  justify-content: safe center;
+  padding: 0.2rem 0.5rem 0.4rem;
+  overflow-x: auto;
+}
+
+/* The markup is in acting order. Mirroring it also starts a wide diagram scrolled to its start. */
+.right_to_left { flex-direction: row-reverse; }
+.right_to_left .strings { scale: -1 1; }
+
+.beads { flex: none; z-index: 1; }
+.slot { display: grid; place-items: center; height: var(--row); }
+
+.layer { flex: 0 1 14rem; min-width: 2.6rem; }
+.layer-head { display: grid; justify-items: center; justify-content: center; line-height: 1.25; white-space: nowrap; }
+.layer-name { font-size: 1.25rem; }
+.layer-head small { display: flex; align-items: center; gap: 0.15rem; color: var(--muted-foreground); font-size: 0.75rem; }
+
+.strings { position: relative; }
+.strings svg { position: absolute; inset: 0; width: 100%; height: 100%; overflow: visible; }
+path { fill: none; stroke: var(--point); stroke-width: 2.5; vector-effect: non-scaling-stroke; transition: opacity 0.2s; }
+.has-lit path { opacity: 0.3; }
+.has-lit .lit path { opacity: 1; stroke-width: 5; }
+
+@media (prefers-reduced-motion: no-preference) {
+  .lit { animation: draw-string 0.45s ease-out; }
+}
+
+@keyframes draw-string {
+  from { clip-path: inset(0 100% 0 0); }
+  to { clip-path: inset(0); }
+}

@@ -1,0 +1,90 @@
+// A string diagram. Its layers sit in the order in which the factors are written, so the strings
+// run from right to left if the course multiplies that way.
+import icons { Icon }
+import ../rules/direction { Direction }
+import ../rules/journey { Layer }
+import ../rules/permutation { Point }
+
+// The string that's picked out, and how many layers it has been followed through.
+pub data Lit { start: Point, layers_walked: Size }
+
+// `bead` draws a number, given how many layers come before its column.
+pub view Diagram(
+  layers: List<Layer>,
+  size: Point,
+  direction: Direction,
+  lit: Lit?,
+  bead: view(Size, Point),
+  ...div,
+) {
+  <div class="diagram {direction.name}" class.has-lit={lit is not none} ...>
+    for at in 0..=layers.size {
+      <div class="beads">
+        for point in permutation.points_up_to(size) { <div class="slot">bead(at, point)</div> }
+      </div>
+      if layers.get(at) is some(layer) {
+        <div class="layer">
+          <div class="layer-head">
+            <span class="math layer-name">{layer.name}</span>
+            <small>
+              <Icon
+                name={
+                  if direction == :right_to_left { icons.arrow_left } else { icons.arrow_right }
+                }
+              />
+              if layers.size > 1 { {ordinal(at + 1)} }
+            </small>
+          </div>
+          <Strings layers={layers} at={at} size={size} lit={lit}/>
+        </div>
+      }
+    }
+  </div>
+}
+
+// The strings of one layer. Each keeps the color of the number that it started from.
+view Strings(layers: List<Layer>, at: Size, size: Point, lit: Lit?) {
+  <div class="strings" style.height="calc({size} * var(--row))">
+    <svg viewBox="0 0 100 {size * row_height}" preserveAspectRatio="none" aria-hidden="true">
+      for start in permutation.points_up_to(size) {
+        <path class="point-{start}" d={curve(journey.stops(layers, start), at)}/>
+      }
+    </svg>
+    if lit is some(followed) and at < followed.layers_walked {
+      <svg
+        class="lit"
+        key={followed.start}
+        viewBox="0 0 100 {size * row_height}"
+        preserveAspectRatio="none"
+        aria-hidden="true"
+      >
+        <path class="point-{followed.start}" d={curve(journey.stops(layers, followed.start), at)}/>
+      </svg>
+    }
+  </div>
+}
+
+const row_height = 10
+
+fn curve(stops: [Point], at: Size) -> Text {
+  (from, to) = (middle_of_row(stops[at]), middle_of_row(stops[at + 1]))
+  "M 0 {from} C 50 {from} 50 {to} 100 {to}"
+}
+
+fn middle_of_row(point: Point) -> Int { point * row_height - row_height / 2 }
+
+fn ordinal(number: Int) -> Text {
+  ending = match if number / 10 == 1 { 0 } else { number % 10 } {
+    1 => "st"
+    2 => "nd"
+    3 => "rd"
+    else => "th"
+  }
+
+  "{number}{ending}"
+}
+
+test "layers are counted in English" {
+  expect [1, 2, 3, 4, 11, 12, 21].map(ordinal)
+    == ["1st", "2nd", "3rd", "4th", "11th", "12th", "21st"]
+}
