@@ -14,8 +14,9 @@
   --wrong: light-dark(#b3361f, #ff9580);
 }
 
-body { background: var(--desk); }
+html, body { background: var(--desk); }
 h1, h2, h3, p { margin: 0; }
+h1, h2, h3 { font-family: var(--font-math); letter-spacing: 0; }
 
 .masthead, main { width: min(100% - 2rem, 70rem); margin-inline: auto; }
 main { display: grid; grid-template-columns: minmax(0, 1fr); gap: 1.1rem; padding: 0 0 4rem; }
@@ -46,6 +47,7 @@ main { display: grid; grid-template-columns: minmax(0, 1fr); gap: 1.1rem; paddin
 .sheet { --tone: var(--primary-text); }
 .sheet.right { --tone: var(--right); }
 .sheet.wrong { --tone: var(--wrong); }
+.eyebrow { color: var(--muted-foreground); font-size: 0.85rem; }
 .verdict { color: var(--tone); font-size: 1.45rem; }
 .result { font-size: clamp(1.25rem, 4vw, 1.6rem); }
 

@@ -8,16 +8,23 @@ import ../rules/permutation { Point }
 // The string that's picked out, and how many layers it has been followed through.
 pub data Lit { start: Point, layers_walked: Size }
 
-// `bead` draws a number, given how many layers come before its column.
+// `bead` draws a number, given how many layers come before its column. `is_gray` takes the color
+// from all but the lit string.
 pub view Diagram(
   layers: List<Layer>,
   size: Point,
   direction: Direction,
   lit: Lit?,
+  is_gray: Bool = false,
   bead: view(Size, Point),
-  ...div,
 ) {
-  <div class="diagram {direction.name}" class.has-lit={lit is not none} ...>
+  <div
+    class="diagram {direction.name}"
+    class.has-lit={lit is not none}
+    class.gray={is_gray}
+    role="group"
+    aria-label="String diagram"
+  >
     for at in 0..=layers.size {
       <div class="beads">
         for point in permutation.points_up_to(size) { <div class="slot">bead(at, point)</div> }

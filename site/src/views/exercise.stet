@@ -5,6 +5,7 @@ import ../rules/round { Round }
 import ../rules/wording
 import ./question { Question }
 import ./solution { Solution }
+import ./trace { Trace }
 
 pub view Exercise(round: Round) {
   var typed = ""
@@ -52,11 +53,7 @@ pub view Exercise(round: Round) {
   </section>
   match round.stage {
     :untried => {}
-    :mistaken(mistake) => {
-      <section class="sheet wrong">
-        <h2 class="verdict">{mistake.slip?.title else "Not quite"}</h2>
-      </section>
-    }
+    :mistaken(mistake) => <Trace key={round.wrong_tries} problem={round.problem} mistake={mistake}/>
     :solved | :shown => <Solution round={round}/>
   }
 }

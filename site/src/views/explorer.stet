@@ -10,14 +10,7 @@ pub view Explorer(layers: List<Layer>, size: Point, direction: Direction) {
   live lit = @followed.map(start => Lit { start, layers_walked: layers.size })
 
   <figure>
-    <Diagram
-      layers={layers}
-      size={size}
-      direction={direction}
-      lit={@lit}
-      role="group"
-      aria-label="String diagram"
-    >
+    <Diagram layers={layers} size={size} direction={direction} lit={@lit}>
       view bead(column, point) {
         start = journey.combined(layers[..column]).source(point)
         is_followed = @followed == start

@@ -1,0 +1,118 @@
+// What the page says about a wrong answer, before, during and after the trace.
+import ./cycles
+import ./journey { Journey, Layer }
+import ./marking { Mistake }
+import ./notation
+import ./permutation { Point }
+import ./problem { Form, Problem }
+import ./wording
+
+pub fn diagnosis(problem: Problem, mistake: Mistake) -> Text {
+  slip = mistake.slip
+    else return "That isn't a shortcut that this page knows, but one number will show where it goes astray."
+  lengths = cycles.lengths_of(problem.target()).map(length => "{length}")
+  match slip {
+    :backward => backward(problem)
+    :one_cycle => stopped_early(problem.form())
+    :added_lengths => {
+      "That's {lengths.join(" + ")}. But the cycles don't take turns. They all move at once, and have to be home at once."
+    }
+    :multiplied_lengths => {
+      "That's {lengths.join(" × ")}. But some of the lengths share a factor, so the cycles meet at home sooner."
+    }
+    :wrong_way_round => wrong_way_round(problem)
+    :not_multiplied_out => {
+      "That's the least common multiple of the lengths in σ and τ. The rule is only for disjoint cycles, and these overlap, so multiply them first."
+    }
+  }
+}
+
+fn backward(problem: Problem) -> Text {
+  match problem.form() {
+    :into_swaps => {
+      "Those swaps make σ if they're read {problem.direction.opposite().label}, but your course multiplies {problem.direction.label}."
+    }
+    :inverse_of_product => "That's the inverse of τσ. {wording.which_acts_first(problem)}"
+    else => "That's τσ. {wording.which_acts_first(problem)}"
+  }
+}
+
+table stopped_early(form: Form) -> Str {
+  :order or :order_of_product => "That many repeats bring one cycle home, but every cycle has to be home at once."
+  :into_swaps                 => "Those swaps make part of σ, but every one of its cycles needs swaps of its own."
+  else                        => "What you have is right, but there's more. When a cycle closes, start again from a number that's left."
+}
+
+fn wrong_way_round(problem: Problem) -> Text {
+  match problem.question {
+    :power(_, exponent) => {
+      "That's σ{notation.superscript(-exponent)}. A negative power goes round each cycle the other way."
+    }
+    :into_cycles(_) => "That reads from the bottom row up. Each number goes to the one below it."
+    else => "That's the shuffle itself. Its inverse goes round each cycle the other way."
+  }
+}
+
+// Says why the diagram has the layers that it has, where that isn't plain.
+pub fn setup(problem: Problem, mistake: Mistake, trace: Journey) -> Text? {
+  match problem.question {
+    :inverse(_) | :inverse_of_product(_) =>
+      "If your answer is the inverse, it will bring {trace.start} back."
+    :power(sigma, exponent) => wording.cancelled_repeats(sigma, exponent)
+    _
+        if mistake.answer is :count(count)
+          and count > trace.layers.size
+          and trace.end() != trace.start => {
+      "Whole laps of its cycle change nothing, so your {count} repeats come to {trace.layers.size}."
+    }
+    else => none
+  }
+}
+
+pub fn step_question(problem: Problem, layer: Layer, from: Point) -> Text {
+  written = notation.write(layer.sigma)
+
+  // Writing out σ's cycles would answer the question that asks for them.
+  is_named_only =
+    layer.name.starts_with("(") or layer.name == written or problem.form() == :into_cycles
+  "Where does {if is_named_only { layer.name } else { "{layer.name} = {written}" }} send {from}?"
+}
+
+pub fn step_hint(problem: Problem, layer: Layer, from: Point) -> Text {
+  to = layer.sigma.image(from)
+  if problem.form() == :into_cycles { return "Find {from} in the top row: {to} is below it." }
+  all = cycles.cycles_of(layer.sigma)
+  cycle = all.first_where(each => each.points.has(from))
+    else return "Nothing here moves {from}, so it stays where it is."
+  if cycle.points.last() == from {
+    "{from} is last in {notation.write_cycle(cycle)}, so it wraps round to {to}."
+  } else {
+    "In {notation.write_cycle(cycle)}, {from} is followed by {to}."
+  }
+}
+
+// What the journey has shown.
+pub fn conclusion(problem: Problem, mistake: Mistake, trace: Journey) -> Text {
+  (start, end) = (trace.start, trace.end())
+  if mistake.answer is :count(count) { return count_conclusion(problem, count, trace) }
+  match problem.form() {
+    :inverse | :inverse_of_product =>
+      "An inverse has to bring {start} back, but with yours it ends at {end}."
+    :into_swaps => "Your product {sends(start, end)}, but σ {sends(start, trace.expected)}."
+    else => "So {wording.unknown(problem)} {sends(start, end)}, but your answer {sends(start, trace.expected)}."
+  }
+}
+
+fn sends(from: Point, to: Point) -> Text {
+  if from == to { "leaves {from} where it is" } else { "sends {from} to {to}" }
+}
+
+fn count_conclusion(problem: Problem, count: Int, trace: Journey) -> Text {
+  lap = cycles.orbit(problem.target(), trace.start).points.size
+  rhythm = "{trace.start} is home every {lap} repeats"
+  if trace.end() == trace.start {
+    "{rhythm}. Your {count} does bring every number home, but a smaller count does too."
+  } else {
+    "{rhythm}. After your {count}, it's at {trace.end()}, so the start isn't restored."
+  }
+}

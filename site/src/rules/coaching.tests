@@ -1,0 +1,40 @@
+import ./notation { parse }
+import ./problem { pair, posed }
+
+fn mistake_in(problem: Problem, typed: Str) -> Mistake {
+  :wrong(mistake) = marking.mark(problem, typed) else panic("that isn't a wrong answer")
+  mistake
+}
+
+test "a hint points at the place in the cycle" {
+  problem = posed(:product(pair("(1 3 2)", "(2 4)")))
+  layer = Layer { name: "σ", sigma: parse("(1 3 2)") }
+  expect step_question(problem, layer, 3) == "Where does σ = (1 3 2) send 3?"
+  expect step_hint(problem, layer, 3) == "In (1 3 2), 3 is followed by 2."
+  expect step_hint(problem, layer, 2) == "2 is last in (1 3 2), so it wraps round to 1."
+  expect step_hint(problem, layer, 4) == "Nothing here moves 4, so it stays where it is."
+}
+
+test "the trace of a two-row table doesn't give away its cycles" {
+  layer = Layer { name: "σ", sigma: parse("(1 3 2)") }
+  problem = posed(:into_cycles(layer.sigma))
+  expect step_question(problem, layer, 3) == "Where does σ send 3?"
+  expect step_hint(problem, layer, 3) == "Find 3 in the top row: 2 is below it."
+}
+
+test "a diagnosis shows the sum that she did" {
+  problem = posed(:order(parse("(1 2)(3 4 5 6)")))
+  expect diagnosis(problem, mistake_in(problem, "6")).starts_with("That's 2 + 4. ")
+  expect diagnosis(problem, mistake_in(problem, "8")).starts_with("That's 2 × 4. ")
+}
+
+test "a diagram with fewer layers than repeats says why" {
+  sigma = parse("(1 2)(3 4 5)")
+  for (question, typed, note) in [
+    (problem.Question.power(sigma, -20), "e", "Every 6 repeats restore the start, so σ⁻²⁰ = σ⁻²."),
+    (:order(sigma), "20", "Whole laps of its cycle change nothing, so your 20 repeats come to 2."),
+  ] {
+    mistake = mistake_in(posed(question), typed)
+    expect setup(posed(question), mistake, journey.for_mistake(posed(question), mistake)) == note
+  }
+}

@@ -1,0 +1,113 @@
+// After a wrong answer, she walks one number through the string diagram, a layer at a time.
+import ../drill
+import ../rules/coaching
+import ../rules/journey { Journey }
+import ../rules/marking { Mistake }
+import ../rules/permutation { Point }
+import ../rules/problem { Problem }
+import ../rules/wording
+import ./diagram { Diagram, Lit }
+import ./homecomings { Homecomings }
+
+// A longer chart of repeats wouldn't fit.
+const longest_chart = 24
+
+pub view Trace(problem: Problem, mistake: Mistake) {
+  var walked: Size = 0
+  var wrong_pick: Point? = none
+  live trace = journey.for_mistake(problem, mistake)
+  live stops = @trace.stops()
+
+  fn pick(point: Point) {
+    next = @stops.get(@walked + 1) else return
+    @wrong_pick = if point == next { none } else { point }
+    if point == next { @walked += 1 }
+  }
+
+  <section
+    class="sheet wrong"
+    aria-label="Trace"
+    tabindex="-1"
+    autofocus
+    on.keydown={if event.key.to_int() is some(digit) and 1 <= digit <= problem.size { pick(digit) }}
+  >
+    <div>
+      if mistake.slip is not none { <p class="eyebrow">"Not quite. This looks like"</p> }
+      <h2 class="verdict">{mistake.slip?.title else "Not quite"}</h2>
+    </div>
+    <p class="diagnosis">{coaching.diagnosis(problem, mistake)}</p>
+    <p class="setup">
+      <strong>"Follow {@trace.start}. "</strong>
+      {coaching.setup(problem, mistake, @trace) else ""}
+    </p>
+    <Walk
+      problem={problem}
+      trace={@trace}
+      walked={@walked}
+      wrong_pick={@wrong_pick}
+      on.pick={pick(value)}
+    />
+    <div class="coach" role="status">
+      <p class="math route">{wording.route(@stops[..@walked + 1])}</p>
+      if @trace.layers.get(@walked) is some(layer) {
+        <p class="math step">{coaching.step_question(problem, layer, @stops[@walked])}</p>
+        if @wrong_pick is some(picked) {
+          <p class="hint">"Not {picked}. {coaching.step_hint(problem, layer, @stops[@walked])}"</p>
+        } else {
+          <p class="muted">"Pick it in the next column, or press its number."</p>
+        }
+      } else {
+        <p class="math conclusion">{coaching.conclusion(problem, mistake, @trace)}</p>
+      }
+    </div>
+    if @walked < @trace.layers.size {
+      <footer>
+        <button class="ghost small" on.click={@walked = @trace.layers.size}>
+          "Walk it for me"
+        </button>
+      </footer>
+    } else {
+      if mistake.answer is :count(count) and count <= longest_chart {
+        <Homecomings sigma={problem.target()} repeats={count}/>
+      }
+      <footer>
+        <button on.click={Window.focus("answer")}>"Correct my answer"</button>
+        <button class="primary" autofocus on.click={drill.next_problem()}>
+          "Try a fresh problem"
+        </button>
+      </footer>
+    }
+  </section>
+}
+
+// The diagram, with the next column's numbers as buttons.
+view Walk(problem: Problem, trace: Journey, walked: Size, wrong_pick: Point?, on.pick: Point) {
+  stops = trace.stops()
+  is_done = walked == trace.layers.size
+
+  <Diagram
+    layers={trace.layers}
+    size={problem.size}
+    direction={problem.direction}
+    lit={Lit { start: trace.start, layers_walked: walked }}
+    is_gray={true}
+  >
+    view bead(column, point) {
+      if column == walked + 1 {
+        <button
+          class="plain bead choice"
+          class.missed={wrong_pick == point}
+          aria-label="Go to {point}"
+          on.click={on.pick(point)}
+        >
+          "{point}"
+        </button>
+      } else if column <= walked and stops[column] == point {
+        <span class="bead filled point-{trace.start}" aria-hidden="true">"{point}"</span>
+      } else {
+        is_expected = is_done and column == walked and point == trace.expected
+        <span class="bead" class.expected={is_expected} aria-hidden="true">"{point}"</span>
+      }
+    }
+  </Diagram>
+}

@@ -1,0 +1,114 @@
+import test_tabs { BrowserTab, css }
+import ../student { answer, cycles_in, given, start, text_of, work_out }
+
+with test_tabs
+
+fn followed(tab: BrowserTab) -> Int { student.numbers_in(text_of(tab, ".setup strong"))[0] }
+
+fn sends(from: Int, to: Int) -> Text {
+  if from == to { "leaves {from} where it is" } else { "sends {from} to {to}" }
+}
+
+test "she walks a number through the factors, and sees her answer part from it" {
+  direction = each("right to left", "left to right")
+  other = if direction == "right to left" { "left to right" } else { "right to left" }
+  tab = start(direction: direction, level: "Standard")
+  (sigma, tau) = (given(tab), given(tab, at: 1))
+  (first, second) = if direction == "right to left" { (tau, sigma) } else { (sigma, tau) }
+  answer(tab, work_out(tab, direction: other))
+  from = followed(tab)
+  (middle, end) = (first[from - 1], second[first[from - 1] - 1])
+  hers = first[second[from - 1] - 1]
+
+  expect student.shuffle_from(text_of(tab, ".step").cut_text(" send").0) == first
+  tab.click("Go to {middle}")
+  expect text_of(tab, ".step").ends_with("send {middle}?") and tab.count(css(".lit")) == 1
+  tab.click("Go to {end}")
+  expect text_of(tab, ".route") == "{from} → {middle} → {end}"
+  expect text_of(tab, ".filled") == "{from}|{middle}|{end}"
+    and text_of(tab, ".expected") == "{hers}"
+  expect text_of(tab, ".conclusion")
+    == "So στ {sends(from, end)}, but your answer {sends(from, hers)}."
+  expect tab.is_focused("Try a fresh problem")
+}
+
+test "a wrong step gets a hint and goes nowhere, and the number keys work" {
+  tab = start()
+  answer(tab, work_out(tab, direction: "left to right"))
+  from = followed(tab)
+  middle = given(tab, at: 1)[from - 1]
+  tab.click("Go to {middle % 5 + 1}")
+  expect text_of(tab, ".hint").starts_with("Not {middle % 5 + 1}. ")
+    and text_of(tab, ".route") == "{from}"
+  tab.press("{middle}")
+  expect tab.count(css(".hint")) == 0
+  tab.press("9")
+  tab.press("{given(tab)[middle - 1]}")
+  tab.press("1")
+  expect text_of(tab, ".route") == "{from} → {middle} → {given(tab)[middle - 1]}"
+}
+
+test "a second wrong answer starts its own trace, and a right one ends the round" {
+  tab = start()
+  answer(tab, "e")
+  expect text_of(tab, ".verdict") == "Not quite"
+  tab.click("Walk it for me")
+  tab.click("Correct my answer")
+  expect tab.is_focused("Your answer")
+  answer(tab, work_out(tab, direction: "left to right"))
+  expect text_of(tab, ".verdict") == "Composing backward" and tab.count(css(".filled")) == 1
+  answer(tab, work_out(tab))
+  expect text_of(tab, ".verdict") == "Right"
+}
+
+test "added lengths are walked in full, and leave the number away from home" {
+  tab = start(topic: "Order", level: "Hard")
+  sigma = given(tab)
+  sum = cycles_in(sigma).sum(cycle => cycle.size)
+  answer(tab, "{sum}")
+  expect text_of(tab, ".verdict") == "Adding the lengths" and tab.count(css(".layer")) == sum
+  from = followed(tab)
+  var at = from
+  for _ in 0..sum {
+    at = sigma[at - 1]
+    tab.click("Go to {at}")
+  }
+
+  lap = cycles_in(sigma).first_where(cycle => cycle.has(from))?.size else 0
+  expect at != from and text_of(tab, "small.picked") == "{sum}"
+  expect text_of(tab, ".conclusion")
+    == "{from} is home every {lap} repeats. After your {sum}, it's at {at}, so the start isn't restored."
+}
+
+test "a multiple of the order is told that it isn't the first" {
+  tab = start(topic: "Order")
+  answer(tab, "{student.order(given(tab)) * 10}")
+  tab.click("Walk it for me")
+  expect text_of(tab, ".conclusion").ends_with("but a smaller count does too.")
+}
+
+test "a wrong inverse fails to bring its number back" {
+  tab = start(topic: "Inverses")
+  sigma = given(tab)
+  answer(tab, student.write(sigma))
+  expect text_of(tab, ".verdict") == "Going the wrong way round"
+    and text_of(tab, ".layer-name") == "σ|yours"
+  from = followed(tab)
+  tab.click("Walk it for me")
+  expect text_of(tab, ".conclusion")
+    == "An inverse has to bring {from} back, but with yours it ends at {sigma[sigma[from - 1] - 1]}."
+}
+
+test "swaps in the other direction are traced through her own swaps" {
+  tab = start(topic: "Factoring")
+  while not text_of(tab, ".instruction").contains("swaps") { tab.click("Skip") }
+  sigma = given(tab)
+  typed = student.swaps(sigma, direction: "left to right")
+  answer(tab, typed)
+  expect text_of(tab, ".verdict") == "Composing backward"
+  expect tab.texts(css(".layer-name")).reversed().join("") == typed
+  from = followed(tab)
+  tab.click("Walk it for me")
+  expect text_of(tab, ".conclusion")
+    == "Your product {sends(from, student.undo(sigma)[from - 1])}, but σ {sends(from, sigma[from - 1])}."
+}
