@@ -1,9 +1,11 @@
+import widgets/dialog
 import widgets/tabs
 import ./drill
 import ./rules/dealer { Level }
 import ./rules/direction { Direction }
 import ./rules/progress { Topic }
 import ./views/exercise { Exercise }
+import ./views/shortcuts { Shortcuts }
 
 view Page() {
   <header class="masthead">
@@ -18,6 +20,7 @@ view Page() {
       <Drill/>
     }
   </main>
+  <dialog.ConfirmDialog/>
 }
 
 view Drill() {
@@ -43,5 +46,6 @@ view Drill() {
     <div class="work">
       if drill.current is some(round) { <Exercise key={drill.rounds_dealt} round={round}/> }
     </div>
+    <Shortcuts record={drill.record}/>
   </tabs.Panel>
 }

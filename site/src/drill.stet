@@ -86,3 +86,8 @@ pub fn choose_level(chosen: Level) {
   @store.change(saved => saved.level = chosen)
   next_problem()
 }
+
+pub fn forget_progress() {
+  @store.change(saved => saved.progress = Progress {})
+  next_problem()
+}

@@ -4,6 +4,7 @@ import ../rules/marking
 import ../rules/round { Round }
 import ../rules/wording
 import ./question { Question }
+import ./shortcuts { TrapBanner }
 import ./solution { Solution }
 import ./trace { Trace }
 
@@ -24,6 +25,7 @@ pub view Exercise(round: Round) {
   }
 
   <section class="sheet" aria-label="Problem">
+    <TrapBanner round={round} record={drill.record}/>
     <Question problem={round.problem}/>
     <form class="answer" on.submit={check()}>
       <span class="math" aria-hidden="true">"{wording.unknown(round.problem)} ="</span>
