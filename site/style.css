@@ -25,6 +25,8 @@ main { display: grid; grid-template-columns: minmax(0, 1fr); gap: 1.1rem; paddin
 .masthead h1 { margin-inline-end: auto; font-size: clamp(1.3rem, 4vw, 1.75rem); font-weight: 600; }
 .masthead em { color: var(--primary-text); font-weight: 400; }
 
+.wide-dialog { width: min(100% - 2rem, 48rem); max-width: none; }
+
 .choices { display: flex; flex-wrap: wrap; align-items: center; justify-content: space-between; gap: 0.7rem; }
 .choices [role=tablist] { max-width: 100%; }
 

@@ -4,23 +4,49 @@ import ./drill
 import ./rules/dealer { Level }
 import ./rules/direction { Direction }
 import ./rules/progress { Topic }
+import ./views/diagram { DirectionArrow }
+import ./views/directions { Directions, Welcome }
 import ./views/exercise { Exercise }
 import ./views/shortcuts { Shortcuts }
 
 view Page() {
   <header class="masthead">
     <h1>"Composing Permutations " <em>"by Hand"</em></h1>
+    if drill.course_direction is some(direction) { <DirectionButton direction={direction}/> }
   </header>
   <main>
     if drill.course_direction is none {
-      for choice in Direction.all {
-        <button on.click={drill.choose_direction(choice)}>"Multiply {choice.label}"</button>
-      }
+      <Welcome on.choose={drill.choose_direction(value)}/>
     } else {
       <Drill/>
     }
   </main>
   <dialog.ConfirmDialog/>
+}
+
+view DirectionButton(direction: Direction) {
+  var is_choosing = false
+
+  <button aria-haspopup="dialog" on.click={@is_choosing = true}>
+    <DirectionArrow direction={direction}/>"Multiplying {direction.label}"
+  </button>
+  if @is_choosing {
+    <dialog.Dialog
+      class="wide-dialog"
+      aria-label="Your course's direction"
+      on.close={@is_choosing = false}
+    >
+      <h2>"Which way does your course multiply?"</h2>
+      <p class="muted">"If you change it, you'll get a new problem."</p>
+      <Directions
+        chosen={direction}
+        on.choose={
+          drill.choose_direction(value)
+          @is_choosing = false
+        }
+      />
+    </dialog.Dialog>
+  }
 }
 
 view Drill() {

@@ -34,11 +34,7 @@ pub view Diagram(
           <div class="layer-head">
             <span class="math layer-name">{layer.name}</span>
             <small>
-              <Icon
-                name={
-                  if direction == :right_to_left { icons.arrow_left } else { icons.arrow_right }
-                }
-              />
+              <DirectionArrow direction={direction}/>
               if layers.size > 1 { {ordinal(at + 1)} }
             </small>
           </div>
@@ -47,6 +43,10 @@ pub view Diagram(
       }
     }
   </div>
+}
+
+pub view DirectionArrow(direction: Direction) {
+  <Icon name={if direction == :right_to_left { icons.arrow_left } else { icons.arrow_right }}/>
 }
 
 // The strings of one layer. Each keeps the color of the number that it started from.
