@@ -19,7 +19,8 @@ h1, h2, h3, p { margin: 0; }
 h1, h2, h3 { font-family: var(--font-math); letter-spacing: 0; }
 
 .masthead, main { width: min(100% - 2rem, 70rem); margin-inline: auto; }
-main { display: grid; grid-template-columns: minmax(0, 1fr); gap: 1.1rem; padding: 0 0 4rem; }
+main { padding: 0 0 4rem; }
+.drill:not([hidden]) { display: grid; grid-template-columns: minmax(0, 1fr); gap: 1.1rem; }
 
 .masthead { display: flex; flex-wrap: wrap; align-items: center; gap: 0.6rem; padding-block: 1.3rem 1rem; }
 .masthead h1 { margin-inline-end: auto; font-size: clamp(1.3rem, 4vw, 1.75rem); font-weight: 600; }

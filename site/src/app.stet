@@ -8,17 +8,36 @@ import ./views/diagram { DirectionArrow }
 import ./views/directions { Directions, Welcome }
 import ./views/exercise { Exercise }
 import ./views/shortcuts { Shortcuts }
+import ./views/workbench { Workbench }
+
+table Screen | label: Str {
+  drill      | "Drill"
+  workbench  | "Workbench"
+}
 
 view Page() {
+  var screen = Screen.drill
+
   <header class="masthead">
     <h1>"Composing Permutations " <em>"by Hand"</em></h1>
-    if drill.course_direction is some(direction) { <DirectionButton direction={direction}/> }
+    if drill.course_direction is some(direction) {
+      <nav class="segmented">
+        for choice in Screen.all {
+          <button aria-pressed={choice == @screen} on.click={@screen = choice}>
+            {choice.label}
+          </button>
+        }
+      </nav>
+      <DirectionButton direction={direction}/>
+    }
   </header>
   <main>
-    if drill.course_direction is none {
-      <Welcome on.choose={drill.choose_direction(value)}/>
+    if drill.course_direction is some(direction) {
+      // The drill is only hidden, so that it keeps a half-written answer or a half-walked trace.
+      <div class="drill" hidden={@screen != :drill}><Drill/></div>
+      if @screen == :workbench { <Workbench direction={direction}/> }
     } else {
-      <Drill/>
+      <Welcome on.choose={drill.choose_direction(value)}/>
     }
   </main>
   <dialog.ConfirmDialog/>

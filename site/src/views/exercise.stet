@@ -1,21 +1,47 @@
 // One round of the drill: the question, her answer, and what comes of it.
 import ../drill
 import ../rules/marking
+import ../rules/problem { Problem }
 import ../rules/round { Round }
+import ../rules/typing
 import ../rules/wording
+import ./keypad { Keypad }
 import ./question { Question }
+import ./rings { Rings }
 import ./shortcuts { TrapBanner }
 import ./solution { Solution }
 import ./trace { Trace }
 
+// This is room for twenty swaps, where eight are always enough.
+const longest_answer = 100
+
 pub view Exercise(round: Round) {
+  <section class="sheet" aria-label="Problem">
+    <TrapBanner round={round} record={drill.record}/>
+    <Question problem={round.problem}/>
+    <AnswerForm problem={round.problem} is_over={round.is_over()}/>
+    if not round.is_over() {
+      <footer>
+        <button class="ghost small" on.click={drill.show_solution()}>"Show the solution"</button>
+        <button class="ghost small" on.click={drill.next_problem()}>"Skip"</button>
+      </footer>
+    }
+  </section>
+  match round.stage {
+    :untried => {}
+    :mistaken(mistake) => <Trace key={round.wrong_tries} problem={round.problem} mistake={mistake}/>
+    :solved | :shown => <Solution round={round}/>
+  }
+}
+
+view AnswerForm(problem: Problem, is_over: Bool) {
   var typed = ""
 
   // Why what's typed couldn't be marked.
   var advice: Text? = none
 
   fn check() {
-    mark = marking.mark(round.problem, @typed) catch unreadable {
+    mark = marking.mark(problem, @typed) catch unreadable {
       @advice = unreadable.advice()
       return
     }
@@ -24,38 +50,38 @@ pub view Exercise(round: Round) {
     drill.answer(mark)
   }
 
-  <section class="sheet" aria-label="Problem">
-    <TrapBanner round={round} record={drill.record}/>
-    <Question problem={round.problem}/>
-    <form class="answer" on.submit={check()}>
-      <span class="math" aria-hidden="true">"{wording.unknown(round.problem)} ="</span>
-      <input
-        id="answer"
-        class="math"
-        aria-label="Your answer"
-        aria-describedby="advice"
-        autocomplete="off"
-        autocapitalize="off"
-        spellcheck="false"
-        maxlength="100"
-        autofocus
-        disabled={round.is_over()}
-        value={edit @typed}
-        on.input={@advice = none}
-      />
-      <button class="primary" disabled={round.is_over()}>"Check"</button>
-    </form>
-    <p id="advice" class="advice" role="status">{@advice else ""}</p>
-    if not round.is_over() {
-      <div class="row">
-        <button class="ghost small" on.click={drill.show_solution()}>"Show the solution"</button>
-        <button class="ghost small" on.click={drill.next_problem()}>"Skip"</button>
-      </div>
-    }
-  </section>
-  match round.stage {
-    :untried => {}
-    :mistaken(mistake) => <Trace key={round.wrong_tries} problem={round.problem} mistake={mistake}/>
-    :solved | :shown => <Solution round={round}/>
+  fn press(key: typing.Key) {
+    @typed = typing.press(@typed, key).first_chars(longest_answer)
+    @advice = none
+  }
+
+  is_count = problem.form().asks_for_count()
+
+  <form class="answer" on.submit={check()}>
+    <span class="math" aria-hidden="true">"{wording.unknown(problem)} ="</span>
+    <input
+      id="answer"
+      class="math"
+      aria-label="Your answer"
+      aria-describedby="advice"
+      inputmode={if is_count { "numeric" } else { "none" }}
+      autocomplete="off"
+      spellcheck="false"
+      maxlength={longest_answer}
+      autofocus
+      disabled={is_over}
+      value={edit @typed}
+      on.input={@advice = none}
+    />
+    if not is_over { <button class="primary">"Check"</button> }
+  </form>
+  <p id="advice" class="advice" role="status">
+    if not is_over { {@advice else ""} }
+  </p>
+  if not is_count and not is_over {
+    <div class="writing">
+      <Keypad size={problem.size} on.press={press(value)}/>
+      <div class="draft"><Rings written={typing.cycles_so_far(@typed, problem.size)}/></div>
+    </div>
   }
 }

@@ -1,8 +1,10 @@
 // What a problem gives, and asks.
+import ../rules/cycles
 import ../rules/notation
 import ../rules/permutation { Permutation, Point }
 import ../rules/problem { Problem }
 import ../rules/wording
+import ./rings { Rings }
 
 pub view Question(problem: Problem) {
   <h2 class="instruction">{wording.instruction(problem)}</h2>
@@ -21,6 +23,7 @@ pub view Question(problem: Problem) {
 view Given(name: Str, sigma: Permutation) {
   <div class="given">
     <p class="math">"{name} = {notation.write(sigma)}"</p>
+    <Rings written={cycles.cycles_of(sigma)}/>
   </div>
 }
 

@@ -1,0 +1,6 @@
+.keypad { display: flex; flex-wrap: wrap; gap: 0.4rem 1rem; }
+.keypad div { display: flex; flex-wrap: wrap; gap: 0.4rem; }
+
+button { width: 2.6rem; height: 2.6rem; padding: 0; font-size: 1.25rem; touch-action: manipulation; }
+.number-key { background: color-mix(in srgb, var(--point) 10%, transparent); color: var(--point); font-weight: 600; }
+.number-key:hover { background: color-mix(in srgb, var(--point) 20%, transparent); }

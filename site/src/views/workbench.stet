@@ -1,0 +1,97 @@
+// A place to multiply any cycles, such as those from her homework.
+import ../rules/cycles { Cycle }
+import ../rules/direction { Direction }
+import ../rules/journey
+import ../rules/notation
+import ../rules/permutation { Permutation, Point, last_point }
+import ./explorer { Explorer }
+import ./rings { Rings }
+
+type Reading = cycles(List<Cycle>) | advice(Text)
+
+// This is kept while she's back at the drill.
+var typed = "(1 3 2)(2 4 5)(5 6)(1 4)"
+live reading = read_product(@typed)
+
+fn read_product(text: Str) -> Reading {
+  if text.is_blank() { return :advice("Write some cycles, such as (1 2)(2 3).") }
+  written = notation.read_cycles(text, last_point) catch problem {
+    return :advice(problem.advice())
+  }
+
+  :cycles(written)
+}
+
+pub view Workbench(direction: Direction) {
+  <div class="workbench">
+    <section class="sheet">
+      <h2>"Multiply any cycles of the numbers 1 to {last_point}."</h2>
+      <div class="entry">
+        <span class="math" aria-hidden="true">"σ ="</span>
+        <input
+          class="math"
+          aria-label="Cycles to multiply"
+          autocomplete="off"
+          spellcheck="false"
+          maxlength="100"
+          value={edit @typed}
+        />
+      </div>
+      match @reading {
+        :cycles(written) => {
+          <Explorer
+            key={@typed}
+            layers={journey.layers_of_cycles(written, direction)}
+            size={highest_point(written)}
+            direction={direction}
+          />
+        }
+        :advice(advice) => <p class="muted" role="status">{advice}</p>
+      }
+    </section>
+    if @reading is :cycles(written) { <Facts written={written} direction={direction}/> }
+  </div>
+}
+
+fn highest_point(written: [Cycle]) -> Point { written.flat_map(cycle => cycle.points).max() else 1 }
+
+view Facts(written: List<Cycle>, direction: Direction) {
+  sigma = cycles.product(written, direction)
+  other_way = cycles.product(written, direction.opposite())
+  swaps = cycles.swaps_of(sigma, direction)
+  parity = if swaps.size % 2 == 0 { "even" } else { "odd" }
+
+  <section class="sheet" aria-label="About σ">
+    <dl>
+      <div>
+        <dt>"As disjoint cycles"</dt>
+        <dd class="math">{notation.write(sigma)}</dd>
+        <dd><Rings written={cycles.cycles_of(sigma)}/></dd>
+      </div>
+      <Fact name="Inverse" value={notation.write(sigma.inverse())}/>
+      <Fact name="Order" value="{sigma.order()}"/>
+      <Fact name="As swaps, an {parity} number" value={notation.write_cycles(swaps)}/>
+      <Fact
+        name="If you multiplied {direction.opposite().label}"
+        value={if other_way == sigma { "the same" } else { notation.write(other_way) }}
+      />
+    </dl>
+    <Powers sigma={sigma}/>
+  </section>
+}
+
+view Fact(name: Str, value: Str) {
+  <div><dt>{name}</dt><dd class="math">{value}</dd></div>
+}
+
+// The slider reaches the highest order that nine numbers allow.
+view Powers(sigma: Permutation) {
+  var exponent = 2
+
+  <div class="powers">
+    <label>"Power" <input type="range" min="-20" max="20" value={edit @exponent}/></label>
+    <p class="math power">
+      "σ{notation.superscript(@exponent)} = {notation.write(sigma.power(@exponent))}"
+    </p>
+  </div>
+}

@@ -1,0 +1,44 @@
+import test_tabs { css }
+import ../student { start, text_of }
+
+with test_tabs
+
+test "the workbench multiplies in the course's direction, and follows a change" {
+  tab = start()
+  tab.click("Workbench")
+  tab.type("Cycles to multiply", "(1 2)(2 3)(5 6)")
+  expect tab.texts(css("dd.math"))
+    == ["(1 2 3)(5 6)", "(1 3 2)(5 6)", "6", "(1 3)(1 2)(5 6)", "(1 3 2)(5 6)"]
+  expect tab.is_visible("As swaps, an odd number") and text_of(tab, ".power") == "σ² = (1 3 2)"
+  tab.click("Follow 3")
+  expect text_of(tab, ".route") == "3 → 3 → 2 → 1"
+
+  tab.click("Multiplying right to left")
+  tab.click("Multiply left to right")
+  expect tab.texts(css("dd.math"))
+    == ["(1 3 2)(5 6)", "(1 2 3)(5 6)", "6", "(1 3)(1 2)(5 6)", "(1 2 3)(5 6)"]
+  expect text_of(tab, ".route") == "3 → 3 → 2 → 2"
+  tab.type("Power", "-1")
+  expect text_of(tab, ".power") == "σ⁻¹ = (1 2 3)(5 6)"
+}
+
+test "the identity, nothing and nonsense each get something sensible" {
+  tab = start()
+  tab.click("Workbench")
+  tab.type("Cycles to multiply", "e")
+  expect tab.texts(css("dd.math")) == ["e", "e", "1", "e", "the same"]
+  expect tab.is_visible("As swaps, an even number")
+  tab.type("Cycles to multiply", "")
+  expect tab.is_visible("Write some cycles, such as (1 2)(2 3).")
+  tab.type("Cycles to multiply", "(1 2")
+  expect tab.is_visible("A cycle is missing its closing parenthesis.") and tab.count(css("dd")) == 0
+}
+
+test "a visit to the workbench keeps a half-written answer" {
+  tab = start()
+  tab.type("Your answer", "(1 2")
+  tab.click("Workbench")
+  expect not tab.is_visible("Check")
+  tab.click("Drill")
+  expect tab.is_visible("Check") and tab.value("Your answer") == "(1 2"
+}
