@@ -27,6 +27,7 @@ main { padding: 0 0 4rem; }
 .masthead em { color: var(--primary-text); font-weight: 400; }
 
 .wide-dialog { width: min(100% - 2rem, 48rem); max-width: none; }
+.wide-dialog > p { margin-bottom: 1rem; }
 
 .choices { display: flex; flex-wrap: wrap; align-items: center; justify-content: space-between; gap: 0.7rem; }
 .choices [role=tablist] { max-width: 100%; }

@@ -1,10 +1,10 @@
+import icons { Icon }
 import widgets/dialog
 import widgets/tabs
 import ./drill
 import ./rules/dealer { Level }
 import ./rules/direction { Direction }
 import ./rules/progress { Topic }
-import ./views/diagram { DirectionArrow }
 import ./views/directions { Directions, Welcome }
 import ./views/exercise { Exercise }
 import ./views/shortcuts { Shortcuts }
@@ -47,7 +47,7 @@ view DirectionButton(direction: Direction) {
   var is_choosing = false
 
   <button aria-haspopup="dialog" on.click={@is_choosing = true}>
-    <DirectionArrow direction={direction}/>"Multiplying {direction.label}"
+    <Icon name={icons.arrow_left_right}/>"Multiplying {direction.label}"
   </button>
   if @is_choosing {
     <dialog.Dialog

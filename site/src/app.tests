@@ -59,3 +59,36 @@ test "the direction, topic and level are still there after a reload" {
   answer(tab, work_out(tab, direction: "left to right"))
   expect text_of(tab, ".verdict") == "Right"
 }
+
+test "the arrow keys go along the topics, and keep the focus there" {
+  tab = start()
+  tab.focus("Products")
+  tab.press("right")
+  tab.press("right")
+  expect tab.is_focused("Powers") and text_of(tab, "[aria-selected=true]") == "Powers"
+}
+
+test "every screen fits a phone" {
+  set_time_limit(120s)
+  tab = open_tab("/")
+  tab.resize(360, 740)
+  expect not tab.overflows_horizontally(css("html"))
+  for step in ["Multiply right to left", "Hard"] { tab.click(step) }
+  for topic in Topic.all {
+    tab.click(topic.label)
+    answer(tab, if text_of(tab, ".instruction").starts_with("How many") { "23" } else { "(1 9)" })
+    expect not tab.overflows_horizontally(css("html"))
+    tab.click("Show the solution")
+    expect not tab.overflows_horizontally(css("html"))
+  }
+
+  tab.click("Workbench")
+  expect not tab.overflows_horizontally(css("html"))
+}
+
+test "random clicking and typing breaks nothing" {
+  set_time_limit(120s)
+  tab = start(topic: "Mixed")
+  answer(tab, "(1 2)")
+  tab.run_random_steps(150)
+}

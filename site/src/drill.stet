@@ -37,12 +37,18 @@ var recent: List<Question> = []
 // This deals the first problem. It also deals a new one when the direction changes, even in another
 // tab, so that nothing on the page is left in the old direction.
 task follow_direction {
+  run while @course_direction is not none
   restart on @course_direction
 
   next_problem()
 }
 
 pub fn next_problem() {
+  deal()
+  Window.focus("answer")
+}
+
+fn deal() {
   direction = @course_direction else return
   forms = @topic.forms(@level)
   due = @record.due(@topic)
@@ -77,7 +83,9 @@ pub fn choose_topic(chosen: Topic) {
   if chosen == @topic { return }
   @topic = chosen
   @store.change(saved => saved.topic = chosen)
-  next_problem()
+
+  // The focus stays where it is, since she may be going along the topics with the arrow keys.
+  deal()
 }
 
 pub fn choose_level(chosen: Level) {

@@ -7,6 +7,10 @@ import ./permutation { Point }
 import ./problem { Form, Problem }
 import ./wording
 
+pub fn her_answer(mistake: Mistake) -> Text {
+  if mistake.answer is :count(count) { "{count}" } else { notation.write_cycles(mistake.written) }
+}
+
 pub fn diagnosis(problem: Problem, mistake: Mistake) -> Text {
   slip = mistake.slip
     else return "That isn't a shortcut that this page knows, but one number will show where it goes astray."

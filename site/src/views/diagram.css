@@ -23,7 +23,7 @@
 .strings svg { position: absolute; inset: 0; width: 100%; height: 100%; overflow: visible; }
 path { fill: none; stroke: var(--point); stroke-width: 2.5; vector-effect: non-scaling-stroke; transition: opacity 0.2s; }
 .has-lit path { opacity: 0.3; }
-.gray path { stroke: var(--muted-foreground); stroke-width: 1.5; }
+.gray path { stroke: var(--foreground); stroke-width: 1.5; }
 .has-lit .lit path { opacity: 1; stroke: var(--point); stroke-width: 5; }
 
 @media (prefers-reduced-motion: no-preference) {

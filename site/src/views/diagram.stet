@@ -45,7 +45,7 @@ pub view Diagram(
   </div>
 }
 
-pub view DirectionArrow(direction: Direction) {
+view DirectionArrow(direction: Direction) {
   <Icon name={if direction == :right_to_left { icons.arrow_left } else { icons.arrow_right }}/>
 }
 

@@ -6,5 +6,6 @@ h2 { margin-top: 0.6rem; font-size: clamp(1.45rem, 4vw, 2rem); text-wrap: balanc
 .example { font-size: 1.7rem; font-weight: 400; font-variant-numeric: lining-nums; }
 .example strong { color: var(--primary-text); }
 .muted { font-size: 0.875rem; }
+.sheet { grid-template-rows: auto auto 1fr auto; }
 .sheet.chosen { border-color: var(--primary-text); }
 button { align-self: end; height: 2.8rem; }

@@ -68,7 +68,6 @@ view AnswerForm(problem: Problem, is_over: Bool) {
       autocomplete="off"
       spellcheck="false"
       maxlength={longest_answer}
-      autofocus
       disabled={is_over}
       value={edit @typed}
       on.input={@advice = none}

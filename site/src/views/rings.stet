@@ -3,7 +3,6 @@ import math
 import ../rules/cycles { Cycle }
 import ../rules/notation
 
-const full_turn = 2.0 * math.pi
 const bead_radius = 12.0
 
 // An arrow stops this far from the middle of a bead, measured along the ring.
@@ -17,13 +16,13 @@ pub view Rings(written: List<Cycle>) {
 
 view Ring(cycle: Cycle) {
   count = F64(cycle.points.size)
-  radius = max(21.0, 7.0 * count)
+  radius = max(25.0, 7.5 * count)
   reach = radius + bead_radius + 2.0
-  step = full_turn / count
+  step = math.tau / count
 
   <svg
     viewBox="{-reach} {-reach} {2.0 * reach} {2.0 * reach}"
-    width={2.0 * reach}
+    width={2.2 * reach}
     role="img"
     aria-label="The ring {notation.write_cycle(cycle)}"
   >
@@ -48,7 +47,7 @@ view Arrow(radius: F64, from: F64, to: F64) {
   (start, tip) = (on_ring(radius, from), on_ring(radius, to))
   barb_angle = to - 5.0 / radius
   (outer, inner) = (on_ring(radius + 3.5, barb_angle), on_ring(radius - 3.5, barb_angle))
-  is_long = if to - from > full_turn / 2.0 { 1 } else { 0 }
+  is_long = if to - from > math.pi { 1 } else { 0 }
 
   <path class="arc" d="M {start.0} {start.1} A {radius} {radius} 0 {is_long} 1 {tip.0} {tip.1}"/>
   <path d="M {outer.0} {outer.1} L {tip.0} {tip.1} L {inner.0} {inner.1}"/>
@@ -60,5 +59,5 @@ fn on_ring(radius: F64, angle: F64) -> (F64, F64) {
 }
 
 test "a quarter turn from the top is on the right" {
-  expect on_ring(10.0, 0.0) == (0.0, -10.0) and on_ring(10.0, full_turn / 4.0) == (10.0, 0.0)
+  expect on_ring(10.0, 0.0) == (0.0, -10.0) and on_ring(10.0, math.tau / 4.0) == (10.0, 0.0)
 }

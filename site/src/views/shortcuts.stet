@@ -23,7 +23,7 @@ pub view Shortcuts(record: Progress) {
 
   <aside class="sheet" aria-label="Your progress">
     <div>
-      <h2>"Shortcuts"</h2>
+      <h2>"Tempting shortcuts"</h2>
       <p class="muted">
         "Take one, and you'll get problems that it fails on, until you've solved {problems_to_clear} at the first try."
       </p>

@@ -1,11 +1,14 @@
+section { scroll-margin: 1rem; }
 section:focus-visible { outline: none; }
-.setup { padding-top: 0.9rem; border-top: 1px solid var(--rule); }
 
-.choice { --point: var(--primary-text); box-shadow: 0 0 0 3px color-mix(in srgb, var(--point) 14%, transparent); }
+.choice { scroll-margin-inline: 1.5rem; --point: var(--primary-text); box-shadow: 0 0 0 3px color-mix(in srgb, var(--point) 14%, transparent); }
 .missed { --point: var(--wrong); text-decoration: line-through; }
 .expected { --point: var(--wrong); border-style: dashed; }
 
-.coach { display: grid; gap: 0.15rem; text-align: center; }
+/* Its height is steady, so that the beads don't move under the pointer from one step to the next. */
+.coach { display: grid; align-content: start; gap: 0.15rem; min-height: 6rem; padding-top: 0.9rem; border-top: 1px solid var(--rule); text-align: center; }
+.hers { font-size: 1.45rem; line-height: 1.2; }
+.legend { display: block; }
 .step, .conclusion { font-size: 1.25rem; text-wrap: balance; }
 .hint { color: var(--wrong); }
 .coach .muted, .hint { font-size: 0.9rem; }

@@ -22,44 +22,56 @@ pub view Trace(problem: Problem, mistake: Mistake) {
     next = @stops.get(@walked + 1) else return
     @wrong_pick = if point == next { none } else { point }
     if point == next { @walked += 1 }
+
+    // On a phone, a long diagram scrolls sideways.
+    Window.scroll_into_view("next-column")
   }
 
+  task come_into_view { Window.scroll_into_view("trace") }
+
   <section
+    id="trace"
     class="sheet wrong"
     aria-label="Trace"
     tabindex="-1"
     autofocus
     on.keydown={if event.key.to_int() is some(digit) and 1 <= digit <= problem.size { pick(digit) }}
   >
-    <div>
-      if mistake.slip is not none { <p class="eyebrow">"Not quite. This looks like"</p> }
-      <h2 class="verdict">{mistake.slip?.title else "Not quite"}</h2>
-    </div>
+    <header>
+      <div>
+        if mistake.slip is not none { <p class="eyebrow">"Not quite. This looks like"</p> }
+        <h2 class="verdict">{mistake.slip?.title else "Not quite"}</h2>
+      </div>
+      <div>
+        <p class="eyebrow">"You wrote"</p>
+        <p class="math hers">{coaching.her_answer(mistake)}</p>
+      </div>
+    </header>
     <p class="diagnosis">{coaching.diagnosis(problem, mistake)}</p>
-    <p class="setup">
-      <strong>"Follow {@trace.start}. "</strong>
-      {coaching.setup(problem, mistake, @trace) else ""}
-    </p>
-    <Walk
+    <Coach
       problem={problem}
+      mistake={mistake}
       trace={@trace}
       walked={@walked}
       wrong_pick={@wrong_pick}
-      on.pick={pick(value)}
     />
-    <div class="coach" role="status">
-      <p class="math route">{wording.route(@stops[..@walked + 1])}</p>
-      if @trace.layers.get(@walked) is some(layer) {
-        <p class="math step">{coaching.step_question(problem, layer, @stops[@walked])}</p>
-        if @wrong_pick is some(picked) {
-          <p class="hint">"Not {picked}. {coaching.step_hint(problem, layer, @stops[@walked])}"</p>
-        } else {
-          <p class="muted">"Pick it in the next column, or press its number."</p>
+    <figure>
+      <Walk
+        problem={problem}
+        trace={@trace}
+        walked={@walked}
+        wrong_pick={@wrong_pick}
+        on.pick={pick(value)}
+      />
+      <figcaption>
+        <span class="math route">{wording.route(@stops[..@walked + 1])}</span>
+        if @walked == @trace.layers.size and @trace.end() != @trace.expected {
+          <span class="legend">
+            "For your answer to be right, {@trace.start} had to end in the dashed ring."
+          </span>
         }
-      } else {
-        <p class="math conclusion">{coaching.conclusion(problem, mistake, @trace)}</p>
-      }
-    </div>
+      </figcaption>
+    </figure>
     if @walked < @trace.layers.size {
       <footer>
         <button class="ghost small" on.click={@walked = @trace.layers.size}>
@@ -80,6 +92,28 @@ pub view Trace(problem: Problem, mistake: Mistake) {
   </section>
 }
 
+// Asks for the next step, or says what the journey has shown.
+view Coach(problem: Problem, mistake: Mistake, trace: Journey, walked: Size, wrong_pick: Point?) {
+  from = trace.stops()[walked]
+
+  <div class="coach" role="status">
+    <p class="setup">
+      <strong>"Follow {trace.start} along its string. "</strong>
+      {coaching.setup(problem, mistake, trace) else ""}
+    </p>
+    if trace.layers.get(walked) is some(layer) {
+      <p class="math step">{coaching.step_question(problem, layer, from)}</p>
+      if wrong_pick is some(picked) {
+        <p class="hint">"Not {picked}. {coaching.step_hint(problem, layer, from)}"</p>
+      } else {
+        <p class="muted">"Pick it in the next column, or press its number."</p>
+      }
+    } else {
+      <p class="math conclusion">{coaching.conclusion(problem, mistake, trace)}</p>
+    }
+  </div>
+}
+
 // The diagram, with the next column's numbers as buttons.
 view Walk(problem: Problem, trace: Journey, walked: Size, wrong_pick: Point?, on.pick: Point) {
   stops = trace.stops()
@@ -95,6 +129,7 @@ view Walk(problem: Problem, trace: Journey, walked: Size, wrong_pick: Point?, on
     view bead(column, point) {
       if column == walked + 1 {
         <button
+          id={if point == stops[walked] { "next-column" }}
           class="plain bead choice"
           class.missed={wrong_pick == point}
           aria-label="Go to {point}"

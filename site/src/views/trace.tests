@@ -16,6 +16,7 @@ test "she walks a number through the factors, and sees her answer part from it" 
   (sigma, tau) = (given(tab), given(tab, at: 1))
   (first, second) = if direction == "right to left" { (tau, sigma) } else { (sigma, tau) }
   answer(tab, work_out(tab, direction: other))
+  expect text_of(tab, ".hers") == work_out(tab, direction: other)
   from = followed(tab)
   (middle, end) = (first[from - 1], second[first[from - 1] - 1])
   hers = first[second[from - 1] - 1]
