@@ -93,3 +93,10 @@ button.bead:hover { scale: 1.12; }
 figure { display: grid; grid-template-columns: minmax(0, 1fr); gap: 0.4rem; margin: 0; }
 figcaption { min-height: 1.9rem; margin: 0; color: var(--muted-foreground); font-size: 0.875rem; text-align: center; }
 .route { color: var(--foreground); font-size: 1.25rem; }
+
+@media (max-width: 34rem) {
+  .masthead h1 { width: 100%; }
+  .masthead nav { margin-inline-end: auto; }
+  .choices [role=tablist] { justify-content: space-between; gap: 0.5rem; width: 100%; }
+  .choices [role=tab] { font-size: 0.875rem; }
+}

@@ -47,7 +47,8 @@ view DirectionButton(direction: Direction) {
   var is_choosing = false
 
   <button aria-haspopup="dialog" on.click={@is_choosing = true}>
-    <Icon name={icons.arrow_left_right}/>"Multiplying {direction.label}"
+    <Icon name={icons.arrow_left_right}/>
+    <span><span class="wide-only">"Multiplying "</span>{direction.label}</span>
   </button>
   if @is_choosing {
     <dialog.Dialog

@@ -73,13 +73,14 @@ pub fn setup(problem: Problem, mistake: Mistake, trace: Journey) -> Text? {
   }
 }
 
-pub fn step_question(problem: Problem, layer: Layer, from: Point) -> Text {
+// A layer's name, with its cycles where they'd help her to take the next step.
+pub fn layer_in_full(problem: Problem, layer: Layer) -> Text {
   written = notation.write(layer.sigma)
+  is_named_by_cycles = layer.name.starts_with("(") or layer.name == written
 
   // Writing out σ's cycles would answer the question that asks for them.
-  is_named_only =
-    layer.name.starts_with("(") or layer.name == written or problem.form() == :into_cycles
-  "Where does {if is_named_only { layer.name } else { "{layer.name} = {written}" }} send {from}?"
+  if is_named_by_cycles or problem.form() == :into_cycles { return layer.name }
+  "{layer.name} = {written}"
 }
 
 pub fn step_hint(problem: Problem, layer: Layer, from: Point) -> Text {

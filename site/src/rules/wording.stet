@@ -22,8 +22,8 @@ pub fn instruction(problem: Problem) -> Text {
   match problem.form() {
     :product | :inverse | :inverse_of_product | :power =>
       "Write {unknown(problem)} as disjoint cycles."
-    :order => "How many repeats of σ first restore the start?"
-    :order_of_product => "How many repeats of στ first restore the start?"
+    :order => "How many repeats of σ does it take to restore the start?"
+    :order_of_product => "How many repeats of στ does it take to restore the start?"
     :into_cycles => "Factor σ into disjoint cycles."
     :into_swaps => "Factor σ into swaps, which are cycles of two."
   }

@@ -2,10 +2,12 @@
   --row: 2.5rem;
   display: flex;
   align-items: end;
-  justify-content: safe center;
   padding: 0.2rem 0.5rem 0.4rem;
   overflow-x: auto;
 }
+
+/* Margins center it, since `justify-content` would push one end of a wide diagram out of reach. */
+.diagram::before, .diagram::after { content: ""; margin: auto; }
 
 /* The markup is in acting order. Mirroring it also starts a wide diagram scrolled to its start. */
 .right_to_left { flex-direction: row-reverse; }
@@ -14,8 +16,8 @@
 .beads { flex: none; z-index: 1; }
 .slot { display: grid; place-items: center; height: var(--row); }
 
-.layer { flex: 0 1 14rem; min-width: 2.6rem; }
-.layer-head { display: grid; justify-items: center; justify-content: center; line-height: 1.25; white-space: nowrap; }
+.layer { flex: 0 1 14rem; min-width: min-content; }
+.layer-head { min-width: 4.2rem; margin-inline: -0.8rem; display: grid; justify-items: center; justify-content: center; line-height: 1.25; white-space: nowrap; }
 .layer-name { font-size: 1.25rem; }
 .layer-head small { display: flex; align-items: center; gap: 0.15rem; color: var(--muted-foreground); font-size: 0.75rem; }
 

@@ -57,7 +57,7 @@ view AnswerForm(problem: Problem, is_over: Bool) {
 
   is_count = problem.form().asks_for_count()
 
-  <form class="answer" on.submit={check()}>
+  <form class="answer" hidden={is_over and @typed.is_blank()} on.submit={check()}>
     <span class="math" aria-hidden="true">"{wording.unknown(problem)} ="</span>
     <input
       id="answer"

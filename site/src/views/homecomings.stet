@@ -5,8 +5,15 @@ import ../rules/permutation { Permutation }
 
 // The chart runs up to `repeats`, and picks out that column.
 pub view Homecomings(sigma: Permutation, repeats: Int) {
+  longest = cycles.lengths_of(sigma).max() else 1
+
   <figure>
-    <div class="chart" role="img" aria-label="The repeats at which each cycle is home">
+    <div
+      class="chart"
+      style.--label-width="{longest + 2}rem"
+      role="img"
+      aria-label="The repeats at which each cycle is home"
+    >
       <div class="lane">
         <small class="label">"repeats"</small>
         for count in 1..=repeats {

@@ -12,12 +12,14 @@ pub view Solution(round: Round) {
   <section class="sheet" class.right={round.stage is :solved} aria-label="Solution">
     <header>
       <div>
-        <h2 class="verdict">
+        <h2 id="verdict" class="verdict">
           if round.stage is :solved { "Right" } else { "The solution" }
         </h2>
         <p class="math result">"{wording.unknown(problem)} = {wording.solution(problem)}"</p>
       </div>
-      <button class="primary" autofocus on.click={drill.next_problem()}>"Next problem"</button>
+      <button class="primary" aria-describedby="verdict" autofocus on.click={drill.next_problem()}>
+        "Next problem"
+      </button>
     </header>
     <p class="method">{wording.method(problem)}</p>
     if not problem.form().asks_for_count() or problem.pair() is not none {

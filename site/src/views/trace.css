@@ -1,7 +1,8 @@
 section { scroll-margin: 1rem; }
 section:focus-visible { outline: none; }
 
-.choice { scroll-margin-inline: 1.5rem; --point: var(--primary-text); box-shadow: 0 0 0 3px color-mix(in srgb, var(--point) 14%, transparent); }
+.filled { scroll-margin-inline: 6rem; }
+.choice { --point: var(--primary-text); box-shadow: 0 0 0 3px color-mix(in srgb, var(--point) 14%, transparent); }
 .missed { --point: var(--wrong); text-decoration: line-through; }
 .expected { --point: var(--wrong); border-style: dashed; }
 
@@ -10,6 +11,8 @@ section:focus-visible { outline: none; }
 .hers { font-size: 1.45rem; line-height: 1.2; }
 .legend { display: block; }
 .step, .conclusion { font-size: 1.25rem; text-wrap: balance; }
+.step span { white-space: nowrap; }
+.onward { font-size: 1.25rem; }
 .hint { color: var(--wrong); }
 .coach .muted, .hint { font-size: 0.9rem; }
 

@@ -20,11 +20,15 @@ pub view Trace(problem: Problem, mistake: Mistake) {
 
   fn pick(point: Point) {
     next = @stops.get(@walked + 1) else return
-    @wrong_pick = if point == next { none } else { point }
-    if point == next { @walked += 1 }
+    if point == next { walk_to(@walked + 1) } else { @wrong_pick = point }
+  }
+
+  fn walk_to(column: Size) {
+    @walked = column
+    @wrong_pick = none
 
     // On a phone, a long diagram scrolls sideways.
-    Window.scroll_into_view("next-column")
+    Window.scroll_into_view("traveler")
   }
 
   task come_into_view { Window.scroll_into_view("trace") }
@@ -65,6 +69,7 @@ pub view Trace(problem: Problem, mistake: Mistake) {
       />
       <figcaption>
         <span class="math route">{wording.route(@stops[..@walked + 1])}</span>
+        if @walked < @trace.layers.size { <span class="math onward">" → ?"</span> }
         if @walked == @trace.layers.size and @trace.end() != @trace.expected {
           <span class="legend">
             "For your answer to be right, {@trace.start} had to end in the dashed ring."
@@ -74,9 +79,7 @@ pub view Trace(problem: Problem, mistake: Mistake) {
     </figure>
     if @walked < @trace.layers.size {
       <footer>
-        <button class="ghost small" on.click={@walked = @trace.layers.size}>
-          "Walk it for me"
-        </button>
+        <button class="ghost small" on.click={walk_to(@trace.layers.size)}>"Walk it for me"</button>
       </footer>
     } else {
       if mistake.answer is :count(count) and count <= longest_chart {
@@ -102,7 +105,9 @@ view Coach(problem: Problem, mistake: Mistake, trace: Journey, walked: Size, wro
       {coaching.setup(problem, mistake, trace) else ""}
     </p>
     if trace.layers.get(walked) is some(layer) {
-      <p class="math step">{coaching.step_question(problem, layer, from)}</p>
+      <p class="math step">
+        "Where does " <span>{coaching.layer_in_full(problem, layer)}</span> " send {from}?"
+      </p>
       if wrong_pick is some(picked) {
         <p class="hint">"Not {picked}. {coaching.step_hint(problem, layer, from)}"</p>
       } else {
@@ -129,7 +134,6 @@ view Walk(problem: Problem, trace: Journey, walked: Size, wrong_pick: Point?, on
     view bead(column, point) {
       if column == walked + 1 {
         <button
-          id={if point == stops[walked] { "next-column" }}
           class="plain bead choice"
           class.missed={wrong_pick == point}
           aria-label="Go to {point}"
@@ -138,7 +142,13 @@ view Walk(problem: Problem, trace: Journey, walked: Size, wrong_pick: Point?, on
           "{point}"
         </button>
       } else if column <= walked and stops[column] == point {
-        <span class="bead filled point-{trace.start}" aria-hidden="true">"{point}"</span>
+        <span
+          id={if column == walked { "traveler" }}
+          class="bead filled point-{trace.start}"
+          aria-hidden="true"
+        >
+          "{point}"
+        </span>
       } else {
         is_expected = is_done and column == walked and point == trace.expected
         <span class="bead" class.expected={is_expected} aria-hidden="true">"{point}"</span>

@@ -113,3 +113,13 @@ test "swaps in the other direction are traced through her own swaps" {
   expect text_of(tab, ".conclusion")
     == "Your product {sends(from, student.undo(sigma)[from - 1])}, but σ {sends(from, sigma[from - 1])}."
 }
+
+test "on a phone, a long diagram keeps the traveling number in sight" {
+  tab = start(direction: each("right to left", "left to right"), topic: "Order", level: "Hard")
+  tab.resize(360, 740)
+  answer(tab, "{cycles_in(given(tab)).sum(cycle => cycle.size)}")
+  expect tab.overflows_horizontally(css(".diagram"))
+  expect 0.0 < tab.bounding_box(css("#traveler")).x < 320.0
+  tab.click("Walk it for me")
+  expect 0.0 < tab.bounding_box(css("#traveler")).x < 320.0
+}
