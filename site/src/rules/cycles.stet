@@ -84,12 +84,30 @@ pub fn shared_point(cycles: [Cycle]) -> Point? {
   none
 }
 
+// Where a point ends up if it's taken through the cycles one by one, in that direction.
+pub spec fn taken_through(cycles: [Cycle], direction: Direction, point: Point) -> Point {
+  rightmost = cycles.last() else return point
+  others = cycles[..cycles.size - 1]
+  match direction {
+    :right_to_left => taken_through(others, direction, rightmost.image(point))
+    :left_to_right => rightmost.image(taken_through(others, direction, point))
+  }
+}
+
 // Multiplies cycles that are written side by side. They may overlap.
 pub fn product(cycles: [Cycle], direction: Direction) -> Permutation {
+  claim every point in 1..=last_point {
+    result.image(point) == taken_through(cycles, direction, point)
+  }
+
   claim if are_disjoint(cycles) { is_notation_for(cycles, result) }
 
   var total = permutation.identity()
   for at, cycle in cycles {
+    invariant every point in 1..=last_point {
+      total.image(point) == taken_through(cycles[..at], direction, point)
+    }
+
     invariant if are_disjoint(cycles) { is_notation_for(cycles[..at], total) }
 
     proof if are_disjoint(cycles) { next_cycle_joins(cycles, at, total, direction) }

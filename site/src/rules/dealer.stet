@@ -18,7 +18,7 @@ pub data Request { form: Form, level: Level, direction: Direction, trap: Slip? =
 // The string diagram of a power has a layer for each repeat, and more than this would be a chore.
 const max_layers = 5
 
-// The rarest kind of problem takes about a hundred tries.
+// A test checks that even the rarest kind of problem takes only a small part of this.
 const max_tries = 20_000
 
 // Returns a problem that isn't one of the `recent` ones.
@@ -33,15 +33,20 @@ pub fn deal(request: Request, recent: [Question], seed: Int) -> Problem {
   }
 
   var rng = random.new(seed)
-  size = size_for(request)
   for _ in 0..max_tries {
-    question = draw_question(edit rng, request, size) else continue
-    problem = Problem { question, size, direction: request.direction }
-    if request.trap is some(slip) and not slip.fails_on(problem) { continue }
-    if not recent.has(question) and is_worth_asking(problem) { return problem }
+    problem = try_once(edit rng, request) else continue
+    if not recent.has(problem.question) { return problem }
   }
 
   panic("no problem fits the request")
+}
+
+fn try_once(edit rng: Rng, request: Request) -> Problem? {
+  size = size_for(request)
+  question = try draw_question(edit rng, request, size)
+  problem = Problem { question, size, direction: request.direction }
+  if request.trap is some(slip) and not slip.fails_on(problem) { return none }
+  if is_worth_asking(problem) { problem } else { none }
 }
 
 // Six numbers are the fewest on which adding, multiplying and the least common multiple all differ.
@@ -88,12 +93,12 @@ fn exponents(level: Level) -> List<Exponent> {
   }
 }
 
-// Shuffles the numbers, and cuts a few cycles off the front. That looks more like a textbook's
-// exercises than a uniform choice would, which is mostly one long cycle.
+// Shuffles the numbers, and cuts at least half of them into cycles. That looks more like a
+// textbook's exercises than a uniform choice would, which is mostly one long cycle.
 fn draw_permutation(edit rng: Rng, size: Point) -> Permutation {
   var points = permutation.points_up_to(size), drawn = List<Cycle>()
   rng.shuffle(edit points)
-  while points.size >= 2 and (drawn.is_empty() or rng.chance(0.85)) {
+  while points.size >= 2 and (points.size > size / 2 or rng.chance(0.7)) {
     length = rng.between(2, min(points.size, size / 2 + 2))
     cut = points.split_off(points.size - length)
     drawn.push(Cycle(cut) catch _ { panic("a shuffle repeated a point") })

@@ -2,7 +2,7 @@
 import ./cycles { Cycle, are_disjoint, follows, is_notation_for, mentions }
 import ./notation
 import ./permutation { Permutation, Point, last_point, restores_start }
-import ./problem { Answer, Problem }
+import ./problem { Answer, Pair, Problem }
 import ./slips { Slip }
 
 // `written` is what she wrote, and is empty if she gave a count.
@@ -61,6 +61,21 @@ fn mark_count(problem: Problem, count: notation.Count) -> Mark {
 
 fn wrong(problem: Problem, answer: Answer, written: [Cycle]) -> Mark {
   :wrong(Mistake { answer, written, slip: slips.diagnose(problem, answer) })
+}
+
+// Whatever the product, an answer in the other direction is wrong, and she's told why.
+pub proof fn backward_is_always_caught(problem: Problem, pair: Pair, written: [Cycle]) {
+  require problem.question == :product(pair)
+  require is_notation_for(written, pair.product(problem.direction.opposite()))
+  claim if mark_cycles(problem, written) returns marked {
+    marked is :wrong(mistake) and mistake.slip == Slip.backward
+  }
+
+  notation_has_one_meaning(
+    written,
+    cycles.product(written, problem.direction),
+    pair.product(problem.direction.opposite()),
+  )
 }
 
 proof fn notation_has_one_meaning(written: [Cycle], meant: Permutation, other: Permutation) {

@@ -17,6 +17,14 @@ pub fn Pair.of(left: Permutation, right: Permutation) -> Pair? {
 
 pub fn Pair.product(self, direction: Direction) -> Permutation { direction.multiply(@left, @right) }
 
+// What a textbook means by the product.
+pub spec fn Pair.sends(self, point: Point, direction: Direction) -> Point {
+  match direction {
+    :right_to_left => @left.image(@right.image(point))
+    :left_to_right => @right.image(@left.image(point))
+  }
+}
+
 pub proof fn directions_disagree(pair: Pair) {
   claim pair.product(:right_to_left) != pair.product(:left_to_right)
 }
@@ -92,6 +100,18 @@ pub fn Problem.subject(self) -> Permutation {
 
 // The permutation that has to be written down, or whose order has to be found.
 pub fn Problem.target(self) -> Permutation {
+  claim every point in 1..=last_point {
+    match @question {
+      :product(pair) | :order_of_product(pair) =>
+        result.image(point) == pair.sends(point, @direction)
+      :inverse_of_product(pair) => result.image(pair.sends(point, @direction)) == point
+      :inverse(sigma) => result.image(sigma.image(point)) == point
+      :power(sigma, exponent) => result.image(point) == sigma.power(exponent).image(point)
+      :order(sigma) | :into_cycles(sigma) => result.image(point) == sigma.image(point)
+      :into_swaps(given) => result.image(point) == given.sigma.image(point)
+    }
+  }
+
   match @question {
     :inverse(_) | :inverse_of_product(_) => @subject().inverse()
     :power(sigma, exponent) => sigma.power(exponent)
