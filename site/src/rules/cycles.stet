@@ -108,6 +108,7 @@ pub fn product(cycles: [Cycle], direction: Direction) -> Permutation {
       total.image(point) == taken_through(cycles[..at], direction, point)
     }
 
+    // Disjoint cycles don't disturb each other, so the ones so far spell out the total.
     invariant if are_disjoint(cycles) { is_notation_for(cycles[..at], total) }
 
     proof if are_disjoint(cycles) { next_cycle_joins(cycles, at, total, direction) }
@@ -125,9 +126,6 @@ pub fn orbit(sigma: Permutation, start: Point) -> Cycle {
   while next != start {
     invariant points.first() == start and next == sigma.image(points[points.size - 1])
     invariant every at in 1..points.size { points[at] == sigma.image(points[at - 1]) }
-    invariant every later in 0..points.size {
-      every earlier in 0..later { points[earlier] != points[later] }
-    }
 
     points.push(next)
     next = sigma.image(next)
@@ -188,7 +186,6 @@ proof fn orbit_stays_apart(found: [Cycle], cycle: Cycle, sigma: Permutation, at:
 
   if at > 0 {
     orbit_stays_apart(found, cycle, sigma, at - 1)
-    prove sigma.image(cycle.points[at - 1]) == cycle.points[at]
     prove every other in found { not other.points.has(cycle.points[at]) } by {
       is_closed(other, sigma, cycle.points[at - 1])
     }
@@ -201,10 +198,7 @@ proof fn next_cycle_joins(cycles: [Cycle], at: Size, total: Permutation, directi
   claim is_notation_for(cycles[..at + 1], direction.multiply(total, cycles[at].permutation()))
 
   next = direction.multiply(total, cycles[at].permutation())
-  prove follows(cycles[at], next)
   prove every other in cycles[..at] { follows(other, next) } by {
     prove every point in other.points { not cycles[at].points.has(point) }
   }
-
-  prove are_disjoint(cycles[..at + 1])
 }

@@ -31,7 +31,6 @@ fn mark_cycles(problem: Problem, written: [Cycle]) -> Mark {
   claim (result is :right) == is_notation_for(written, problem.target())
 
   meant = cycles.product(written, problem.direction)
-  proof if are_disjoint(written) { notation_has_one_meaning(written, meant, problem.target()) }
   if cycles.shared_point(written) is some(point) {
     return :overlapping(point, meant == problem.target())
   }
@@ -81,9 +80,4 @@ pub proof fn backward_is_always_caught(problem: Problem, pair: Pair, written: [C
 proof fn notation_has_one_meaning(written: [Cycle], meant: Permutation, other: Permutation) {
   require is_notation_for(written, meant)
   claim is_notation_for(written, other) == (meant == other)
-
-  if is_notation_for(written, other) {
-    prove every point in 1..=last_point { meant.image(point) == other.image(point) }
-    prove meant.first_difference(other) is none
-  }
 }

@@ -111,11 +111,11 @@ pub fn Permutation.order(self) -> Size {
 
   var times: Size = 1, total = self
   while total.first_difference(identity()) is not none {
-    invariant times >= 1
     invariant every point in 1..=last_point {
       total.image(point) == after_repeats(self, point, times)
     }
 
+    // The loop would have stopped at any smaller count that restored the start.
     invariant every fewer in 1..times { not restores_start(self, fewer) }
 
     total = total.then(self)
