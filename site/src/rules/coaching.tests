@@ -1,5 +1,5 @@
 import ./notation { parse }
-import ./problem { pair, posed }
+import ./problem { pair, posed, swaps_question }
 
 fn mistake_in(problem: Problem, typed: Str) -> Mistake {
   :wrong(mistake) = marking.mark(problem, typed) else panic("that isn't a wrong answer")
@@ -37,4 +37,13 @@ test "a diagram with fewer layers than repeats says why" {
     mistake = mistake_in(posed(question), typed)
     expect setup(posed(question), mistake, journey.for_mistake(posed(question), mistake)) == note
   }
+}
+
+test "a diagnosis of composing backward names the course's own direction" {
+  product = posed(:product(pair("(1 2)", "(2 3)")), direction: :left_to_right)
+  expect diagnosis(product, mistake_in(product, "(1 2 3)"))
+    == "That's τσ. Your course multiplies left to right, so in στ, σ acts first."
+  swaps = posed(swaps_question("(1 2 3)"))
+  expect diagnosis(swaps, mistake_in(swaps, "(1 2)(1 3)"))
+    == "Those swaps make σ if they're read left to right, but your course multiplies right to left."
 }

@@ -9,9 +9,8 @@
 /* Margins center it, since `justify-content` would push one end of a wide diagram out of reach. */
 .diagram::before, .diagram::after { content: ""; margin: auto; }
 
-/* The markup is in acting order. Mirroring it also starts a wide diagram scrolled to its start. */
-.right_to_left { flex-direction: row-reverse; }
-.right_to_left .strings { scale: -1 1; }
+/* The markup is in acting order. Reversing it also starts a wide diagram scrolled to its start. */
+.right_to_left { --undrawn: inset(0 0 0 100%); flex-direction: row-reverse; }
 
 .beads { flex: none; z-index: 1; }
 .slot { display: grid; place-items: center; height: var(--row); }
@@ -33,6 +32,6 @@ path { fill: none; stroke: var(--point); stroke-width: 2.5; vector-effect: non-s
 }
 
 @keyframes draw-string {
-  from { clip-path: inset(0 100% 0 0); }
+  from { clip-path: var(--undrawn, inset(0 100% 0 0)); }
   to { clip-path: inset(0); }
 }

@@ -38,7 +38,7 @@ pub view Diagram(
               if layers.size > 1 { {ordinal(at + 1)} }
             </small>
           </div>
-          <Strings layers={layers} at={at} size={size} lit={lit}/>
+          <Strings layers={layers} at={at} size={size} direction={direction} lit={lit}/>
         </div>
       }
     }
@@ -50,11 +50,11 @@ view DirectionArrow(direction: Direction) {
 }
 
 // The strings of one layer. Each keeps the color of the number that it started from.
-view Strings(layers: List<Layer>, at: Size, size: Point, lit: Lit?) {
+view Strings(layers: List<Layer>, at: Size, size: Point, direction: Direction, lit: Lit?) {
   <div class="strings" style.height="calc({size} * var(--row))">
     <svg viewBox="0 0 100 {size * row_height}" preserveAspectRatio="none" aria-hidden="true">
       for start in permutation.points_up_to(size) {
-        <path class="point-{start}" d={curve(journey.stops(layers, start), at)}/>
+        <path class="point-{start}" d={curve(journey.stops(layers, start), at, direction)}/>
       }
     </svg>
     if lit is some(followed) and at < followed.layers_walked {
@@ -65,7 +65,10 @@ view Strings(layers: List<Layer>, at: Size, size: Point, lit: Lit?) {
         preserveAspectRatio="none"
         aria-hidden="true"
       >
-        <path class="point-{followed.start}" d={curve(journey.stops(layers, followed.start), at)}/>
+        <path
+          class="point-{followed.start}"
+          d={curve(journey.stops(layers, followed.start), at, direction)}
+        />
       </svg>
     }
   </div>
@@ -73,9 +76,10 @@ view Strings(layers: List<Layer>, at: Size, size: Point, lit: Lit?) {
 
 const row_height = 10
 
-fn curve(stops: [Point], at: Size) -> Text {
+fn curve(stops: [Point], at: Size, direction: Direction) -> Text {
   (from, to) = (middle_of_row(stops[at]), middle_of_row(stops[at + 1]))
-  "M 0 {from} C 50 {from} 50 {to} 100 {to}"
+  (entry, exit) = if direction == :right_to_left { (100, 0) } else { (0, 100) }
+  "M {entry} {from} C 50 {from} 50 {to} {exit} {to}"
 }
 
 fn middle_of_row(point: Point) -> Int { point * row_height - row_height / 2 }

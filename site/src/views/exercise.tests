@@ -31,3 +31,15 @@ test "a count has no keypad, and its own advice" {
   student.answer(tab, "(1 2)")
   expect text_of(tab, ".advice") == "Write a whole number of repeats, from 1 to 999."
 }
+
+test "a ring reads clockwise from the top, as its arrows point" {
+  tab = start()
+  tab.type("Your answer", "(1 2 3 4)")
+  centers = [1, 2, 3, 4].map(number => {
+    bead = css(".draft .point-{number} circle")
+    ["cx", "cy"].map(name => (tab.attribute(bead, name) else "").to_float() else -1.0)
+  })
+
+  expect centers == [[0.0, -30.0], [30.0, 0.0], [0.0, 30.0], [-30.0, 0.0]]
+  expect tab.attribute(css(".draft .point-1 .arc"), "d") == "M 14.4 -26.3 A 30 30 0 0 1 26.3 -14.4"
+}

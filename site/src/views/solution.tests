@@ -29,6 +29,15 @@ test "on screen, σ is left of τ and the strings start on the course's side" {
   expect (tab.bounding_box("Follow 1").x > tau.x) == (direction == "right to left")
 }
 
+test "the lit string runs from the number that was picked, in the course's direction" {
+  (direction, entry, exit) = each(("right to left", 100, 0), ("left to right", 0, 100))
+  tab = start(direction: direction, topic: "Inverses")
+  tab.click("Show the solution")
+  to = student.undo(given(tab))[2] * 10 - 5
+  tab.click("Follow 3")
+  expect tab.attribute(css(".lit path"), "d") == "M {entry} 25 C 50 25 50 {to} {exit} {to}"
+}
+
 test "the solution that's shown is right, and so is its diagram" {
   set_time_limit(120s)
   direction = each("right to left", "left to right")
