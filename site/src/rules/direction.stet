@@ -1,4 +1,4 @@
-// Courses disagree about which factor of a product acts first. This is the only file that turns
+// Courses disagree about which factor of a product acts first. Other files ask this one to turn
 // the order in which factors are written into the order in which they act.
 import ./permutation { Permutation, Point, last_point }
 
