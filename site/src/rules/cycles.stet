@@ -22,6 +22,7 @@ pub fn Cycle.new(take points: List<Point>) -> Cycle {
 
 pub fn Cycle.after(self, at: Size) -> Point {
   require at < @points.size
+  claim result == @points[(at + 1) % @points.size]
 
   if at + 1 == @points.size { @points[0] } else { @points[at + 1] }
 }
