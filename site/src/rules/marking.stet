@@ -31,6 +31,9 @@ fn mark_cycles(problem: Problem, written: [Cycle]) -> Mark {
   claim (result is :right) == is_notation_for(written, problem.target())
 
   meant = cycles.product(written, problem.direction)
+
+  // Disjoint cycles are a notation for their own product, and for nothing else.
+  proof if are_disjoint(written) { notation_has_one_meaning(written, meant, problem.target()) }
   if cycles.shared_point(written) is some(point) {
     return :overlapping(point, meant == problem.target())
   }
