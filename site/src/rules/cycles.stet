@@ -2,6 +2,8 @@
 import ./direction { Direction }
 import ./permutation { Permutation, Point, last_point }
 
+part cycle_lemmas
+
 // Each point goes to the one after it, and the last goes back to the first.
 pub type Cycle { pub readonly points: List<Point> }
   claim every later in 0..@points.size {
@@ -160,46 +162,37 @@ pub fn lengths_of(sigma: Permutation) -> List<Int> {
   cycles_of(sigma).map(cycle => cycle.points.size)
 }
 
-// One way to write a permutation as a product of swaps. In each cycle, the first point is swapped
-// with each of the others in turn.
+// One way to write a permutation as a product of swaps.
 pub fn swaps_of(sigma: Permutation, direction: Direction) -> List<Cycle> {
-  cycles_of(sigma).flat_map(cycle => {
-    swaps = cycle.points[1..].map(other => Cycle { points: [cycle.points[0], other] })
-    direction.acting_order(swaps)
-  })
-}
+  claim every swap in result { swap.points.size == 2 }
+  claim product(result, direction) == sigma
 
-// A cycle that a permutation follows holds both a point and its image, or neither.
-proof fn is_closed(cycle: Cycle, sigma: Permutation, point: Point) {
-  require follows(cycle, sigma)
-  claim cycle.points.has(point) == cycle.points.has(sigma.image(point))
-
-  if cycle.points.find(point) is some(at) { prove sigma.image(point) == cycle.after(at) }
-  if cycle.points.find(sigma.image(point)) is some(at) {
-    prove sigma.image(cycle.before(at)) == sigma.image(point)
-  }
-}
-
-proof fn orbit_stays_apart(found: [Cycle], cycle: Cycle, sigma: Permutation, at: Size) {
-  require at < cycle.points.size and not mentions(found, cycle.points[0])
-  require follows(cycle, sigma) and every other in found { follows(other, sigma) }
-  claim not mentions(found, cycle.points[at])
-
-  if at > 0 {
-    orbit_stays_apart(found, cycle, sigma, at - 1)
-    prove every other in found { not other.points.has(cycle.points[at]) } by {
-      is_closed(other, sigma, cycle.points[at - 1])
+  all = cycles_of(sigma)
+  var swaps = List<Cycle>()
+  for at, cycle in all {
+    invariant every swap in swaps { swap.points.size == 2 }
+    invariant every point in 1..=last_point {
+      taken_through(swaps, direction, point) == taken_through(all[..at], direction, point)
     }
+
+    more = cycle.swaps(direction)
+    proof side_by_side(swaps, more, direction)
+    swaps.extend(more)
   }
+
+  prove is_notation_for(all, product(all, direction))
+  proof notation_has_one_meaning(all, product(all, direction), sigma)
+  swaps
 }
 
-// A cycle that shares no point with the earlier ones is simply added to them, in either direction.
-proof fn next_cycle_joins(cycles: [Cycle], at: Size, total: Permutation, direction: Direction) {
-  require at < cycles.size and are_disjoint(cycles) and is_notation_for(cycles[..at], total)
-  claim is_notation_for(cycles[..at + 1], direction.multiply(total, cycles[at].permutation()))
+// The first point is swapped with each of the others in turn.
+fn Cycle.swaps(self, direction: Direction) -> List<Cycle> {
+  require @points.size > 0
+  claim every swap in result { swap.points.size == 2 }
+  claim every point in 1..=last_point { taken_through(result, direction, point) == @image(point) }
 
-  next = direction.multiply(total, cycles[at].permutation())
-  prove every other in cycles[..at] { follows(other, next) } by {
-    prove every point in other.points { not cycles[at].points.has(point) }
-  }
+  in_turn = @points[1..].map(other => Cycle { points: [@points[0], other] })
+  proof swaps_in_turn(self, in_turn, in_turn.size)
+  proof reversed_is_mirrored(in_turn, direction)
+  direction.acting_order(in_turn)
 }

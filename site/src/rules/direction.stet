@@ -30,6 +30,14 @@ pub fn Direction.multiply(self, left: Permutation, right: Permutation) -> Permut
 
 // Puts factors that are in their written order into the order in which they act, or back again.
 pub fn Direction.acting_order<T: Copy>(self, written: [T]) -> List<T> {
+  claim result.size == written.size
+  claim every turn in 0..written.size {
+    identical(
+      result[turn],
+      written[if self == :left_to_right { turn } else { written.size - 1 - turn }],
+    )
+  }
+
   match self {
     :right_to_left => written.reversed()
     :left_to_right => written.list()

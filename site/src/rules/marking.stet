@@ -1,5 +1,5 @@
 // Marking an answer. What counts is the permutation that it stands for, and never its spelling.
-import ./cycles { Cycle, are_disjoint, follows, is_notation_for, mentions }
+import ./cycles { Cycle, are_disjoint, is_notation_for, notation_has_one_meaning }
 import ./notation
 import ./permutation { Permutation, Point, last_point, restores_start }
 import ./problem { Answer, Pair, Problem }
@@ -78,9 +78,4 @@ pub proof fn backward_is_always_caught(problem: Problem, pair: Pair, written: [C
     cycles.product(written, problem.direction),
     pair.product(problem.direction.opposite()),
   )
-}
-
-proof fn notation_has_one_meaning(written: [Cycle], meant: Permutation, other: Permutation) {
-  require is_notation_for(written, meant)
-  claim is_notation_for(written, other) == (meant == other)
 }

@@ -1,0 +1,102 @@
+// Facts about cycles that the claims rest on. None of this is built into the page.
+part of cycles
+
+// No cycle notation stands for two permutations.
+pub proof fn notation_has_one_meaning(written: [Cycle], meant: Permutation, other: Permutation) {
+  require is_notation_for(written, meant)
+  claim is_notation_for(written, other) == (meant == other)
+}
+
+// Two products that are written side by side are multiplied as any two factors are.
+proof fn side_by_side(left: [Cycle], right: [Cycle], direction: Direction) {
+  claim every point in 1..=last_point {
+    taken_through(left + right, direction, point) == match direction {
+      :right_to_left => taken_through(left, direction, taken_through(right, direction, point))
+      :left_to_right => taken_through(right, direction, taken_through(left, direction, point))
+    }
+  }
+
+  if right.size > 0 { side_by_side(left, right[..right.size - 1], direction) }
+}
+
+// Writing the factors in the opposite order is the same as multiplying in the opposite direction.
+pub proof fn reversed_is_mirrored(written: [Cycle], direction: Direction) {
+  claim every point in 1..=last_point {
+    taken_through(written.reversed(), direction, point)
+      == taken_through(written, direction.opposite(), point)
+  }
+
+  if written.size > 0 {
+    others = written[..written.size - 1]
+    reversed_is_mirrored(others, direction)
+    side_by_side([written[written.size - 1]], others.reversed(), direction)
+  }
+}
+
+// The first few swaps make a cycle of the points that they've reached.
+proof fn swaps_in_turn(cycle: Cycle, swaps: [Cycle], done: Size) {
+  require swaps.size == cycle.points.size - 1 and done <= swaps.size
+  require every at in 0..swaps.size { swaps[at].points == [cycle.points[0], cycle.points[at + 1]] }
+  claim every at in 0..cycle.points.size {
+    taken_through(swaps[..done], :left_to_right, cycle.points[at])
+      == cycle.points[if at < done { at + 1 } else if at == done { 0 } else { at }]
+  }
+
+  claim every point in 1..=last_point {
+    cycle.points.has(point) or taken_through(swaps[..done], :left_to_right, point) == point
+  }
+
+  if done > 0 { swaps_in_turn(cycle, swaps, done - 1) }
+}
+
+// Swaps that are read in the other direction make the inverse.
+pub proof fn swaps_read_backward(swaps: [Cycle], direction: Direction) {
+  require every swap in swaps { swap.points.size <= 2 }
+  claim product(swaps, direction) == product(swaps, direction.opposite()).inverse()
+
+  swaps_undo_themselves(swaps, direction)
+}
+
+proof fn swaps_undo_themselves(swaps: [Cycle], direction: Direction) {
+  require every swap in swaps { swap.points.size <= 2 }
+  claim every point in 1..=last_point {
+    taken_through(swaps, direction, taken_through(swaps, direction.opposite(), point)) == point
+  }
+
+  if swaps.size > 0 { swaps_undo_themselves(swaps[..swaps.size - 1], direction) }
+}
+
+// A cycle that a permutation follows holds both a point and its image, or neither.
+proof fn is_closed(cycle: Cycle, sigma: Permutation, point: Point) {
+  require follows(cycle, sigma)
+  claim cycle.points.has(point) == cycle.points.has(sigma.image(point))
+
+  if cycle.points.find(point) is some(at) { prove sigma.image(point) == cycle.after(at) }
+  if cycle.points.find(sigma.image(point)) is some(at) {
+    prove sigma.image(cycle.before(at)) == sigma.image(point)
+  }
+}
+
+proof fn orbit_stays_apart(found: [Cycle], cycle: Cycle, sigma: Permutation, at: Size) {
+  require at < cycle.points.size and not mentions(found, cycle.points[0])
+  require follows(cycle, sigma) and every other in found { follows(other, sigma) }
+  claim not mentions(found, cycle.points[at])
+
+  if at > 0 {
+    orbit_stays_apart(found, cycle, sigma, at - 1)
+    prove every other in found { not other.points.has(cycle.points[at]) } by {
+      is_closed(other, sigma, cycle.points[at - 1])
+    }
+  }
+}
+
+// A cycle that shares no point with the earlier ones is simply added to them, in either direction.
+proof fn next_cycle_joins(cycles: [Cycle], at: Size, total: Permutation, direction: Direction) {
+  require at < cycles.size and are_disjoint(cycles) and is_notation_for(cycles[..at], total)
+  claim is_notation_for(cycles[..at + 1], direction.multiply(total, cycles[at].permutation()))
+
+  next = direction.multiply(total, cycles[at].permutation())
+  prove every other in cycles[..at] { follows(other, next) } by {
+    prove every point in other.points { not cycles[at].points.has(point) }
+  }
+}
