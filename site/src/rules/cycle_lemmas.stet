@@ -100,3 +100,64 @@ proof fn next_cycle_joins(cycles: [Cycle], at: Size, total: Permutation, directi
     prove every point in other.points { not cycles[at].points.has(point) }
   }
 }
+
+// Each repeat takes a point one place further round its cycle.
+proof fn goes_round(cycle: Cycle, sigma: Permutation, at: Size, times: Size) {
+  require follows(cycle, sigma) and at < cycle.points.size
+  claim after_repeats(sigma, cycle.points[at], times)
+    == cycle.points[(at + times) % cycle.points.size]
+
+  if times > 0 { goes_round(cycle, sigma, at, times - 1) }
+}
+
+pub proof fn home_at_multiples(cycle: Cycle, sigma: Permutation, at: Size, times: Size) {
+  require follows(cycle, sigma) and at < cycle.points.size
+  claim (after_repeats(sigma, cycle.points[at], times) == cycle.points[at])
+    == (times % cycle.points.size == 0)
+
+  goes_round(cycle, sigma, at, times)
+}
+
+// The start is restored at the common multiples of the cycles' lengths, and at no other count.
+pub proof fn restored_at_common_multiples(sigma: Permutation, times: Size) {
+  claim restores_start(sigma, times) == every length in lengths_of(sigma) { times % length == 0 }
+
+  all = cycles_of(sigma)
+  prove every cycle in all {
+    every at in 0..cycle.points.size {
+      (after_repeats(sigma, cycle.points[at], times) == cycle.points[at])
+        == (times % cycle.points.size == 0)
+    }
+  } by {
+    home_at_multiples(cycle, sigma, at, times)
+  }
+
+  prove every point in 1..=last_point {
+    sigma.moves(point) or after_repeats(sigma, point, times) == point
+  } by {
+    stays_put(sigma, point, times)
+  }
+
+  if restores_start(sigma, times) {
+    prove every cycle in all { times % cycle.points.size == 0 } by {
+      home_at_multiples(cycle, sigma, 0, times)
+    }
+  }
+}
+
+proof fn stays_put(sigma: Permutation, point: Point, times: Size) {
+  claim sigma.moves(point) or after_repeats(sigma, point, times) == point
+
+  if times > 0 { stays_put(sigma, point, times - 1) }
+}
+
+// The rule that the page teaches gives the order that it marks by.
+pub proof fn order_is_least_common_multiple(sigma: Permutation, fewer: Size) {
+  claim every length in lengths_of(sigma) { sigma.order() % length == 0 }
+  claim if 1 <= fewer < sigma.order() {
+    any length in lengths_of(sigma) { fewer % length != 0 }
+  }
+
+  restored_at_common_multiples(sigma, sigma.order())
+  restored_at_common_multiples(sigma, fewer)
+}

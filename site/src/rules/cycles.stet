@@ -1,6 +1,6 @@
 // Cycles, and how a list of them stands for a permutation.
 import ./direction { Direction }
-import ./permutation { Permutation, Point, last_point }
+import ./permutation { Permutation, Point, after_repeats, last_point, restores_start }
 
 part cycle_lemmas
 
@@ -124,13 +124,18 @@ pub fn product(cycles: [Cycle], direction: Direction) -> Permutation {
 // The cycle that `start` is in, beginning there.
 pub fn orbit(sigma: Permutation, start: Point) -> Cycle {
   claim result.points.first() == start and follows(result, sigma)
+  claim result.points.size <= last_point
+  claim never panics
+  claim terminates
 
   var points: List<Point> = [start], next = sigma.image(start)
   while next != start {
     invariant points.first() == start and next == sigma.image(points[points.size - 1])
     invariant every at in 1..points.size { points[at] == sigma.image(points[at - 1]) }
+    decreases last_point - points.size
 
     points.push(next)
+    proof pigeonhole_in_range(points, point => point, 1, last_point + 1)
     next = sigma.image(next)
   }
 
@@ -140,10 +145,14 @@ pub fn orbit(sigma: Permutation, start: Point) -> Cycle {
 // The usual notation: each cycle starts at its lowest point, and fixed points are left out.
 pub fn cycles_of(sigma: Permutation) -> List<Cycle> {
   claim is_notation_for(result, sigma)
+  claim every cycle in result { 2 <= cycle.points.size <= last_point }
+  claim never panics
+  claim terminates
 
   var found = List<Cycle>()
   for point in 1..=last_point {
     invariant are_disjoint(found) and every cycle in found { follows(cycle, sigma) }
+    invariant every cycle in found { 2 <= cycle.points.size <= last_point }
     invariant every lower in 1..point { mentions(found, lower) or not sigma.moves(lower) }
 
     if not sigma.moves(point) or mentions(found, point) { continue }
@@ -159,6 +168,8 @@ pub fn cycles_of(sigma: Permutation) -> List<Cycle> {
 }
 
 pub fn lengths_of(sigma: Permutation) -> List<Int> {
+  claim every length in result { 2 <= length <= last_point }
+
   cycles_of(sigma).map(cycle => cycle.points.size)
 }
 

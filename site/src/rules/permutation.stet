@@ -1,4 +1,5 @@
 // Permutations of the numbers 1 to 9. One that shuffles fewer numbers leaves the others fixed.
+import ./cycles
 
 // With nine at most, every number is one digit, so a textbook's (132) has only one reading.
 pub const last_point = 9
@@ -103,11 +104,21 @@ pub spec fn restores_start(permutation: Permutation, times: Int) -> Bool {
   every point in 1..=last_point { after_repeats(permutation, point, times) == point }
 }
 
+// Every number up to 9 divides this, so counting out an order can't go past it.
+const multiple_of_every_length = 2520
+
 // The fewest repeats that bring every point home. They're counted out, which takes 20 at most, so
 // the answer doesn't rest on the rule about least common multiples that the page teaches.
 pub fn Permutation.order(self) -> Size {
   claim result >= 1 and restores_start(self, result)
   claim every fewer in 1..result { not restores_start(self, fewer) }
+  claim result <= multiple_of_every_length
+  claim never panics
+  claim terminates
+
+  prove restores_start(self, multiple_of_every_length) by {
+    cycles.restored_at_common_multiples(self, multiple_of_every_length)
+  }
 
   var times: Size = 1, total = self
   while total.first_difference(identity()) is not none {
@@ -117,6 +128,8 @@ pub fn Permutation.order(self) -> Size {
 
     // The loop would have stopped at any smaller count that restored the start.
     invariant every fewer in 1..times { not restores_start(self, fewer) }
+    invariant times <= multiple_of_every_length
+    decreases multiple_of_every_length - times
 
     total = total.then(self)
     times += 1
