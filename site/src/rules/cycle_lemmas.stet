@@ -67,7 +67,7 @@ proof fn swaps_undo_themselves(swaps: [Cycle], direction: Direction) {
 }
 
 // A cycle that a permutation follows holds both a point and its image, or neither.
-proof fn is_closed(cycle: Cycle, sigma: Permutation, point: Point) {
+pub proof fn is_closed(cycle: Cycle, sigma: Permutation, point: Point) {
   require follows(cycle, sigma)
   claim cycle.points.has(point) == cycle.points.has(sigma.image(point))
 

@@ -145,14 +145,14 @@ pub fn orbit(sigma: Permutation, start: Point) -> Cycle {
 // The usual notation: each cycle starts at its lowest point, and fixed points are left out.
 pub fn cycles_of(sigma: Permutation) -> List<Cycle> {
   claim is_notation_for(result, sigma)
-  claim every cycle in result { 2 <= cycle.points.size <= last_point }
+  claim result.size <= last_point and every cycle in result { 2 <= cycle.points.size <= last_point }
   claim never panics
   claim terminates
 
   var found = List<Cycle>()
   for point in 1..=last_point {
     invariant are_disjoint(found) and every cycle in found { follows(cycle, sigma) }
-    invariant every cycle in found { 2 <= cycle.points.size <= last_point }
+    invariant found.size < point and every cycle in found { 2 <= cycle.points.size <= last_point }
     invariant every lower in 1..point { mentions(found, lower) or not sigma.moves(lower) }
 
     if not sigma.moves(point) or mentions(found, point) { continue }
@@ -168,8 +168,6 @@ pub fn cycles_of(sigma: Permutation) -> List<Cycle> {
 }
 
 pub fn lengths_of(sigma: Permutation) -> List<Int> {
-  claim every length in result { 2 <= length <= last_point }
-
   cycles_of(sigma).map(cycle => cycle.points.size)
 }
 

@@ -3,7 +3,7 @@ import random { Rng }
 import ./cycles { Cycle }
 import ./direction { Direction }
 import ./permutation { Permutation, Point }
-import ./problem { Asymmetric, Exponent, Form, Pair, Problem, Question }
+import ./problem { Answer, Asymmetric, Exponent, Form, Pair, Problem, Question }
 import ./slips { Slip }
 
 pub table Level | label: Str | size: Point {
@@ -26,10 +26,13 @@ pub fn deal(request: Request, recent: [Question], seed: Int) -> Problem {
   claim result.direction == request.direction and result.form() == request.form
   claim not recent.has(result.question)
   claim if request.trap is some(slip) { slip.fails_on(result) }
+  claim slips.names_every_slip(result)
 
-  // She can't get it right by the shortcut, which is what the problem is for.
+  // She can take the shortcut, but she can't get it right that way, which is what the problem is
+  // for.
   claim if request.trap is some(slip) {
-    every answer in slip.answers(result) { answer != result.solution() }
+    (any answer: Answer { slip.leads_to(result, answer) })
+      and not slip.leads_to(result, result.solution())
   }
 
   var rng = random.new(seed)

@@ -78,4 +78,5 @@ pub proof fn backward_is_always_caught(problem: Problem, pair: Pair, written: [C
     cycles.product(written, problem.direction),
     pair.product(problem.direction.opposite()),
   )
+  slips.backward_is_wrong_and_named(problem, pair.product(problem.direction.opposite()))
 }

@@ -105,7 +105,7 @@ pub spec fn restores_start(permutation: Permutation, times: Int) -> Bool {
 }
 
 // Every number up to 9 divides this, so counting out an order can't go past it.
-const multiple_of_every_length = 2520
+pub const multiple_of_every_length = 2520
 
 // The fewest repeats that bring every point home. They're counted out, which takes 20 at most, so
 // the answer doesn't rest on the rule about least common multiples that the page teaches.

@@ -112,6 +112,9 @@ pub fn Problem.target(self) -> Permutation {
     }
   }
 
+  claim never panics
+  claim terminates
+
   match @question {
     :inverse(_) | :inverse_of_product(_) => @subject().inverse()
     :power(sigma, exponent) => sigma.power(exponent)
@@ -119,6 +122,13 @@ pub fn Problem.target(self) -> Permutation {
   }
 }
 
+pub spec fn Problem.is_about_order(self) -> Bool { @question is :order(_) | :order_of_product(_) }
+
 pub fn Problem.solution(self) -> Answer {
+  claim match result {
+    :count(count) => @is_about_order() and count == @target().order()
+    :permutation(sigma) => not @is_about_order() and sigma == @target()
+  }
+
   if @form().asks_for_count() { :count(@target().order()) } else { :permutation(@target()) }
 }

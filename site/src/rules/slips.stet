@@ -1,6 +1,10 @@
 // The shortcuts that students take, and the answers that each one leads to.
-import ./cycles
-import ./problem { Answer, Form, Problem }
+import ./cycles { Cycle }
+import ./direction { Direction }
+import ./permutation { Permutation, last_point }
+import ./problem { Answer, Form, Pair, Problem }
+
+part slip_meanings
 
 // If two slips would explain an answer, it's put down to the one that's higher here.
 pub table Slip       | title: Str {
@@ -23,6 +27,10 @@ pub table can_happen(slip: Slip, form: Form) -> Bool {
 
 // The answers that someone who takes the shortcut might give. On some problems, they'd be right.
 pub fn Slip.answers(self, problem: Problem) -> List<Answer> {
+  claim every answer: Answer { result.has(answer) == @leads_to(problem, answer) }
+  claim never panics
+  claim terminates
+
   if not can_happen(self, problem.form()) { return [] }
   match self {
     :backward => [composed_backward(problem)]
@@ -35,55 +43,144 @@ pub fn Slip.answers(self, problem: Problem) -> List<Answer> {
 }
 
 fn composed_backward(problem: Problem) -> Answer {
+  proved require can_happen(:backward, problem.form())
+  claim every answer: Answer {
+    (answer == result) == (answer is :permutation(hers) and is_backward(problem, hers))
+  }
+
   // Swaps that make the target in the other direction make its inverse in this one.
   if problem.form() == :into_swaps { return :permutation(problem.target().inverse()) }
-  Problem { ..problem, direction: problem.direction.opposite() }.solution()
+  mirrored = Problem { ..problem, direction: problem.direction.opposite() }
+  proof if problem.question is :inverse_of_product(pair) {
+    only_one_undoes(pair, mirrored.direction, mirrored.target())
+  }
+
+  mirrored.solution()
 }
 
 // She has one of the cycles, or all of them but one.
 fn stopped_early(problem: Problem) -> List<Answer> {
-  all = cycles.cycles_of(problem.target())
-  if problem.form().asks_for_count() { return all.map(cycle => Answer.count(cycle.points.size)) }
-  var answers = all.map(cycle => Answer.permutation(cycle.permutation()))
-  if all.size > 2 {
-    for cycle in all {
-      answers.push(:permutation(problem.target().then(cycle.permutation().inverse())))
-    }
+  claim every answer: Answer { result.has(answer) == is_stopped_early(problem, answer) }
+
+  if not problem.form().asks_for_count() { return some_cycles_of(problem.target()) }
+  cycles.cycles_of(problem.target()).map(cycle => Answer.count(cycle.points.size))
+}
+
+fn some_cycles_of(target: Permutation) -> List<Answer> {
+  claim every answer: Answer {
+    result.has(answer) == (answer is :permutation(hers) and is_part_of(hers, target))
   }
 
-  answers
+  all = cycles.cycles_of(target)
+  single = all.map(cycle => Answer.permutation(cycle.permutation()))
+  prove every hers: Permutation {
+    every cycle in all {
+      (hers == cycle.permutation()) == keeps_only(hers, target, cycle)
+    }
+  } by {
+    is_kept_alone(hers, target, cycle)
+  }
+
+  prove every answer: Answer {
+    single.has(answer)
+      == (answer is :permutation(hers) and any cycle in all { keeps_only(hers, target, cycle) })
+  }
+
+  if all.size <= 2 { return single }
+  all_but_one = all.map(cycle => Answer.permutation(without(target, cycle)))
+  prove every answer: Answer {
+    all_but_one.has(answer)
+      == (answer is :permutation(hers) and any cycle in all { leaves_out(hers, target, cycle) })
+  }
+
+  single + all_but_one
+}
+
+fn without(sigma: Permutation, cycle: Cycle) -> Permutation {
+  proved require cycles.follows(cycle, sigma)
+  claim every hers: Permutation { (hers == result) == leaves_out(hers, sigma, cycle) }
+
+  prove every point in 1..=last_point {
+    cycle.points.has(point) == cycle.points.has(sigma.image(point))
+  } by {
+    cycles.is_closed(cycle, sigma, point)
+  }
+
+  sigma.then(cycle.permutation().inverse())
 }
 
 fn multiply_all(lengths: [Int]) -> Int {
+  proved require lengths.size <= last_point
+    and every length in lengths { 1 <= length <= last_point }
+  claim result == product_of(lengths)
+  claim never panics
+
   var total = 1
-  for length in lengths { total *= length }
+  for at, length in lengths {
+    invariant total == product_of(lengths[..at]) and 1 <= total <= 9.power(at)
+
+    total *= length
+  }
 
   total
 }
 
 // She didn't reverse the cycles, dropped an exponent's sign, or read two rows from the bottom up.
 fn gone_the_wrong_way(problem: Problem) -> List<Answer> {
+  proved require can_happen(:wrong_way_round, problem.form())
+  claim every answer: Answer {
+    result.has(answer) == (answer is :permutation(hers) and is_wrong_way_round(problem, hers))
+  }
+
   if problem.question is :power(_, exponent) and exponent > 0 { return [] }
   [:permutation(problem.target().inverse())]
 }
 
 // She takes the least common multiple of the factors' cycle lengths, though the cycles overlap.
 fn measured_as_written(problem: Problem) -> List<Answer> {
+  proved require problem.form() == :order_of_product
+  claim every answer: Answer {
+    result.has(answer) == is_measured_as_written(problem, answer)
+  }
+
   pair = problem.pair() else return []
-  (left, right) = (pair.left.order(), pair.right.order())
-  [:count(left / left.gcd(right) * right)]
+  [:count(least_common_multiple(pair.left.order(), pair.right.order()))]
+}
+
+fn least_common_multiple(a: Size, b: Size) -> Int {
+  proved require 1 <= a <= permutation.multiple_of_every_length
+    and 1 <= b <= permutation.multiple_of_every_length
+  claim every count: Int { (count == result) == is_least_common_multiple(count, a, b) }
+  claim never panics
+
+  multiple = a / a.gcd(b) * b
+  prove multiple == b / a.gcd(b) * a
+  prove every fewer in 1..multiple { fewer % a != 0 or fewer % b != 0 } by {
+    no_smaller_multiple(a, b, a.gcd(b), multiple, fewer)
+  }
+
+  prove is_least_common_multiple(multiple, a, b)
+  proof only_one_is_least(multiple, a, b)
+  multiple
 }
 
 // True if the shortcut can be taken on this problem, and every answer that it gives is wrong.
 pub fn Slip.fails_on(self, problem: Problem) -> Bool {
+  claim result
+    == ((any answer: Answer { @leads_to(problem, answer) })
+      and not @leads_to(problem, problem.solution()))
+
   answers = @answers(problem)
   not answers.is_empty() and not answers.has(problem.solution())
 }
 
 pub fn diagnose(problem: Problem, wrong: Answer) -> Slip? {
+  // She's told of the first shortcut that leads to her answer, and never of one that doesn't.
   claim match result {
-    some(slip) => slip.answers(problem).has(wrong) and can_happen(slip, problem.form())
-    none => every slip: Slip { not slip.answers(problem).has(wrong) }
+    some(named) => named.leads_to(problem, wrong)
+      and can_happen(named, problem.form())
+      and every slip: Slip { Int(slip) >= Int(named) or not slip.leads_to(problem, wrong) }
+    none => every slip: Slip { not slip.leads_to(problem, wrong) }
   }
 
   Slip.all.first_where(slip => slip.answers(problem).has(wrong))
@@ -91,6 +188,8 @@ pub fn diagnose(problem: Problem, wrong: Answer) -> Slip? {
 
 // True if no wrong answer could have come from two shortcuts, as 4 could from (1 2)(3 4).
 pub fn tells_slips_apart(problem: Problem) -> Bool {
+  claim result == names_every_slip(problem)
+
   Slip.all.all(slip => {
     slip.answers(problem)
       .all(answer => answer == problem.solution() or diagnose(problem, answer) == slip)
