@@ -74,9 +74,15 @@ pub spec fn is_notation_for(cycles: [Cycle], permutation: Permutation) -> Bool {
     and every point in 1..=last_point { mentions(cycles, point) or not permutation.moves(point) }
 }
 
-// Returns a point that's in two of the cycles.
+pub spec fn is_in_two(cycles: [Cycle], point: Point) -> Bool {
+  any later in 0..cycles.size {
+    cycles[later].points.has(point) and mentions(cycles[..later], point)
+  }
+}
+
 pub fn shared_point(cycles: [Cycle]) -> Point? {
   claim (result is none) == are_disjoint(cycles)
+  claim if result is some(point) { is_in_two(cycles, point) }
 
   for at, cycle in cycles {
     if cycle.points.first_where(point => mentions(cycles[..at], point)) is some(point) {

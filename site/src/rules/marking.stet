@@ -1,9 +1,11 @@
 // Marking an answer. What counts is the permutation that it stands for, and never its spelling.
 import ./cycles { Cycle, are_disjoint, is_notation_for, notation_has_one_meaning }
 import ./notation
-import ./permutation { Permutation, Point, last_point, restores_start }
-import ./problem { Answer, Pair, Problem }
+import ./permutation { Point, restores_start }
+import ./problem { Answer, Problem }
 import ./slips { Slip }
+
+part marking_rules
 
 // `written` is what she wrote, and is empty if she gave a count.
 pub data Mistake { answer: Answer, written: List<Cycle>, slip: Slip? }
@@ -17,6 +19,26 @@ pub type Mark =
 
 // Fails with `notation.Unreadable` if the text isn't an answer.
 pub fn mark(problem: Problem, typed: Str) -> Mark {
+  // Text is refused only if it can't be read as the kind of answer that was asked for.
+  claim succeeds
+    == if problem.is_about_order() {
+      notation.read_count(typed) succeeds
+    } else {
+      notation.read_cycles(typed, problem.size) succeeds
+    }
+
+  claim if succeeds {
+    match problem.question {
+      :order(_) | :order_of_product(_) =>
+        is_fair_to_count(result, problem, notation.read_count(typed))
+      :into_swaps(_) => is_fair_to_swaps(result, problem, notation.read_cycles(typed, problem.size))
+      else => is_fair_to_cycles(result, problem, notation.read_cycles(typed, problem.size))
+    }
+  }
+
+  // A right answer is never called wrong.
+  claim if succeeds and result is :wrong(mistake) { mistake.is_made_on(problem) }
+
   if problem.form().asks_for_count() { return mark_count(problem, notation.read_count(typed)) }
   written = notation.read_cycles(typed, problem.size)
   if problem.form() == :into_swaps {
@@ -27,8 +49,7 @@ pub fn mark(problem: Problem, typed: Str) -> Mark {
 }
 
 fn mark_cycles(problem: Problem, written: [Cycle]) -> Mark {
-  // Every cycle notation for the answer is accepted, and nothing else is.
-  claim (result is :right) == is_notation_for(written, problem.target())
+  claim is_fair_to_cycles(result, problem, written)
 
   meant = cycles.product(written, problem.direction)
 
@@ -42,10 +63,7 @@ fn mark_cycles(problem: Problem, written: [Cycle]) -> Mark {
 }
 
 fn mark_swaps(problem: Problem, written: [Cycle]) -> Mark {
-  // Any swaps will do if they make the permutation in the course's direction.
-  claim (result is :right)
-    == (written.all(cycle => cycle.points.size <= 2)
-      and cycles.product(written, problem.direction) == problem.target())
+  claim is_fair_to_swaps(result, problem, written)
 
   if written.first_where(cycle => cycle.points.size > 2) is some(long) { return :not_a_swap(long) }
   meant = cycles.product(written, problem.direction)
@@ -53,30 +71,11 @@ fn mark_swaps(problem: Problem, written: [Cycle]) -> Mark {
 }
 
 fn mark_count(problem: Problem, count: notation.Count) -> Mark {
-  // The one count that's accepted is the first that restores the start.
-  claim (result is :right)
-    == (restores_start(problem.target(), count)
-      and every fewer in 1..count { not restores_start(problem.target(), fewer) })
+  claim is_fair_to_count(result, problem, count)
 
   if count == problem.target().order() { :right } else { wrong(problem, :count(count), []) }
 }
 
 fn wrong(problem: Problem, answer: Answer, written: [Cycle]) -> Mark {
   :wrong(Mistake { answer, written, slip: slips.diagnose(problem, answer) })
-}
-
-// Whatever the product, an answer in the other direction is wrong, and she's told why.
-pub proof fn backward_is_always_caught(problem: Problem, pair: Pair, written: [Cycle]) {
-  require problem.question == :product(pair)
-  require is_notation_for(written, pair.product(problem.direction.opposite()))
-  claim if mark_cycles(problem, written) returns marked {
-    marked is :wrong(mistake) and mistake.slip == Slip.backward
-  }
-
-  notation_has_one_meaning(
-    written,
-    cycles.product(written, problem.direction),
-    pair.product(problem.direction.opposite()),
-  )
-  slips.backward_is_wrong_and_named(problem, pair.product(problem.direction.opposite()))
 }

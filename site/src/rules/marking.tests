@@ -1,7 +1,7 @@
 import random
 import ./direction { Direction }
 import ./notation { parse }
-import ./permutation { from_swaps }
+import ./permutation { Permutation, from_swaps }
 import ./problem { pair, posed, swaps_question }
 
 // Writes a permutation with its cycles in any order, from any starting points, and with any of its
