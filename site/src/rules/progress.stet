@@ -45,6 +45,14 @@ pub data Progress { habits: List<Habit> = [], tried: Size = 0, right: Size = 0 }
 pub type Event = passed(trap: Slip?) | missed | slipped(slip: Slip, form: Form)
 
 pub fn Progress.record(edit self, event: Event) {
+  claim @tried == old @tried + if event is :slipped(_, _) { 0 } else { 1 }
+  claim @right == old @right + if event is :passed(_) { 1 } else { 0 }
+  claim match event {
+    :passed(some(slip)) => is_paid_off(@habits, old @habits, slip)
+    :passed(none) | :missed => @habits == old @habits
+    :slipped(slip, form) => is_caught(self, old self, slip, form)
+  }
+
   match event {
     :passed(trap) => {
       @tried += 1
@@ -54,6 +62,28 @@ pub fn Progress.record(edit self, event: Event) {
     :missed => @tried += 1
     :slipped(slip, form) => @catch_taking(slip, form)
   }
+}
+
+// She owes one problem fewer for this shortcut, if she owed any, and nothing else has changed.
+pub spec fn is_paid_off(now: [Habit], before: [Habit], slip: Slip) -> Bool {
+  now.size == before.size and every at in 0..now.size {
+    now[at].slip == before[at].slip
+      and now[at].form == before[at].form
+      and now[at].times_caught == before[at].times_caught
+      and now[at].owed
+        == if before[at].slip == slip { max(before[at].owed - 1, 0) } else { before[at].owed }
+  }
+}
+
+// The shortcut is at the head of her list with the full three to go, and the others are as they
+// were.
+pub spec fn is_caught(now: Progress, before: Progress, slip: Slip, form: Form) -> Bool {
+  now.habits.first() is some(latest)
+    and latest.slip == slip
+    and latest.form == form
+    and latest.owed == 3
+    and latest.times_caught == (before.habit(slip)?.times_caught else 0) + 1
+    and now.habits[1..] == before.habits.filter(habit => habit.slip != slip)
 }
 
 fn Progress.pay_off(edit self, slip: Slip) {
@@ -79,6 +109,12 @@ pub fn Progress.habit(self, slip: Slip) -> Habit? {
 
 // The habit that the next problem in this topic should be aimed at.
 pub fn Progress.due(self, topic: Topic) -> Habit? {
+  // No shortcut that she owes problems for is forgotten, and none that she has cleared comes back.
+  claim match result {
+    some(habit) => @habits.has(habit) and habit.owed > 0 and topic.covers(habit.form)
+    none => every habit in @habits { habit.owed == 0 or not topic.covers(habit.form) }
+  }
+
   @habits.first_where(habit => habit.owed > 0 and topic.covers(habit.form))
 }
 

@@ -1,6 +1,6 @@
 // One problem, from when it's dealt until it's solved or its solution is shown.
 import ./marking { Mark, Mistake }
-import ./problem { Problem }
+import ./problem { Form, Problem }
 import ./progress { Event }
 import ./slips { Slip }
 
@@ -14,17 +14,47 @@ pub type Round {
   pub readonly wrong_tries: Size = 0,
   caught: List<Slip> = [],
 }
+  claim if @stage is :untried { @caught.is_empty() }
+  claim every method { @problem == old @problem and @trap == old @trap }
 
 pub fn Round.new(problem: Problem, trap: Slip?) -> Round { Round { problem, trap } }
 
 pub fn Round.is_over(self) -> Bool { @stage is :solved | :shown }
 
+spec fn Round.is_open(self) -> Bool { @stage is :untried | :mistaken(_) }
+
+// The mark shows a shortcut that she hasn't already been caught taking on this problem.
+spec fn Round.is_news(self, mark: Mark, slip: Slip) -> Bool {
+  @is_open() and mark is :wrong(mistake) and mistake.slip == slip and not @caught.has(slip)
+}
+
 // Takes in the mark for an answer, and returns what it means for her progress.
 pub fn Round.answer(edit self, mark: Mark) -> List<Event> {
   // A problem is scored once, at the first real answer, and only a right one earns credit.
-  claim result.any(event => event is :passed(_)) == (old @stage is :untried and mark is :right)
+  claim every trap: Slip? {
+    result.has(:passed(trap)) == (old @stage is :untried and mark is :right and trap == @trap)
+  }
+
   claim result.has(:missed) == (old @stage is :untried and mark is :wrong(_))
-  claim if mark is :right | :wrong(_) { @stage is not :untried } else { @stage == old @stage }
+
+  // A shortcut is reported the first time that she takes it on this problem.
+  claim every slip: Slip {
+    every form: Form {
+      result.has(:slipped(slip, form)) == (old @is_news(mark, slip) and form == @problem.form())
+    }
+  }
+
+  claim result.size <= 1 or result is [:missed, :slipped(_, _)]
+  claim every slip: Slip {
+    @caught.has(slip) == (old @caught.has(slip) or old @is_news(mark, slip))
+  }
+
+  claim match mark {
+    :right if old @is_open() => @stage == :solved
+    :wrong(mistake) if old @is_open() =>
+      @stage == :mistaken(mistake) and @wrong_tries == old @wrong_tries + 1
+    else => identical(self, old self)
+  }
 
   if @is_over() { return [] }
   is_first_try = @stage is :untried
@@ -50,7 +80,8 @@ pub fn Round.answer(edit self, mark: Mark) -> List<Event> {
 }
 
 pub fn Round.give_up(edit self) -> List<Event> {
-  claim @is_over() and result.all(event => event == :missed)
+  claim if old @is_open() { @stage == :shown } else { identical(self, old self) }
+  claim if old @stage is :untried { result == [:missed] } else { result.is_empty() }
 
   if @is_over() { return [] }
   was_untried = @stage is :untried
