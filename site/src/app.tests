@@ -92,3 +92,16 @@ test "random clicking and typing breaks nothing" {
   answer(tab, "(1 2)")
   tab.run_random_steps(150)
 }
+
+// There are fewer than 100 gentle inverses, so chance alone would repeat one many times here.
+test "a question isn't asked again until eleven others have been" {
+  set_time_limit(120s)
+  tab = start(topic: "Inverses")
+  var asked = List<Text>()
+  for _ in 0..400 {
+    question = text_of(tab, ".given .math")
+    expect not asked.last_items(11).has(question)
+    asked.push(question)
+    tab.click("Skip")
+  }
+}

@@ -1,12 +1,12 @@
 // The drill's state. Other files can read it, and change it only by calling the functions here.
 import json { Json }
 import storage
-import ./rules/dealer { Level, Request }
+import ./rules/dealer { Level }
 import ./rules/direction { Direction }
 import ./rules/marking { Mark }
 import ./rules/problem { Question }
 import ./rules/progress { Event, Progress, Topic }
-import ./rules/round { Round }
+import ./rules/round { Choices, Round }
 
 // The direction is none until she has said which one her course uses.
 data Saved {
@@ -50,14 +50,11 @@ pub fn next_problem() {
 
 fn deal() {
   direction = @course_direction else return
-  forms = @topic.forms(@level)
-  due = @record.due(@topic)
-  form = due?.form else forms[Random.below(forms.size)]
-  request = Request { form, level: @level, direction, trap: due?.slip }
-  problem = dealer.deal(request, @recent, Random.below(1_000_000_000))
+  choices = Choices { topic: @topic, level: @level, direction }
+  next = Round.next(@record, choices, @recent, Random.below(1_000_000_000))
 
-  @recent = @recent.last_items(questions_remembered - 1).list() + [problem.question]
-  @current = Round(problem, request.trap)
+  @recent = @recent.last_items(questions_remembered - 1).list() + [next.problem.question]
+  @current = next
   @rounds_dealt += 1
 }
 
@@ -69,11 +66,7 @@ pub fn show_solution() {
   if edit @current is some(playing) { save(playing.give_up()) }
 }
 
-fn save(events: [Event]) {
-  @store.change(saved => {
-    for event in events { saved.progress.record(event) }
-  })
-}
+fn save(events: [Event]) { @store.change(saved => saved.progress.record_all(events)) }
 
 pub fn choose_direction(direction: Direction) {
   @store.change(saved => saved.direction = direction)

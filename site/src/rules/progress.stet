@@ -64,6 +64,34 @@ pub fn Progress.record(edit self, event: Event) {
   }
 }
 
+pub fn Progress.record_all(edit self, events: [Event]) {
+  claim @follows_from(old self, events)
+
+  for at, event in events {
+    invariant @follows_from(old self, events[..at])
+
+    @record(event)
+  }
+}
+
+// What `record` does, for the few events that one answer can bring.
+spec fn Progress.follows_from(self, before: Progress, events: [Event]) -> Bool {
+  match events {
+    [] => self == before
+    [:missed] => @is_scored(before, 1, 0) and @habits == before.habits
+    [:passed(none)] => @is_scored(before, 1, 1) and @habits == before.habits
+    [:passed(some(slip))] => @is_scored(before, 1, 1) and is_paid_off(@habits, before.habits, slip)
+    [:slipped(slip, form)] => @is_scored(before, 0, 0) and is_caught(self, before, slip, form)
+    [:missed, :slipped(slip, form)] =>
+      @is_scored(before, 1, 0) and is_caught(self, before, slip, form)
+    else => true
+  }
+}
+
+pub spec fn Progress.is_scored(self, before: Progress, tries: Int, passes: Int) -> Bool {
+  @tried == before.tried + tries and @right == before.right + passes
+}
+
 // She owes one problem fewer for this shortcut, if she owed any, and nothing else has changed.
 pub spec fn is_paid_off(now: [Habit], before: [Habit], slip: Slip) -> Bool {
   now.size == before.size and every at in 0..now.size {

@@ -1,8 +1,13 @@
 // One problem, from when it's dealt until it's solved or its solution is shown.
+import random
+import ./dealer { Level, Request }
+import ./direction { Direction }
 import ./marking { Mark, Mistake }
-import ./problem { Form, Problem }
-import ./progress { Event }
+import ./problem { Form, Problem, Question }
+import ./progress { Event, Progress, Topic, is_caught, is_paid_off }
 import ./slips { Slip }
+
+part round_to_round
 
 pub type Stage = untried | mistaken(Mistake) | solved | shown
 
@@ -14,10 +19,36 @@ pub type Round {
   pub readonly wrong_tries: Size = 0,
   caught: List<Slip> = [],
 }
+  claim if @trap is some(slip) { slip.fails_on(@problem) }
   claim if @stage is :untried { @caught.is_empty() }
   claim every method { @problem == old @problem and @trap == old @trap }
 
-pub fn Round.new(problem: Problem, trap: Slip?) -> Round { Round { problem, trap } }
+fn Round.new(problem: Problem, trap: Slip?) -> Round {
+  proved require if trap is some(slip) { slip.fails_on(problem) }
+
+  Round { problem, trap }
+}
+
+// What she has chosen to practice.
+pub data Choices { topic: Topic, level: Level, direction: Direction }
+
+// Starts her next round, which is aimed at a shortcut if she owes problems for one in this topic.
+pub fn Round.next(record: Progress, choices: Choices, recent: [Question], seed: Int) -> Round {
+  claim result.stage == :untried and not recent.has(result.problem.question)
+  claim result.problem.direction == choices.direction
+    and choices.topic.covers(result.problem.form())
+  claim match record.due(choices.topic) {
+    some(habit) => result.trap == habit.slip and result.problem.form() == habit.form
+    none => result.trap is none
+  }
+
+  var rng = random.new(seed)
+  forms = choices.topic.forms(choices.level)
+  due = record.due(choices.topic)
+  form = due?.form else forms[rng.below(forms.size)]
+  request = Request { form, level: choices.level, direction: choices.direction, trap: due?.slip }
+  Round(dealer.deal(request, recent, rng.below(1_000_000_000)), request.trap)
+}
 
 pub fn Round.is_over(self) -> Bool { @stage is :solved | :shown }
 

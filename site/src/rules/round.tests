@@ -1,3 +1,4 @@
+import ./notation
 import ./problem { pair, posed }
 
 fn start() -> Round {
@@ -26,4 +27,35 @@ test "looking at the solution is a miss, and ends the round" {
   var round = start()
   expect round.give_up() == [:missed]
   expect round.try_text("(1 3 2 4)").is_empty() and round.stage == :shown
+}
+
+test "a shortcut that's taken twice on a problem is counted once, and the newest one is next" {
+  var round = Round(posed(:inverse(notation.parse("(1 2 3)(4 5)"))), none), record = Progress {}
+  for typed in ["(4 5)", "(1 2 3)(4 5)", "(1 3 2)"] {
+    mark = marking.mark(round.problem, typed)
+    record = record_after(record, round, mark)
+    _ = round.answer(mark)
+  }
+
+  expect record.habits.map(habit => (habit.slip, habit.times_caught, habit.owed))
+    == [(Slip.wrong_way_round, 1, 3), (Slip.one_cycle, 1, 3)]
+  choices = Choices { topic: :mixed, level: :gentle, direction: :left_to_right }
+  expect Round.next(record, choices, [], 0).trap == Slip.wrong_way_round
+}
+
+test "each topic asks every kind of question that it has, and no other" {
+  (topic, level, forms) = each(
+    (Topic.products, Level.hard, "product"),
+    (Topic.inverses, Level.gentle, "inverse"),
+    (Topic.inverses, Level.standard, "inverse inverse_of_product"),
+    (Topic.powers, Level.gentle, "power"),
+    (Topic.orders, Level.gentle, "order"),
+    (Topic.orders, Level.hard, "order order_of_product"),
+    (Topic.factoring, Level.gentle, "into_cycles into_swaps"),
+    (Topic.mixed, Level.gentle, "product inverse power order into_cycles into_swaps"),
+  )
+
+  choices = Choices { topic, level, direction: :right_to_left }
+  asked = List.filled_by(40, seed => Round.next(Progress {}, choices, [], seed).problem.form())
+  expect Form.all.filter(form => asked.has(form)).map(form => "{form.name}").join(" ") == forms
 }
