@@ -3,8 +3,10 @@ import ./cycles { Cycle }
 import ./direction { Direction }
 import ./marking { Mistake }
 import ./notation
-import ./permutation { Permutation, Point, last_point }
-import ./problem { Problem }
+import ./permutation { Permutation, Point, after_repeats, last_point }
+import ./problem { Exponent, Problem }
+
+part journey_lemmas
 
 // One factor of a product. Lists of layers are always in the order in which they act.
 pub data Layer { name: Text, sigma: Permutation }
@@ -36,38 +38,104 @@ pub fn combined(layers: [Layer]) -> Permutation {
 }
 
 pub fn layers_of_cycles(written: [Cycle], direction: Direction) -> List<Layer> {
+  claim combined(result) == cycles.product(written, direction)
+  claim if not written.is_empty() { are_layers_of(result, written, direction) }
+
   if written.is_empty() { return [Layer { name: "e", sigma: permutation.identity() }] }
-  layers =
+  as_written =
     written.map(cycle => Layer { name: notation.write_cycle(cycle), sigma: cycle.permutation() })
-  direction.acting_order(layers)
+  layers = direction.acting_order(as_written)
+  proof layers_multiply(layers, written, direction)
+  layers
+}
+
+// Each cycle has a layer with its own name, and the one on the course's side comes first.
+spec fn are_layers_of(layers: [Layer], written: [Cycle], direction: Direction) -> Bool {
+  layers.size == written.size and every turn in 0..layers.size {
+    cycle = written[if direction == :left_to_right { turn } else { written.size - 1 - turn }]
+    layers[turn].name == notation.write_cycle(cycle) and layers[turn].sigma == cycle.permutation()
+  }
 }
 
 fn layers_of_subject(problem: Problem) -> List<Layer> {
+  claim combined(result) == problem.subject()
+  claim are_given_by(result, problem)
+
   pair = problem.pair() else return [Layer { name: "σ", sigma: problem.subject() }]
   written = [Layer { name: "σ", sigma: pair.left }, Layer { name: "τ", sigma: pair.right }]
   problem.direction.acting_order(written)
 }
 
+// The layers are the permutations that the problem gives, by their names, in the course's
+// direction.
+spec fn are_given_by(layers: [Layer], problem: Problem) -> Bool {
+  match problem.question {
+    :product(pair) | :inverse_of_product(pair) | :order_of_product(pair) => {
+      (sigma, tau) = (Layer { name: "σ", sigma: pair.left }, Layer { name: "τ", sigma: pair.right })
+      if problem.direction == :right_to_left {
+        layers == [tau, sigma]
+      } else {
+        layers == [sigma, tau]
+      }
+    }
+    else => layers == [Layer { name: "σ", sigma: problem.subject() }]
+  }
+}
+
 fn undone(layers: [Layer]) -> List<Layer> {
-  layers.reversed().map(layer => Layer { name: "{layer.name}⁻¹", sigma: layer.sigma.inverse() })
+  claim result.size == layers.size and combined(result) == combined(layers).inverse()
+
+  back =
+    layers.reversed().map(layer => Layer { name: "{layer.name}⁻¹", sigma: layer.sigma.inverse() })
+  proof retraces(layers, back)
+  back
+}
+
+fn repeated(layer: Layer, times: Size) -> List<Layer> {
+  claim result.size == times and every each in result { each == layer }
+  claim every point in 1..=last_point {
+    destination(result, point) == after_repeats(layer.sigma, point, times)
+  }
+
+  layers = List.filled(times, layer)
+  proof same_layer_repeats(layers, layer.sigma)
+  layers
 }
 
 // The layers that make the problem's target. A power leaves out the repeats that cancel.
 pub fn layers_of_solution(problem: Problem) -> List<Layer> {
-  tested claim combined(result) == problem.target()
+  claim combined(result) == problem.target()
+  claim if problem.question is :product(_) | :order_of_product(_) { are_given_by(result, problem) }
 
   given = layers_of_subject(problem)
   match problem.question {
     :inverse(_) | :inverse_of_product(_) => undone(given)
-    :power(sigma, exponent) => {
-      step = if exponent < 0 { undone(given) } else { given }
-      step.repeat(exponent.abs() % sigma.order())
-    }
+    :power(sigma, exponent) => layers_of_power(sigma, exponent)
     :into_swaps(_) => {
       layers_of_cycles(cycles.swaps_of(problem.target(), problem.direction), problem.direction)
     }
     else => given
   }
+}
+
+fn layers_of_power(sigma: Permutation, exponent: Exponent) -> List<Layer> {
+  claim combined(result) == sigma.power(exponent)
+
+  step = if exponent < 0 {
+    Layer { name: "σ⁻¹", sigma: sigma.inverse() }
+  } else {
+    Layer { name: "σ", sigma }
+  }
+
+  proof permutation.inverse_undoes_repeats(sigma, sigma.order())
+  prove every point in 1..=last_point {
+    after_repeats(step.sigma, point, exponent.abs() % sigma.order())
+      == after_repeats(step.sigma, point, exponent.abs())
+  } by {
+    permutation.whole_laps_cancel(step.sigma, point, sigma.order(), exponent.abs())
+  }
+
+  repeated(step, exponent.abs() % sigma.order())
 }
 
 // If her answer were right, `start` would end at `expected`.

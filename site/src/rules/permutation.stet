@@ -137,3 +137,36 @@ pub fn Permutation.order(self) -> Size {
 
   times
 }
+
+proof fn repeats_add(sigma: Permutation, point: Point, first: Size, more: Size) {
+  claim after_repeats(sigma, after_repeats(sigma, point, first), more)
+    == after_repeats(sigma, point, first + more)
+
+  if more > 0 { repeats_add(sigma, point, first, more - 1) }
+}
+
+// If a point is home after `lap` repeats, then only the repeats that are left over move it.
+pub proof fn whole_laps_cancel(sigma: Permutation, point: Point, lap: Size, times: Size) {
+  require lap >= 1 and after_repeats(sigma, point, lap) == point
+  decreases times
+  claim after_repeats(sigma, point, times % lap) == after_repeats(sigma, point, times)
+
+  if times < lap { return }
+  repeats_add(sigma, point, lap, times - lap)
+  whole_laps_cancel(sigma, point, lap, times - lap)
+}
+
+pub proof fn inverse_undoes_repeats(sigma: Permutation, times: Size) {
+  claim every point in 1..=last_point {
+    after_repeats(sigma.inverse(), after_repeats(sigma, point, times), times) == point
+  }
+
+  if times == 0 { return }
+  inverse_undoes_repeats(sigma, times - 1)
+  prove every point in 1..=last_point {
+    after_repeats(sigma.inverse(), point, times)
+      == after_repeats(sigma.inverse(), sigma.inverse().image(point), times - 1)
+  } by {
+    repeats_add(sigma.inverse(), point, 1, times - 1)
+  }
+}
