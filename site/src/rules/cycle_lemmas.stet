@@ -145,7 +145,7 @@ pub proof fn restored_at_common_multiples(sigma: Permutation, times: Size) {
   }
 }
 
-proof fn stays_put(sigma: Permutation, point: Point, times: Size) {
+pub proof fn stays_put(sigma: Permutation, point: Point, times: Size) {
   claim sigma.moves(point) or after_repeats(sigma, point, times) == point
 
   if times > 0 { stays_put(sigma, point, times - 1) }

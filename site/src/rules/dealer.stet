@@ -26,7 +26,7 @@ pub fn deal(request: Request, recent: [Question], seed: Int) -> Problem {
   claim result.direction == request.direction and result.form() == request.form
   claim not recent.has(result.question)
   claim if request.trap is some(slip) { slip.fails_on(result) }
-  claim slips.names_every_slip(result)
+  claim slips.names_every_slip(result) and result.target() != permutation.identity()
 
   // She can take the shortcut, but she can't get it right that way, which is what the problem is
   // for.

@@ -3,7 +3,7 @@ import ./cycles { Cycle }
 import ./direction { Direction }
 import ./marking { Mistake }
 import ./notation
-import ./permutation { Permutation, Point, after_repeats, last_point }
+import ./permutation { Permutation, Point, after_repeats, last_point, restores_start }
 import ./problem { Exponent, Problem }
 
 part journey_lemmas
@@ -40,6 +40,8 @@ pub fn combined(layers: [Layer]) -> Permutation {
 pub fn layers_of_cycles(written: [Cycle], direction: Direction) -> List<Layer> {
   claim combined(result) == cycles.product(written, direction)
   claim if not written.is_empty() { are_layers_of(result, written, direction) }
+  claim never panics
+  claim terminates
 
   if written.is_empty() { return [Layer { name: "e", sigma: permutation.identity() }] }
   as_written =
@@ -60,6 +62,8 @@ spec fn are_layers_of(layers: [Layer], written: [Cycle], direction: Direction) -
 fn layers_of_subject(problem: Problem) -> List<Layer> {
   claim combined(result) == problem.subject()
   claim are_given_by(result, problem)
+  claim never panics
+  claim terminates
 
   pair = problem.pair() else return [Layer { name: "σ", sigma: problem.subject() }]
   written = [Layer { name: "σ", sigma: pair.left }, Layer { name: "τ", sigma: pair.right }]
@@ -106,6 +110,8 @@ fn repeated(layer: Layer, times: Size) -> List<Layer> {
 pub fn layers_of_solution(problem: Problem) -> List<Layer> {
   claim combined(result) == problem.target()
   claim if problem.question is :product(_) | :order_of_product(_) { are_given_by(result, problem) }
+  claim never panics
+  claim terminates
 
   given = layers_of_subject(problem)
   match problem.question {
@@ -141,7 +147,12 @@ fn layers_of_power(sigma: Permutation, exponent: Exponent) -> List<Layer> {
 // If her answer were right, `start` would end at `expected`.
 pub data Journey { layers: List<Layer>, start: Point, expected: Point }
 
-pub fn Journey.stops(self) -> List<Point> { stops(@layers, @start) }
+pub fn Journey.stops(self) -> List<Point> {
+  claim result.size == @layers.size + 1 and result[0] == @start and result[@layers.size] == @end()
+  claim every at in 0..@layers.size { result[at + 1] == @layers[at].sigma.image(result[at]) }
+
+  stops(@layers, @start)
+}
 
 pub fn Journey.end(self) -> Point {
   claim result == destination(@layers, @start)
@@ -150,8 +161,18 @@ pub fn Journey.end(self) -> Point {
 }
 
 pub fn for_mistake(problem: Problem, mistake: Mistake) -> Journey {
+  require mistake.is_made_on(problem) and problem.target() != permutation.identity()
+
   // The element that she's given to trace is always one that shows the mistake.
   claim if mistake.answer is :permutation(_) { result.end() != result.expected }
+  claim match mistake.answer {
+    :permutation(hers) => result.tries_permutation(problem, hers, mistake.written)
+    :count(count) => result.tries_count(problem.target(), count)
+  }
+
+  // There always is such an element.
+  claim never panics
+  claim terminates
 
   hers = match mistake.answer {
     :permutation(sigma) => sigma
@@ -161,6 +182,10 @@ pub fn for_mistake(problem: Problem, mistake: Mistake) -> Journey {
   match problem.form() {
     :inverse | :inverse_of_product => {
       there_and_back = layers_of_subject(problem) + [Layer { name: "yours", sigma: hers }]
+      prove every point in 1..=last_point {
+        combined(there_and_back).image(problem.target().image(point)) == hers.image(point)
+      }
+
       parting(there_and_back, permutation.identity())
     }
     :into_swaps => parting(layers_of_cycles(mistake.written, problem.direction), problem.target())
@@ -168,8 +193,43 @@ pub fn for_mistake(problem: Problem, mistake: Mistake) -> Journey {
   }
 }
 
+// The journey sets her own answer against the problem's own permutations.
+spec fn Journey.tries_permutation(
+  self,
+  problem: Problem,
+  hers: Permutation,
+  written: [Cycle],
+) -> Bool {
+  (right_image, her_image) = (problem.target().image(@start), hers.image(@start))
+  match problem.question {
+    :inverse(_) | :inverse_of_product(_) => @layers.size >= 2
+      and are_given_by(@layers[..@layers.size - 1], problem)
+      and @layers[@layers.size - 1].sigma == hers
+      and @end() == hers.image(problem.subject().image(@start))
+      and @expected == @start
+    :into_swaps(_) => (written.is_empty() or are_layers_of(@layers, written, problem.direction))
+      and @end() == her_image
+      and @expected == right_image
+    else =>
+      @layers == layers_of_solution(problem) and @end() == right_image and @expected == her_image
+  }
+}
+
+// The point ends where her count of repeats leaves it. That's away from home, unless her count
+// brings every point home, and then it's seen to come home sooner.
+spec fn Journey.tries_count(self, sigma: Permutation, count: Int) -> Bool {
+  @layers.size >= 1
+    and (every layer in @layers { layer.sigma == sigma })
+    and @expected == @start
+    and sigma.moves(@start)
+    and @end() == after_repeats(sigma, @start, count)
+    and if restores_start(sigma, count) { @layers.size < count } else { @end() != @start }
+}
+
 fn parting(take layers: List<Layer>, expected: Permutation) -> Journey {
-  start = combined(layers).first_difference(expected) else panic("the answer wasn't wrong")
+  require combined(layers) != expected
+
+  start = combined(layers).first_difference(expected) else never
   Journey { layers, start, expected: expected.image(start) }
 }
 
@@ -179,16 +239,34 @@ const longest_walk = last_point
 // Follows a point that her count of repeats leaves away from home. If there's none, her count is a
 // multiple of the order, and this goes once round the longest cycle.
 fn for_count(problem: Problem, count: Int) -> Journey {
+  proved require 1 <= count <= 999 and count != problem.target().order()
+  proved require problem.target() != permutation.identity()
+  claim result.tries_count(problem.target(), count)
+  claim never panics
+  claim terminates
+
   sigma = problem.target()
   layer = Layer { name: if problem.pair() is none { "σ" } else { "στ" }, sigma }
   if sigma.power(count).first_difference(permutation.identity()) is some(stray) {
-    lap = cycles.orbit(sigma, stray).points.size
+    orbit = cycles.orbit(sigma, stray)
+    lap = orbit.points.size
     repeats = if count <= longest_walk { count } else { count % lap }
-    return Journey { layers: List.filled(repeats, layer), start: stray, expected: stray }
+    proof {
+      cycles.home_at_multiples(orbit, sigma, 0, lap)
+      permutation.whole_laps_cancel(sigma, stray, lap, count)
+      cycles.stays_put(sigma, stray, count)
+    }
+
+    return Journey { layers: repeated(layer, repeats), start: stray, expected: stray }
   }
 
   all = cycles.cycles_of(sigma)
-  longest = all.max_by(cycle => cycle.points.size) else panic("the identity is never asked about")
+  longest = all.max_by(cycle => cycle.points.size) else never
   start = longest.points[0]
-  Journey { layers: List.filled(longest.points.size, layer), start, expected: start }
+  proof {
+    cycles.home_at_multiples(longest, sigma, 0, longest.points.size)
+    cycles.home_at_multiples(longest, sigma, 0, sigma.order())
+  }
+
+  Journey { layers: repeated(layer, longest.points.size), start, expected: start }
 }

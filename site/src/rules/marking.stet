@@ -10,6 +10,15 @@ part marking_rules
 // `written` is what she wrote, and is empty if she gave a count.
 pub data Mistake { answer: Answer, written: List<Cycle>, slip: Slip? }
 
+// It's a wrong answer to this problem, of the kind that was asked for, and has the right diagnosis.
+pub fn Mistake.is_made_on(self, problem: Problem) -> Bool {
+  @answer != problem.solution() and @slip == slips.diagnose(problem, @answer) and match @answer {
+    :count(count) => problem.form().asks_for_count() and 1 <= count <= 999
+    :permutation(hers) =>
+      not problem.form().asks_for_count() and hers == cycles.product(@written, problem.direction)
+  }
+}
+
 // The last two are neither right nor wrong, since they aren't yet in the form that was asked for.
 pub type Mark =
   | right

@@ -46,15 +46,6 @@ spec fn Mistake.reports(self, problem: Problem, answer: Answer, written: [Cycle]
   @answer == answer and @written == written and @slip == slips.diagnose(problem, answer)
 }
 
-// It's a wrong answer to this problem, of the kind that was asked for, and has the right diagnosis.
-pub spec fn Mistake.is_made_on(self, problem: Problem) -> Bool {
-  @answer != problem.solution() and @slip == slips.diagnose(problem, @answer) and match @answer {
-    :count(count) => problem.is_about_order() and 1 <= count <= 999
-    :permutation(hers) =>
-      not problem.is_about_order() and hers == cycles.product(@written, problem.direction)
-  }
-}
-
 // Whatever the question, an answer that would be right in the other direction is wrong in hers,
 // and she's told why.
 pub proof fn backward_is_always_caught(problem: Problem, typed: Str) {
