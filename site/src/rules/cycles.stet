@@ -14,6 +14,7 @@ pub data Repeated { point: Point }
 
 pub fn Cycle.new(take points: List<Point>) -> Cycle {
   claim if succeeds { result.points == points }
+  claim fails == any later in 0..points.size { points[..later].has(points[later]) }
 
   for at, point in points {
     if points[..at].has(point) { fail Repeated { point } }

@@ -3,6 +3,8 @@ import unicode
 import ./cycles { Cycle }
 import ./permutation { Permutation, Point }
 
+part spelling
+
 // Why some text isn't an answer at all. None of these counts as a wrong answer.
 pub type Unreadable =
   | blank
@@ -30,12 +32,34 @@ const separators = ascii_set(" ,")
 
 // Reads cycles of the numbers up to `last`, such as "(1 3 2)(4 5)", "(1,3,2) (4,5)" or "(132)(45)".
 pub fn read_cycles(typed: Str, last: Point) -> List<Cycle> {
-  text = with_plain_spaces(typed)
+  // However she spells some cycles, those are the ones that are read.
+  claim every written: List<Cycle> {
+    if is_spelling_of(typed, written) and are_within(written, last) {
+      succeeds and result == written
+    }
+  }
+
+  claim if succeeds { are_within(result, last) }
+
+  plain = with_plain_spaces(typed)
+  text = plain.trim_start()
+  prove if typed == "e" { text == "e" and text.trim().lower_ascii() == "e" }
+  prove if text.starts_with("(") { text.trim().lower_ascii().starts_with("(") }
+  prove if text.starts_with("(") or text == "e" { utf8_chars(text).first() == Int(text[0]) }
   if text.is_blank() { fail Unreadable.blank }
   if identity_names.has(text.trim().lower_ascii()) { return [] }
 
-  var found = List<Cycle>(), rest = text.trim()
+  var found = List<Cycle>(), rest = text
   while not rest.is_empty() {
+    invariant are_within(found, last)
+    invariant every written: List<Cycle> {
+      if is_spelling_of(typed, written) and are_within(written, last) {
+        found.size <= written.size
+          and found == written[..found.size]
+          and spells(rest, written[found.size..])
+      }
+    }
+
     opened = rest.strip_prefix("(") else fail outside_a_cycle(rest)
     (inside, some(after)) = opened.cut(')') else fail Unreadable.unclosed
     if inside.has('(') { fail Unreadable.unclosed }
@@ -49,10 +73,14 @@ pub fn read_cycles(typed: Str, last: Point) -> List<Cycle> {
 
 // Text that's pasted from notes may have thin spaces, or a sign for multiplication.
 fn with_plain_spaces(typed: Str) -> Text {
+  claim if is_plain(typed) { result == typed }
+
   var text = ""
   for character in typed.chars {
-    is_gap = unicode.trim("{character}").is_empty() or character is '∘' | '·' | '⋅' | '*'
-    text.push_char(if is_gap { ' ' } else { character })
+    invariant if is_plain(typed) { text + _rest == typed }
+
+    is_space = unicode.trim("{character}").is_empty() or character is '∘' | '·' | '⋅' | '*'
+    text.push_char(if is_space { ' ' } else { character })
   }
 
   text
@@ -63,20 +91,64 @@ fn outside_a_cycle(rest: Str) -> Unreadable {
 }
 
 fn read_cycle(inside: Str, last: Point) -> Cycle {
+  claim if succeeds {
+    every point in result.points { point <= last }
+  }
+
+  claim every cycle: Cycle {
+    if spells_cycle(inside, cycle) and (every point in cycle.points { point <= last }) {
+      succeeds and result == cycle
+    }
+  }
+
   for character in inside.chars {
     if character is not '0'..='9' | ' ' | ',' { fail Unreadable.stray("{character}") }
   }
 
-  var numbers: List<Text> =
-    inside.split_in(separators).filter(word => word != "").map(word => "{word}")
+  var numbers = numbers_in(inside)
 
   // With no separators, as in (132), each digit is a number.
-  if numbers is [digits] { numbers = digits.char_list().map(digit => "{digit}") }
+  if numbers is [digits] { numbers = digits.bytes.map(digit => "{Char(digit)}") }
+  prove if is_run_together(inside) or is_spaced_out(inside) {
+    are_each_one_of(numbers, numerals(inside))
+  }
+
   points = numbers.map(number => read_point(number, last))
   Cycle(points) catch repeat { fail Unreadable.repeated(repeat.point) }
 }
 
+// Each run of digits.
+fn numbers_in(inside: Str) -> List<Text> {
+  claim if is_spaced_out(inside) { are_each_one_of(result, numerals(inside)) }
+  claim if is_run_together(inside) and inside.size > 0 { result == [inside] }
+  claim if inside.size == 0 { result.is_empty() }
+
+  var numbers = List<Text>()
+  for at, byte in inside.bytes {
+    invariant if at > 0 and is_numeral(inside[at - 1]) { numbers.size > 0 }
+    invariant if is_spaced_out(inside) { are_each_one_of(numbers, numerals(inside.bytes[..at])) }
+    invariant if is_run_together(inside) {
+      if at == 0 {
+        numbers.is_empty()
+      } else {
+        numbers.size == 1 and numbers[0] == inside.bytes[..at]
+      }
+    }
+
+    if not byte.is_digit() { continue }
+    if at == 0 or not inside[at - 1].is_digit() { numbers.push("") }
+    numbers[numbers.size - 1].push(byte)
+  }
+
+  numbers
+}
+
 fn read_point(number: Str, last: Point) -> Point {
+  claim if succeeds { result <= last }
+  claim if number.size == 1 and '1' <= number[0] <= '0' + last {
+    succeeds and result == number[0] - '0'
+  }
+
   if number.to_int() is some(value) and 1 <= value <= last { return value }
   fail Unreadable.out_of_range(number, last)
 }
@@ -85,12 +157,27 @@ fn read_point(number: Str, last: Point) -> Point {
 pub type Count = Int where 1 <= it <= 999
 
 pub fn read_count(typed: Str) -> Count {
+  claim every count: Count {
+    if typed == "{count}" { succeeds and result == count }
+  }
+
   text = unicode.trim(typed)
   if text.is_empty() { fail Unreadable.blank }
   Count.of(text.to_int() else fail Unreadable.not_a_count) else fail Unreadable.not_a_count
 }
 
-pub fn write_cycle(cycle: Cycle) -> Text { "({cycle.points.map(point => "{point}").join(" ")})" }
+pub fn write_cycle(cycle: Cycle) -> Text {
+  claim result.size >= 2
+    and result[0] == '('
+    and result[result.size - 1] == ')'
+    and spells_cycle(result.bytes[1..result.size - 1], cycle)
+
+  digits = cycle.points.map(point => "{point}")
+  proof joined_is_spaced_out(digits)
+  inside = digits.join(" ")
+  prove spells_cycle(inside, cycle)
+  "({inside})"
+}
 
 pub fn write_cycles(written: [Cycle]) -> Text {
   if written.is_empty() { "e" } else { written.map(write_cycle).join("") }

@@ -46,6 +46,57 @@ test "any text is either read or explained" (text: Text) {
   }
 }
 
+// A reader that takes one byte at a time. It returns none for text that has to be refused.
+fn plainly_read(text: Str, last: Int) -> List<List<Int>>? {
+  var found = List<List<Int>>(), inside: Text? = none
+  if not text.trim().starts_with("(") { return none }
+  for byte in text.bytes {
+    if inside is some(so_far) {
+      if byte == '(' { return none }
+      if byte == ')' { found.push(try plainly_read_cycle(so_far, last)) }
+      inside = if byte == ')' { none } else { "{so_far}{Char(byte)}" }
+    } else if byte == '(' {
+      inside = ""
+    } else if byte is not ' ' | ',' {
+      return none
+    }
+  }
+
+  if inside is none { found.filter(points => not points.is_empty()) } else { none }
+}
+
+fn plainly_read_cycle(inside: Str, last: Int) -> List<Int>? {
+  spaced = inside.replace(",", " ")
+  words = spaced.words().list()
+  points = if words is [digits] {
+    digits.bytes.map(digit => Int(digit - '0'))
+  } else {
+    words.map(word => word.to_int() else 0)
+  }
+
+  if points.all(point => 1 <= point <= last) and Set.of(points).size == points.size {
+    points
+  } else {
+    none
+  }
+}
+
+fn every_text(pieces: [Str], longest: Int) -> List<Text> {
+  if longest == 0 { return [""] }
+  every_text(pieces, longest - 1).flat_map(text => pieces.map(piece => "{text}{piece}")) + [""]
+}
+
+// The claims say that every spelling is read. This shows that other text is never read as something
+// else.
+test "every short text is read as a plain reader reads it, or is refused by both" {
+  set_time_limit(120s)
+  insides = every_text(["0", "1", "2", "3", "4", " ", ","], 5).map(inside => "({inside})")
+  for text in insides + every_text(["(", ")", " ", ",", "1", "(3 2)"], 5) {
+    read: List<List<Int>>? = read_cycles(text, 3).map(cycle => cycle.points) catch _ { none }
+    expect (text, read) == (text, plainly_read(text, 3))
+  }
+}
+
 test "a count is a whole number from 1 up" {
   expect read_count(" 12 ") == 12
   expect read_count("") fails :blank

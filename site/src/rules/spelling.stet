@@ -1,0 +1,79 @@
+// What cycle notation looks like as text. The claims hold the reader and the writer to this, so
+// keep it apart from them. None of it is built into the page.
+part of notation
+
+spec fn is_gap(byte: u8) -> Bool { byte == ' ' or byte == ',' }
+
+spec fn is_numeral(byte: u8) -> Bool { '0' <= byte <= '9' }
+
+// It has none of the signs that are only ever pasted in, such as thin spaces.
+spec fn is_plain(text: [u8]) -> Bool {
+  every byte in text {
+    is_numeral(byte) or is_gap(byte) or byte == '(' or byte == ')'
+  }
+}
+
+spec fn numerals(text: [u8]) -> [u8] { text.filter(byte => is_numeral(byte)) }
+
+spec fn is_run_together(inside: [u8]) -> Bool {
+  every byte in inside { is_numeral(byte) }
+}
+
+spec fn is_spaced_out(inside: [u8]) -> Bool {
+  (every byte in inside { is_numeral(byte) or is_gap(byte) })
+    and every at in 1..inside.size { is_gap(inside[at - 1]) or is_gap(inside[at]) }
+}
+
+// What's between a cycle's parentheses: its points in order, with or without gaps.
+spec fn spells_cycle(inside: [u8], cycle: Cycle) -> Bool {
+  digits = numerals(inside)
+  (is_run_together(inside) or is_spaced_out(inside))
+    and digits.size == cycle.points.size
+    and every at in 0..digits.size { digits[at] == '0' + cycle.points[at] }
+}
+
+// Cycles in parentheses, one after another, with any gaps after each.
+spec fn spells(text: [u8], written: [Cycle]) -> Bool {
+  decreases written.size
+
+  first = written.first() else return text.is_empty()
+  (opened, some(after)) = text.cut(')') else return false
+  opened.size > 0
+    and opened[0] == '('
+    and first.points.size > 0
+    and spells_cycle(opened[1..], first)
+    and spells(after.trim_start_chars(separators), written[1..])
+}
+
+// The text is one of the ways to type these cycles, or "e" if there are none.
+pub spec fn is_spelling_of(text: [u8], written: [Cycle]) -> Bool {
+  if written.is_empty() {
+    text == "e"
+  } else {
+    is_plain(text) and spells(text.trim_start(), written)
+  }
+}
+
+pub spec fn are_within(written: [Cycle], last: Point) -> Bool {
+  every cycle in written {
+    every point in cycle.points { point <= last }
+  }
+}
+
+spec fn are_each_one_of(numbers: [[u8]], digits: [u8]) -> Bool {
+  numbers.size == digits.size and every at in 0..digits.size { numbers[at] == [digits[at]] }
+}
+
+proof fn joined_is_spaced_out(digits: [[u8]]) {
+  spec inside = digits.join(" ")
+
+  require every digit in digits { digit.size == 1 and is_numeral(digit[0]) }
+
+  claim is_spaced_out(inside) and numerals(inside) == digits.map(digit => digit[0])
+
+  if digits.size > 1 {
+    others = digits[..digits.size - 1]
+    joined_is_spaced_out(others)
+    filter_join(others.join(" "), " " + digits[digits.size - 1], byte => is_numeral(byte))
+  }
+}
