@@ -1,7 +1,7 @@
 // Marking an answer. What counts is the permutation that it stands for, and never its spelling.
 import ./cycles { Cycle, are_disjoint, is_notation_for, notation_has_one_meaning }
 import ./notation
-import ./permutation { Point, restores_start }
+import ./permutation { Permutation, Point, restores_start }
 import ./problem { Answer, Problem }
 import ./slips { Slip }
 
@@ -47,6 +47,10 @@ pub fn mark(problem: Problem, typed: Str) -> Mark {
 
   // A right answer is never called wrong.
   claim if succeeds and result is :wrong(mistake) { mistake.is_made_on(problem) }
+
+  // Whatever she types, she gets a mark or some advice.
+  claim never panics
+  claim terminates
 
   if problem.form().asks_for_count() { return mark_count(problem, notation.read_count(typed)) }
   written = notation.read_cycles(typed, problem.size)

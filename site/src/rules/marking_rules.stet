@@ -46,6 +46,27 @@ spec fn Mistake.reports(self, problem: Problem, answer: Answer, written: [Cycle]
   @answer == answer and @written == written and @slip == slips.diagnose(problem, answer)
 }
 
+// From the keys that she presses to the mark: any spelling of any cycle notation is right if it's
+// one for the answer, and wrong if it's one for another permutation.
+pub proof fn every_notation_is_accepted(
+  problem: Problem,
+  typed: Str,
+  written: List<Cycle>,
+  hers: Permutation,
+) {
+  require not problem.is_about_order() and problem.question is not :into_swaps(_)
+  require notation.is_spelling_of(typed, written) and notation.are_within(written, problem.size)
+  require is_notation_for(written, hers)
+  claim if hers == problem.target() {
+    mark(problem, typed) is :right
+  } else {
+    mark(problem, typed) is :wrong(mistake) and mistake.answer == :permutation(hers)
+  }
+
+  notation_has_one_meaning(written, hers, problem.target())
+  notation_has_one_meaning(written, hers, cycles.product(written, problem.direction))
+}
+
 // Whatever the question, an answer that would be right in the other direction is wrong in hers,
 // and she's told why.
 pub proof fn backward_is_always_caught(problem: Problem, typed: Str) {

@@ -1,7 +1,7 @@
 // Reading cycle notation as people type it, and writing it out.
 import unicode
 import ./cycles { Cycle }
-import ./permutation { Permutation, Point }
+import ./permutation { Permutation, Point, last_point }
 
 part spelling
 
@@ -167,10 +167,7 @@ pub fn read_count(typed: Str) -> Count {
 }
 
 pub fn write_cycle(cycle: Cycle) -> Text {
-  claim result.size >= 2
-    and result[0] == '('
-    and result[result.size - 1] == ')'
-    and spells_cycle(result.bytes[1..result.size - 1], cycle)
+  claim spells_bracketed(result, cycle)
 
   digits = cycle.points.map(point => "{point}")
   proof joined_is_spaced_out(digits)
@@ -180,10 +177,22 @@ pub fn write_cycle(cycle: Cycle) -> Text {
 }
 
 pub fn write_cycles(written: [Cycle]) -> Text {
-  if written.is_empty() { "e" } else { written.map(write_cycle).join("") }
+  spec has_no_empty_cycle = every cycle in written { cycle.points.size > 0 }
+  claim if has_no_empty_cycle { is_spelling_of(result, written) }
+
+  if written.is_empty() { return "e" }
+  parts = written.map(write_cycle)
+  proof if has_no_empty_cycle { written_side_by_side(parts, written) }
+  parts.join("")
 }
 
-pub fn write(sigma: Permutation) -> Text { write_cycles(cycles.cycles_of(sigma)) }
+pub fn write(sigma: Permutation) -> Text {
+  // What the page writes reads back as a cycle notation for the same permutation.
+  claim cycles.is_notation_for(read_cycles(result, last_point), sigma)
+  claim is_spelling_of(result, cycles.cycles_of(sigma))
+
+  write_cycles(cycles.cycles_of(sigma))
+}
 
 const raised_digits: List<Text> = ["⁰", "¹", "²", "³", "⁴", "⁵", "⁶", "⁷", "⁸", "⁹"]
 

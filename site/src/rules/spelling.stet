@@ -32,6 +32,13 @@ spec fn spells_cycle(inside: [u8], cycle: Cycle) -> Bool {
     and every at in 0..digits.size { digits[at] == '0' + cycle.points[at] }
 }
 
+spec fn spells_bracketed(text: [u8], cycle: Cycle) -> Bool {
+  text.size >= 2
+    and text[0] == '('
+    and text[text.size - 1] == ')'
+    and spells_cycle(text[1..text.size - 1], cycle)
+}
+
 // Cycles in parentheses, one after another, with any gaps after each.
 spec fn spells(text: [u8], written: [Cycle]) -> Bool {
   decreases written.size
@@ -76,4 +83,30 @@ proof fn joined_is_spaced_out(digits: [[u8]]) {
     joined_is_spaced_out(others)
     filter_join(others.join(" "), " " + digits[digits.size - 1], byte => is_numeral(byte))
   }
+}
+
+proof fn written_side_by_side(parts: [[u8]], written: [Cycle]) {
+  spec text = parts.join("")
+
+  require parts.size == written.size
+  require every at in 0..parts.size {
+    written[at].points.size > 0 and spells_bracketed(parts[at], written[at])
+  }
+
+  decreases written.size
+
+  claim is_plain(text) and spells(text, written) and (written.is_empty() or text[0] == '(')
+
+  if written.is_empty() { return }
+  written_side_by_side(parts[1..], written[1..])
+  join_takes_first(parts)
+  (first, others) = (parts[0], parts[1..].join(""))
+  prove text.cut(')') == (first[..first.size - 1], some(others))
+}
+
+proof fn join_takes_first(parts: [[u8]]) {
+  require parts.size > 0
+  claim parts.join("") == parts[0] + parts[1..].join("")
+
+  if parts.size > 1 { join_takes_first(parts[..parts.size - 1]) }
 }
