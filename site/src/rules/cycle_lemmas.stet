@@ -151,6 +151,22 @@ pub proof fn stays_put(sigma: Permutation, point: Point, times: Size) {
   if times > 0 { stays_put(sigma, point, times - 1) }
 }
 
+// Every length but 7 divides 360, every length but 5 divides 504, and there's no room for both.
+pub proof fn restored_soon(sigma: Permutation) {
+  claim restores_start(sigma, 360) or restores_start(sigma, 504)
+
+  restored_at_common_multiples(sigma, 360)
+  restored_at_common_multiples(sigma, 504)
+  all = cycles_of(sigma)
+  prove every later in 0..all.size {
+    every earlier in 0..later {
+      all[earlier].points.size + all[later].points.size <= last_point
+    }
+  } by {
+    pigeonhole_in_range(all[earlier].points + all[later].points, point => point, 1, last_point + 1)
+  }
+}
+
 // The rule that the page teaches gives the order that it marks by.
 pub proof fn order_is_least_common_multiple(sigma: Permutation, fewer: Size) {
   claim every length in lengths_of(sigma) { sigma.order() % length == 0 }
@@ -160,4 +176,13 @@ pub proof fn order_is_least_common_multiple(sigma: Permutation, fewer: Size) {
 
   restored_at_common_multiples(sigma, sigma.order())
   restored_at_common_multiples(sigma, fewer)
+}
+
+pub proof fn product_is_within(written: [Cycle], direction: Direction, last: Point) {
+  require are_within(written, last)
+  claim every point in last + 1..=last_point { taken_through(written, direction, point) == point }
+
+  if written.size > 0 {
+    product_is_within(written[..written.size - 1], direction, last)
+  }
 }

@@ -67,6 +67,12 @@ pub spec fn are_disjoint(cycles: [Cycle]) -> Bool {
   }
 }
 
+pub spec fn are_within(written: [Cycle], last: Point) -> Bool {
+  every cycle in written {
+    every point in cycle.points { point <= last }
+  }
+}
+
 // What it means for `cycles` to be a cycle notation for a permutation. It says nothing about which
 // cycle comes first, where each one starts, or whether fixed points are written.
 pub spec fn is_notation_for(cycles: [Cycle], permutation: Permutation) -> Bool {
@@ -152,6 +158,10 @@ pub fn orbit(sigma: Permutation, start: Point) -> Cycle {
 // The usual notation: each cycle starts at its lowest point, and fixed points are left out.
 pub fn cycles_of(sigma: Permutation) -> List<Cycle> {
   claim is_notation_for(result, sigma)
+  claim every cycle in result {
+    every point in cycle.points { sigma.moves(point) }
+  }
+
   claim result.size <= last_point and every cycle in result { 2 <= cycle.points.size <= last_point }
   claim never panics
   claim terminates
@@ -182,11 +192,17 @@ pub fn lengths_of(sigma: Permutation) -> List<Int> {
 pub fn swaps_of(sigma: Permutation, direction: Direction) -> List<Cycle> {
   claim every swap in result { swap.points.size == 2 }
   claim product(result, direction) == sigma
+  claim every swap in result {
+    every point in swap.points { sigma.moves(point) }
+  }
 
   all = cycles_of(sigma)
   var swaps = List<Cycle>()
   for at, cycle in all {
-    invariant every swap in swaps { swap.points.size == 2 }
+    invariant every swap in swaps {
+      swap.points.size == 2 and every point in swap.points { sigma.moves(point) }
+    }
+
     invariant every point in 1..=last_point {
       taken_through(swaps, direction, point) == taken_through(all[..at], direction, point)
     }
@@ -204,7 +220,10 @@ pub fn swaps_of(sigma: Permutation, direction: Direction) -> List<Cycle> {
 // The first point is swapped with each of the others in turn.
 fn Cycle.swaps(self, direction: Direction) -> List<Cycle> {
   require @points.size > 0
-  claim every swap in result { swap.points.size == 2 }
+  claim every swap in result {
+    swap.points.size == 2 and every point in swap.points { @points.has(point) }
+  }
+
   claim every point in 1..=last_point { taken_through(result, direction, point) == @image(point) }
 
   in_turn = @points[1..].map(other => Cycle { points: [@points[0], other] })

@@ -25,6 +25,7 @@ const max_tries = 20_000
 pub fn deal(request: Request, recent: [Question], seed: Int) -> Problem {
   claim result.direction == request.direction and result.form() == request.form
   claim not recent.has(result.question)
+  claim result.fits_its_size() and result.size >= request.level.size
   claim if request.trap is some(slip) { slip.fails_on(result) }
   claim slips.names_every_slip(result) and result.target() != permutation.identity()
 
@@ -71,7 +72,8 @@ fn is_worth_asking(problem: Problem) -> Bool {
 
 fn draw_question(edit rng: Rng, request: Request, size: Point) -> Question? {
   claim if result is some(question) {
-    Problem { question, size, direction: request.direction }.form() == request.form
+    problem = Problem { question, size, direction: request.direction }
+    problem.form() == request.form and problem.fits_its_size()
   }
 
   sigma = draw_permutation(edit rng, size)
@@ -99,13 +101,19 @@ fn exponents(level: Level) -> List<Exponent> {
 // Shuffles the numbers, and cuts at least half of them into cycles. That looks more like a
 // textbook's exercises than a uniform choice would, which is mostly one long cycle.
 fn draw_permutation(edit rng: Rng, size: Point) -> Permutation {
+  claim result.is_within(size)
+
   var points = permutation.points_up_to(size), drawn = List<Cycle>()
   rng.shuffle(edit points)
   while points.size >= 2 and (points.size > size / 2 or rng.chance(0.7)) {
+    invariant cycles.are_within(drawn, size) and every point in points { point <= size }
+
     length = rng.between(2, min(points.size, size / 2 + 2))
     cut = points.split_off(points.size - length)
     drawn.push(Cycle(cut) catch _ { panic("a shuffle repeated a point") })
   }
+
+  proof cycles.product_is_within(drawn, :left_to_right, size)
 
   // The cycles are disjoint, so either direction would do.
   cycles.product(drawn, :left_to_right)

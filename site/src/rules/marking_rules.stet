@@ -55,7 +55,7 @@ pub proof fn every_notation_is_accepted(
   hers: Permutation,
 ) {
   require not problem.is_about_order() and problem.question is not :into_swaps(_)
-  require notation.is_spelling_of(typed, written) and notation.are_within(written, problem.size)
+  require notation.is_spelling_of(typed, written) and cycles.are_within(written, problem.size)
   require is_notation_for(written, hers)
   claim if hers == problem.target() {
     mark(problem, typed) is :right

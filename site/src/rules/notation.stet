@@ -1,6 +1,6 @@
 // Reading cycle notation as people type it, and writing it out.
 import unicode
-import ./cycles { Cycle }
+import ./cycles { Cycle, are_within }
 import ./permutation { Permutation, Point, last_point }
 
 part spelling

@@ -49,6 +49,11 @@ pub fn Permutation.source(self, point: Point) -> Point { @sources[point - 1] }
 
 pub fn Permutation.moves(self, point: Point) -> Bool { @image(point) != point }
 
+// It shuffles only the numbers up to `last`.
+pub spec fn Permutation.is_within(self, last: Point) -> Bool {
+  every point in last + 1..=last_point { @image(point) == point }
+}
+
 // Applies this permutation first, and `next` after it. This doesn't depend on any convention.
 pub fn Permutation.then(self, next: Permutation) -> Permutation {
   claim every point in 1..=last_point { result.image(point) == next.image(@image(point)) }
@@ -104,22 +109,19 @@ pub spec fn restores_start(permutation: Permutation, times: Int) -> Bool {
   every point in 1..=last_point { after_repeats(permutation, point, times) == point }
 }
 
-// Every number up to 9 divides this, so counting out an order can't go past it.
-pub const multiple_of_every_length = 2520
+// No order is really above 20, but this bound is easy to prove, and is enough for the claims.
+pub const order_bound = 504
 
 // The fewest repeats that bring every point home. They're counted out, which takes 20 at most, so
 // the answer doesn't rest on the rule about least common multiples that the page teaches.
 pub fn Permutation.order(self) -> Size {
   claim result >= 1 and restores_start(self, result)
   claim every fewer in 1..result { not restores_start(self, fewer) }
-  claim result <= multiple_of_every_length
+  claim result <= order_bound
   claim never panics
   claim terminates
 
-  prove restores_start(self, multiple_of_every_length) by {
-    cycles.restored_at_common_multiples(self, multiple_of_every_length)
-  }
-
+  proof cycles.restored_soon(self)
   var times: Size = 1, total = self
   while total.first_difference(identity()) is not none {
     invariant every point in 1..=last_point {
@@ -128,8 +130,8 @@ pub fn Permutation.order(self) -> Size {
 
     // The loop would have stopped at any smaller count that restored the start.
     invariant every fewer in 1..times { not restores_start(self, fewer) }
-    invariant times <= multiple_of_every_length
-    decreases multiple_of_every_length - times
+    invariant times <= order_bound
+    decreases order_bound - times
 
     total = total.then(self)
     times += 1

@@ -1,4 +1,5 @@
 // What the drill can ask, and what the right answer is.
+import ./cycles
 import ./direction { Direction, commute }
 import ./permutation { Permutation, Point, last_point }
 
@@ -119,6 +120,31 @@ pub fn Problem.target(self) -> Permutation {
     :inverse(_) | :inverse_of_product(_) => @subject().inverse()
     :power(sigma, exponent) => sigma.power(exponent)
     else => @subject()
+  }
+}
+
+// It uses only the numbers that her keypad and the diagrams have.
+pub spec fn Problem.fits_its_size(self) -> Bool {
+  match @question {
+    :product(pair) | :inverse_of_product(pair) | :order_of_product(pair) =>
+      pair.left.is_within(@size) and pair.right.is_within(@size)
+    :inverse(sigma) | :power(sigma, _) | :order(sigma) | :into_cycles(sigma) =>
+      sigma.is_within(@size)
+    :into_swaps(given) => given.sigma.is_within(@size)
+  }
+}
+
+pub proof fn answer_fits_too(problem: Problem) {
+  require problem.fits_its_size()
+  claim problem.target().is_within(problem.size)
+
+  if problem.question is :power(sigma, exponent) {
+    step = if exponent < 0 { sigma.inverse() } else { sigma }
+    prove every point in problem.size + 1..=last_point {
+      sigma.power(exponent).image(point) == point
+    } by {
+      cycles.stays_put(step, point, exponent.abs())
+    }
   }
 }
 

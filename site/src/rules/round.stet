@@ -6,6 +6,7 @@ import ./marking { Mark, Mistake }
 import ./problem { Form, Problem, Question }
 import ./progress { Event, Progress, Topic, is_caught, is_paid_off }
 import ./slips { Slip }
+import ./permutation
 
 part round_to_round
 
@@ -34,6 +35,8 @@ pub data Choices { topic: Topic, level: Level, direction: Direction }
 
 // Starts her next round, which is aimed at a shortcut if she owes problems for one in this topic.
 pub fn Round.next(record: Progress, choices: Choices, recent: [Question], seed: Int) -> Round {
+  claim result.problem.fits_its_size() and result.problem.target() != permutation.identity()
+  claim slips.names_every_slip(result.problem)
   claim result.stage == :untried and not recent.has(result.problem.question)
   claim result.problem.direction == choices.direction
     and choices.topic.covers(result.problem.form())

@@ -148,8 +148,7 @@ fn measured_as_written(problem: Problem) -> List<Answer> {
 }
 
 fn least_common_multiple(a: Size, b: Size) -> Int {
-  proved require 1 <= a <= permutation.multiple_of_every_length
-    and 1 <= b <= permutation.multiple_of_every_length
+  proved require 1 <= a <= permutation.order_bound and 1 <= b <= permutation.order_bound
   claim every count: Int { (count == result) == is_least_common_multiple(count, a, b) }
   claim never panics
 

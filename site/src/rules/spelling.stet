@@ -61,12 +61,6 @@ pub spec fn is_spelling_of(text: [u8], written: [Cycle]) -> Bool {
   }
 }
 
-pub spec fn are_within(written: [Cycle], last: Point) -> Bool {
-  every cycle in written {
-    every point in cycle.points { point <= last }
-  }
-}
-
 spec fn are_each_one_of(numbers: [[u8]], digits: [u8]) -> Bool {
   numbers.size == digits.size and every at in 0..digits.size { numbers[at] == [digits[at]] }
 }

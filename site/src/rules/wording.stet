@@ -3,7 +3,7 @@ import ./cycles
 import ./marking { Mark }
 import ./notation
 import ./permutation { Permutation, Point }
-import ./problem { Problem }
+import ./problem { Problem, answer_fits_too }
 
 // What the answer stands for, as in "στ" or "σ⁻¹".
 pub fn unknown(problem: Problem) -> Text {
@@ -30,11 +30,31 @@ pub fn instruction(problem: Problem) -> Text {
 }
 
 pub fn solution(problem: Problem) -> Text {
+  // Every problem can be answered: typing in the solution that's shown is marked right.
+  claim if problem.fits_its_size() { marking.mark(problem, result) is :right }
+
   target = problem.target()
+  proof if problem.fits_its_size() { answer_fits_too(problem) }
   match problem.form() {
-    :order | :order_of_product => "{target.order()}"
-    :into_swaps => notation.write_cycles(cycles.swaps_of(target, problem.direction))
-    else => notation.write(target)
+    :order | :order_of_product => {
+      text = "{target.order()}"
+      prove notation.read_count(text) == target.order()
+      text
+    }
+    :into_swaps => {
+      swaps = cycles.swaps_of(target, problem.direction)
+      text = notation.write_cycles(swaps)
+      prove if problem.fits_its_size() { notation.read_cycles(text, problem.size) == swaps }
+      text
+    }
+    else => {
+      text = notation.write(target)
+      prove if problem.fits_its_size() {
+        notation.read_cycles(text, problem.size) == cycles.cycles_of(target)
+      }
+
+      text
+    }
   }
 }
 
