@@ -4,11 +4,21 @@ import widgets/tabs
 import ./drill
 import ./rules/dealer { Level }
 import ./rules/direction { Direction }
+import ./rules/marking
 import ./rules/progress { Topic }
+import ./rules/round { Round }
 import ./views/directions { Directions, Welcome }
 import ./views/exercise { Exercise }
 import ./views/shortcuts { Shortcuts }
 import ./views/workbench { Workbench }
+
+// These hold for every handler and task on the page, including any that's added later.
+claim before drill.answer(mark) {
+  any marking.mark(_, _) returned marked { marked == mark }
+}
+
+claim before drill.forget_progress() { dialog.confirm returned true }
+claim never uses dealer.deal except [Round.next]
 
 table Screen | label: Str {
   drill      | "Drill"

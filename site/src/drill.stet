@@ -34,6 +34,11 @@ pub var current: Round? = none
 pub var rounds_dealt = 0
 var recent: List<Question> = []
 
+// After every event, the problem that's showing is in the course's direction and in her topic.
+tested claim if @current is some(round) and @course_direction is some(direction) {
+  round.problem.direction == direction and @topic.covers(round.problem.form())
+}
+
 // This deals the first problem. It also deals a new one when the direction changes, even in another
 // tab, so that nothing on the page is left in the old direction.
 task follow_direction {
