@@ -47,3 +47,35 @@ test "a diagnosis of composing backward names the course's own direction" {
   expect diagnosis(swaps, mistake_in(swaps, "(1 2)(1 3)"))
     == "Those swaps make σ if they're read left to right, but your course multiplies right to left."
 }
+
+test "each diagnosis says what she wrote in place of the answer" {
+  (sigma, factors) = (parse("(1 2 3 4 5)(6 7)"), pair("(1 3 2)", "(2 4)"))
+  for (question, typed, said) in [
+    (
+      problem.Question.inverse_of_product(factors),
+      "(1 2 4 3)",
+      "That's the inverse of τσ. Your course multiplies right to left, so in στ, τ acts first.",
+    ),
+    (:inverse_of_product(factors), "(1 3 2 4)", "That's the shuffle itself."),
+    (:power(sigma, -2), "(1 3 5 2 4)", "That's σ². A negative power"),
+    (:into_cycles(sigma), "(5 4 3 2 1)(6 7)", "That reads from the bottom row up."),
+    (:into_cycles(sigma), "(6 7)", "What you have is right, but there's more."),
+    (swaps_question("(1 2 3)(4 5)"), "(4 5)", "Those swaps make part of σ"),
+    (:order(sigma), "5", "That many repeats bring one cycle home"),
+    (
+      :order_of_product(factors),
+      "6",
+      "That's the least common multiple of the lengths in σ and τ.",
+    ),
+    (:order(sigma), "9", "That isn't a shortcut that this page knows"),
+  ] {
+    expect diagnosis(posed(question), mistake_in(posed(question), typed)).starts_with(said)
+  }
+}
+
+test "the trace of an inverse says which number has to come back" {
+  problem = posed(:inverse(parse("(1 2)(3 4 5)")))
+  mistake = mistake_in(problem, "(1 2)")
+  expect setup(problem, mistake, journey.for_mistake(problem, mistake))
+    == "If your answer is the inverse, it will bring 3 back."
+}

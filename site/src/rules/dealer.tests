@@ -1,3 +1,4 @@
+import ./journey
 import ./marking
 import ./notation
 
@@ -25,6 +26,20 @@ test "every request can be met, many times running without a repeat" {
       expect permutation.points_up_to(9)[problem.size..]
         .all(point => not problem.subject().moves(point))
       recent.push(problem.question)
+    }
+  }
+}
+
+test "copying the question never answers it, and no diagram of a power is a chore" (seed: Int) {
+  for level in Level.all {
+    for form in [Form.inverse, :inverse_of_product, :power, :order] {
+      problem = deal(Request { form, level, direction: :right_to_left }, [], seed)
+      if form == :order {
+        expect notation.write(problem.subject()).count("(") >= 2
+      } else {
+        expect problem.target() != problem.subject()
+        expect 1 <= journey.layers_of_solution(problem).size <= 5
+      }
     }
   }
 }

@@ -27,6 +27,16 @@ test "an inverse is traced there and back" {
     and journey.expected == 3
 }
 
+test "each layer is named for what it does" {
+  factors = pair("(1 3 2)", "(2 4)")
+  (direction, names) =
+    each((Direction.right_to_left, "σ⁻¹ τ⁻¹"), (Direction.left_to_right, "τ⁻¹ σ⁻¹"))
+  layers = layers_of_solution(posed(:inverse_of_product(factors), direction: direction))
+  expect layers.map(layer => layer.name).join(" ") == names
+  expect traced(posed(:order_of_product(factors), direction: direction), "2").names()
+    == ["στ", "στ"]
+}
+
 test "a factoring is traced through her own swaps" {
   journey = traced(posed(swaps_question("(1 2 3)")), "(1 2)(1 3)")
   expect journey.names() == ["(1 3)", "(1 2)"]
