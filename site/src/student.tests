@@ -131,3 +131,21 @@ pub fn drawn_layer(tab: BrowserTab, layer: Int) -> List<Int> {
 
   shuffle
 }
+
+// The way that the diagram inside `part` runs, if its layout, its strings and its arrows all agree.
+pub fn drawn_direction(tab: BrowserTab, part: Str) -> Text {
+  first_layer = "{part} .layer:nth-child(2)"
+  string = tab.attribute(css("{first_layer} .strings svg:not(.lit) path:first-child"), "d") else ""
+  arrow = tab.attribute(css("{first_layer} .layer-head path:first-child"), "d") else ""
+  signs = [
+    tab.count(css("{part} .diagram.right_to_left")) == 1,
+    string.starts_with("M 100 "),
+    arrow.contains("M19 12H5"),
+  ]
+
+  match signs.count(is_leftward => is_leftward) {
+    0 => "left to right"
+    3 => "right to left"
+    else => "both ways"
+  }
+}

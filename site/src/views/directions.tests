@@ -1,5 +1,5 @@
 import test_tabs { css, open_tab }
-import ../student { answer, start, text_of, work_out }
+import ../student { answer, drawn_direction, start, text_of, work_out }
 
 with test_tabs
 
@@ -11,6 +11,31 @@ test "the first screen shows what each direction makes of the same product" {
   expect not tab.is_visible("Check")
   tab.click("Multiply left to right")
   expect tab.is_visible("Check") and tab.is_focused("Your answer")
+}
+
+test "each choice on the first screen is described and drawn in its own direction" {
+  tab = open_tab("/")
+  for (nth, direction, side) in [(1, "right to left", "right"), (2, "left to right", "left")] {
+    choice = ".directions section:nth-child({nth})"
+    expect text_of(tab, "{choice} button") == "Multiply {direction}"
+    expect text_of(tab, "{choice} .example + p") == "The factor on the {side} acts first."
+    expect drawn_direction(tab, choice) == direction
+  }
+}
+
+test "the trace, the solution and the workbench are all drawn in the course's direction" {
+  (direction, other, side) =
+    each(("right to left", "left to right", "right"), ("left to right", "right to left", "left"))
+  tab = start(direction: direction)
+  answer(tab, work_out(tab, direction: other))
+  expect drawn_direction(tab, "#trace") == direction
+  expect text_of(tab, ".layer-head small") == "1st|2nd"
+  tab.click("Show the solution")
+  expect drawn_direction(tab, ".drill") == direction
+  expect tab.is_visible("Pick a number on the {side} to follow its string.")
+  tab.click("Workbench")
+  expect drawn_direction(tab, ".workbench") == direction
+  expect tab.is_visible("If you multiplied {other}")
 }
 
 test "changing the direction in the middle of a trace leaves nothing in the old one" {

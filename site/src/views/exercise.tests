@@ -43,3 +43,30 @@ test "a ring reads clockwise from the top, as its arrows point" {
   expect centers == [[0.0, -30.0], [30.0, 0.0], [0.0, 30.0], [-30.0, 0.0]]
   expect tab.attribute(css(".draft .point-1 .arc"), "d") == "M 14.4 -26.3 A 30 30 0 0 1 26.3 -14.4"
 }
+
+test "the keypad has each of the level's numbers" {
+  (level, keys) =
+    each(("Gentle", "1|2|3|4|5"), ("Standard", "1|2|3|4|5|6|7"), ("Hard", "1|2|3|4|5|6|7|8|9"))
+  expect text_of(start(level: level), ".number-key") == keys
+}
+
+test "there's room for the longest answers" {
+  tab = start(topic: "Factoring", level: "Hard")
+  while not text_of(tab, ".instruction").contains("swaps") { tab.click("Skip") }
+  swaps = student.work_out(tab)
+  student.answer(tab, swaps + "(1 9)".repeat((20 - swaps.count("(")) / 2 * 2))
+  expect text_of(tab, ".verdict") == "Right"
+}
+
+test "two rows are read aloud as they're drawn" {
+  tab = start(topic: "Factoring", level: "Hard")
+  for _ in 0..3 {
+    tab.click("Skip")
+    while tab.count(css(".matrix")) == 0 { tab.click("Skip") }
+    expect student.numbers_in(text_of(tab, ".matrix .top")) == student.unshuffled
+    for at, image in student.given(tab) {
+      expect tab.attribute(css(".matrix div:nth-child({at + 1})"), "aria-label")
+        == "{at + 1} goes to {image}"
+    }
+  }
+}

@@ -1,3 +1,4 @@
+import random
 import test_tabs { BrowserTab, css, open_tab }
 import ../student { answer, cycles_in, given, start, text_of, work_out }
 
@@ -81,6 +82,73 @@ test "two tabs add to the same record" {
   answer(first, work_out(first))
   answer(second, work_out(second, direction: "left to right"))
   for tab in [first, second] { expect text_of(tab, ".score") == "1 of 2 right first time" }
+}
+
+type Move = solve | compose_backward | guess | mistype | peek | go_on | reload
+
+// It starts with a slip, so that there's something to pay off, and favors the moves that do that.
+fn session(seed: Int) -> List<(Int, Move)> {
+  var rng = random.new(seed), moves: List<(Int, Move)> = [(0, :compose_backward), (0, :go_on)]
+  choices = Move.all.list() + [Move.solve, :go_on].repeat(4)
+  for _ in 0..100 { moves.push((rng.below(2), choices[rng.below(choices.size)])) }
+
+  moves
+}
+
+// What one tab's problem has come to, in the model below.
+data Seat { is_aimed: Bool, is_tried: Bool = false, is_caught: Bool = false, is_over: Bool = false }
+
+test "whatever she does in two tabs, her score and her shortcut agree with a plain tally" {
+  set_time_limit(120s)
+  moves = session(each(0..4))
+  tabs = [start(), open_tab("/")]
+  var tried = 0, right = 0, caught = 0, owed = 0, was_cleared = false
+  var seats = [Seat { is_aimed: false }, Seat { is_aimed: false }]
+
+  for (which, move) in moves {
+    tab = tabs[which]
+    edit seat = seats[which]
+    if seat.is_over and move is not :go_on | :reload { continue }
+    make(tab, move, is_over: seat.is_over)
+
+    if move is :solve | :compose_backward | :guess | :peek and not seat.is_tried {
+      seat.is_tried = true
+      tried += 1
+      if move == :solve { right += 1 }
+      if move == :solve and seat.is_aimed and owed > 0 { owed -= 1 }
+    }
+
+    if move == :compose_backward and not seat.is_caught {
+      seat.is_caught = true
+      caught += 1
+      owed = 3
+    }
+
+    if move is :solve | :peek { seat.is_over = true }
+    if move is :go_on | :reload { seat = Seat { is_aimed: owed > 0 } }
+
+    was_cleared = was_cleared or owed == 0
+    expect (tab.count(css(".trap")) == 1) == seat.is_aimed
+    for shown in tabs {
+      expect text_of(shown, ".score") == "{right} of {tried} right first time"
+      expect text_of(shown, "aside li small")
+        == "Caught {caught.with_noun("time", "times")} · {if owed == 0 { "cleared" } else { "{owed} to go" }}"
+    }
+  }
+
+  expect was_cleared
+}
+
+fn make(tab: BrowserTab, move: Move, is_over: Bool = false) {
+  match move {
+    :solve => answer(tab, work_out(tab))
+    :compose_backward => answer(tab, work_out(tab, direction: "left to right"))
+    :guess => answer(tab, "e")
+    :mistype => answer(tab, "(1 2)(2 3)")
+    :peek => tab.click("Show the solution")
+    :go_on => tab.click(if is_over { "Next problem" } else { "Skip" })
+    :reload => tab.reload()
+  }
 }
 
 test "starting over asks first" {
