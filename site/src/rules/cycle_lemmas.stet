@@ -129,6 +129,7 @@ pub proof fn restored_at_common_multiples(sigma: Permutation, times: Size) {
         == (times % cycle.points.size == 0)
     }
   } by {
+    // Each cycle keeps its own time, whatever the others do.
     home_at_multiples(cycle, sigma, at, times)
   }
 
@@ -174,6 +175,7 @@ pub proof fn order_is_least_common_multiple(sigma: Permutation, fewer: Size) {
     any length in lengths_of(sigma) { fewer % length != 0 }
   }
 
+  // The order restores the start, so it's a common multiple. No smaller count does, so none is.
   restored_at_common_multiples(sigma, sigma.order())
   restored_at_common_multiples(sigma, fewer)
 }

@@ -169,7 +169,6 @@ pub fn cycles_of(sigma: Permutation) -> List<Cycle> {
   var found = List<Cycle>()
   for point in 1..=last_point {
     invariant are_disjoint(found) and every cycle in found { follows(cycle, sigma) }
-    invariant found.size < point and every cycle in found { 2 <= cycle.points.size <= last_point }
     invariant every lower in 1..point { mentions(found, lower) or not sigma.moves(lower) }
 
     if not sigma.moves(point) or mentions(found, point) { continue }
@@ -199,10 +198,6 @@ pub fn swaps_of(sigma: Permutation, direction: Direction) -> List<Cycle> {
   all = cycles_of(sigma)
   var swaps = List<Cycle>()
   for at, cycle in all {
-    invariant every swap in swaps {
-      swap.points.size == 2 and every point in swap.points { sigma.moves(point) }
-    }
-
     invariant every point in 1..=last_point {
       taken_through(swaps, direction, point) == taken_through(all[..at], direction, point)
     }
@@ -212,7 +207,6 @@ pub fn swaps_of(sigma: Permutation, direction: Direction) -> List<Cycle> {
     swaps.extend(more)
   }
 
-  prove is_notation_for(all, product(all, direction))
   proof notation_has_one_meaning(all, product(all, direction), sigma)
   swaps
 }

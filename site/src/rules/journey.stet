@@ -254,7 +254,6 @@ fn for_count(problem: Problem, count: Int) -> Journey {
     proof {
       cycles.home_at_multiples(orbit, sigma, 0, lap)
       permutation.whole_laps_cancel(sigma, stray, lap, count)
-      cycles.stays_put(sigma, stray, count)
     }
 
     return Journey { layers: repeated(layer, repeats), start: stray, expected: stray }
@@ -263,10 +262,6 @@ fn for_count(problem: Problem, count: Int) -> Journey {
   all = cycles.cycles_of(sigma)
   longest = all.max_by(cycle => cycle.points.size) else never
   start = longest.points[0]
-  proof {
-    cycles.home_at_multiples(longest, sigma, 0, longest.points.size)
-    cycles.home_at_multiples(longest, sigma, 0, sigma.order())
-  }
-
+  proof cycles.home_at_multiples(longest, sigma, 0, longest.points.size)
   Journey { layers: repeated(layer, longest.points.size), start, expected: start }
 }

@@ -44,14 +44,11 @@ pub fn read_cycles(typed: Str, last: Point) -> List<Cycle> {
   plain = with_plain_spaces(typed)
   text = plain.trim_start()
   prove if typed == "e" { text == "e" and text.trim().lower_ascii() == "e" }
-  prove if text.starts_with("(") { text.trim().lower_ascii().starts_with("(") }
-  prove if text.starts_with("(") or text == "e" { utf8_chars(text).first() == Int(text[0]) }
   if text.is_blank() { fail Unreadable.blank }
   if identity_names.has(text.trim().lower_ascii()) { return [] }
 
   var found = List<Cycle>(), rest = text
   while not rest.is_empty() {
-    invariant are_within(found, last)
     invariant every written: List<Cycle> {
       if is_spelling_of(typed, written) and are_within(written, last) {
         found.size <= written.size

@@ -130,7 +130,6 @@ pub fn Permutation.order(self) -> Size {
 
     // The loop would have stopped at any smaller count that restored the start.
     invariant every fewer in 1..times { not restores_start(self, fewer) }
-    invariant times <= order_bound
     decreases order_bound - times
 
     total = total.then(self)
@@ -154,6 +153,8 @@ pub proof fn whole_laps_cancel(sigma: Permutation, point: Point, lap: Size, time
   claim after_repeats(sigma, point, times % lap) == after_repeats(sigma, point, times)
 
   if times < lap { return }
+
+  // The first lap brings the point home, and the rest start again from there.
   repeats_add(sigma, point, lap, times - lap)
   whole_laps_cancel(sigma, point, lap, times - lap)
 }

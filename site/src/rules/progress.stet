@@ -67,11 +67,7 @@ pub fn Progress.record(edit self, event: Event) {
 pub fn Progress.record_all(edit self, events: [Event]) {
   claim @follows_from(old self, events)
 
-  for at, event in events {
-    invariant @follows_from(old self, events[..at])
-
-    @record(event)
-  }
+  for event in events { @record(event) }
 }
 
 // What `record` does, for the few events that one answer can bring.

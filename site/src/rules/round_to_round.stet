@@ -2,7 +2,7 @@
 part of round
 
 // Her record once a mark has been taken in. The page makes the same two calls, but saves between
-// them, so only the claims and the tests use this.
+// them, so only claims and tests use this.
 fn record_after(record: Progress, round: Round, mark: Mark) -> Progress {
   spec is_first_try = round.stage is :untried and mark is :right | :wrong(_)
   spec is_pass = is_first_try and mark is :right

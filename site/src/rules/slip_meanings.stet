@@ -121,9 +121,7 @@ proof fn is_kept_alone(hers: Permutation, target: Permutation, cycle: Cycle) {
 
 proof fn only_one_is_least(least: Int, a: Int, b: Int) {
   require a >= 1 and b >= 1 and is_least_common_multiple(least, a, b)
-  claim every count: Int { (count == least) == is_least_common_multiple(count, a, b) } by {
-    cases count < least
-  }
+  claim every count: Int { (count == least) == is_least_common_multiple(count, a, b) }
 }
 
 // A smaller common multiple would either leave a remainder that's smaller still, or divide this one
@@ -146,7 +144,6 @@ proof fn no_smaller_multiple(a: Int, b: Int, greatest: Int, multiple: Int, fewer
     prove rest == (a / greatest - times * (fewer / b)) * b
     no_smaller_multiple(a, b, greatest, multiple, rest)
   } else {
-    prove b / greatest == times * (fewer / a) and a / greatest == times * (fewer / b)
     prove b == fewer / a * (times * greatest) and a == fewer / b * (times * greatest)
     prove greatest % (times * greatest) == 0
   }

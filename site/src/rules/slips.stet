@@ -153,12 +153,10 @@ fn least_common_multiple(a: Size, b: Size) -> Int {
   claim never panics
 
   multiple = a / a.gcd(b) * b
-  prove multiple == b / a.gcd(b) * a
   prove every fewer in 1..multiple { fewer % a != 0 or fewer % b != 0 } by {
     no_smaller_multiple(a, b, a.gcd(b), multiple, fewer)
   }
 
-  prove is_least_common_multiple(multiple, a, b)
   proof only_one_is_least(multiple, a, b)
   multiple
 }

@@ -75,7 +75,6 @@ proof fn joined_is_spaced_out(digits: [[u8]]) {
   if digits.size > 1 {
     others = digits[..digits.size - 1]
     joined_is_spaced_out(others)
-    filter_join(others.join(" "), " " + digits[digits.size - 1], byte => is_numeral(byte))
   }
 }
 

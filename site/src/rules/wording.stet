@@ -36,17 +36,8 @@ pub fn solution(problem: Problem) -> Text {
   target = problem.target()
   proof if problem.fits_its_size() { answer_fits_too(problem) }
   match problem.form() {
-    :order | :order_of_product => {
-      text = "{target.order()}"
-      prove notation.read_count(text) == target.order()
-      text
-    }
-    :into_swaps => {
-      swaps = cycles.swaps_of(target, problem.direction)
-      text = notation.write_cycles(swaps)
-      prove if problem.fits_its_size() { notation.read_cycles(text, problem.size) == swaps }
-      text
-    }
+    :order | :order_of_product => "{target.order()}"
+    :into_swaps => notation.write_cycles(cycles.swaps_of(target, problem.direction))
     else => {
       text = notation.write(target)
       prove if problem.fits_its_size() {
