@@ -77,14 +77,18 @@ test "adding the lengths is caught on its problems" (seed: Int, level: Level) {
     is :wrong(marking.Mistake { slip: some(:added_lengths), .. })
 }
 
-// With one fit in 200 draws, the chance that `max_tries` all miss is below 1 in 10^43.
+// The first eleven questions that are drawn stand for the recent ones, which some requests feel,
+// having only twenty in all. With one fit in 200 draws, the chance that `max_tries` all miss is
+// below 1 in 10^43.
 test "no request is so rare that the dealer could run out of tries" {
   set_time_limit(120s)
   var rng = random.new(1)
   for request in every_request() {
-    var fitting = 0
+    var recent = List<Question>(), fitting = 0
     for _ in 0..2_000 {
-      if try_once(edit rng, request) is not none { fitting += 1 }
+      problem = try_once(edit rng, request) else continue
+      if recent.has(problem.question) { continue }
+      if recent.size < 11 { recent.push(problem.question) } else { fitting += 1 }
       if fitting == 10 { break }
     }
 

@@ -3,10 +3,10 @@ import random
 import ./dealer { Level, Request }
 import ./direction { Direction }
 import ./marking { Mark, Mistake }
+import ./permutation
 import ./problem { Form, Problem, Question }
 import ./progress { Event, Progress, Topic, is_caught, is_paid_off }
 import ./slips { Slip }
-import ./permutation
 
 part round_to_round
 

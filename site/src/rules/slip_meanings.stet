@@ -4,7 +4,7 @@ part of slips
 
 // True if someone who takes the shortcut could give this answer.
 pub spec fn Slip.leads_to(self, problem: Problem, answer: Answer) -> Bool {
-  lengths = cycles.lengths_of(problem.target())
+  lengths = cycles.cycles_of(problem.target()).map(cycle => cycle.points.size)
   match self {
     :backward => answer is :permutation(hers) and is_backward(problem, hers)
     :one_cycle => is_stopped_early(problem, answer)

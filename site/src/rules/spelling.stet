@@ -2,6 +2,8 @@
 // keep it apart from them. None of it is built into the page.
 part of notation
 
+const gaps = ascii_set(" ,")
+
 spec fn is_gap(byte: u8) -> Bool { byte == ' ' or byte == ',' }
 
 spec fn is_numeral(byte: u8) -> Bool { '0' <= byte <= '9' }
@@ -49,7 +51,7 @@ spec fn spells(text: [u8], written: [Cycle]) -> Bool {
     and opened[0] == '('
     and first.points.size > 0
     and spells_cycle(opened[1..], first)
-    and spells(after.trim_start_chars(separators), written[1..])
+    and spells(after.trim_start_chars(gaps), written[1..])
 }
 
 // The text is one of the ways to type these cycles, or "e" if there are none.
