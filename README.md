@@ -10,7 +10,7 @@ It's written in Stet, whose pages are experimental. It needs Node 22.15 or later
 ## Using it
 
 1. Say which way your course multiplies. The button at the top changes that later.
-2. Pick a topic and a level, and type an answer or use the keypad. `(1 3 2)(4 5)`, `(5,4)(2,1,3)` and `(132)(45)(6)` are all the same answer.
+2. Pick a topic and a level, and type an answer or use the keypad. `(1 3 2)(4 5)`, `(5,4)(2,1,3)` and `(45)(321)` are all the same answer.
 3. If it's wrong, walk one number through the diagram, by clicking or with the number keys. Then correct your answer, or go on.
 4. If you took a shortcut, the next problems in that topic, and in Mixed, are ones on which it fails, until you've solved three at the first try.
 
@@ -27,21 +27,28 @@ The page knows six shortcuts: composing backward, stopping after one cycle, addi
 
 | Rule | Proved | Only tested |
 |-|-|-|
-| Every cycle notation for the answer is accepted. | When the question asks for disjoint cycles, a list of cycles is marked right exactly when it's a cycle notation for the answer, whatever their order, their starting points or the fixed points that are written. | Turning typed text into that list, and choosing the marker that suits the question. |
-| The course's direction holds everywhere. | Products, their inverses and orders, and your swaps are all multiplied in the problem's direction, and a problem is dealt in the direction that was asked for. | That the page asks for the chosen direction, and follows a change, even from another tab. That the diagrams, sentences and sample swaps follow it. |
-| A question that tests the direction never uses two permutations that commute. | No question can hold such a pair. The other direction's product is always marked wrong, as composing backward. A permutation to be factored into swaps is never its own inverse. | That this makes swaps in the other direction wrong. |
-| The order is the fewest repeats that restore the start. | That count is marked right, and no other is. | That it's the least common multiple of the lengths. |
-| A shortcut brings fresh problems on which it fails. | A shortcut that's just been caught is the next one due. A problem that's dealt for it isn't among the recent ones, and none of the answers predicted for the shortcut is right. The dealer keeps that rule by checking each problem that it draws. | Predicting a shortcut's answers, that the dealer always finds a problem, and that three passes clear a shortcut. |
-| The traced number shows the mistake. | For a wrong permutation, it doesn't end where your answer needs it to. That's checked on every call. | That there always is such a number, that the diagram's layers are the right ones, and the trace of a wrong order. |
+| Every cycle notation for the answer is accepted. | When the question asks for disjoint cycles, any that you type with the problem's numbers are marked right when they make the answer, and wrong when they make anything else. That holds whatever their order, their starting points or the fixed points that are written, and whether a cycle's numbers are spaced out by blanks and commas or all run together. Overlapping cycles are neither right nor wrong. | Pasted signs such as thin spaces and ∘, `()` and the identity's names other than `e`. That other text is refused, and with what advice. The keypad. |
+| Every problem can be answered. | A problem that's dealt uses only the numbers up to its size, and typing in the solution that's shown is marked right. Whatever you type, marking it ends in a mark or a refusal, and never in a crash. | That the keypad has those numbers, and the field has room. |
+| The course's direction holds everywhere. | Products, their inverses and orders, your swaps and the sample swaps are all multiplied in the problem's direction, and a problem is dealt in the direction that was asked for. A diagram's layers make the answer, and a product's are its factors in the order in which they act. | That the page asks for the chosen direction, and follows a change, even from another tab. That the drawings, the sentences and the workbench follow it. |
+| A question that tests the direction never uses two permutations that commute. | No question can hold such a pair, or ask for the swaps of a permutation that's its own inverse. For a product, the inverse of a product or swaps, any text that would be right in the other direction is marked wrong, as composing backward. | |
+| The order is the fewest repeats that restore the start. | That count is marked right, and any other up to 999 is marked wrong. It's the least common multiple of the cycles' lengths. | Reading a count that has blanks round it, and refusing what isn't a count. |
+| A wrong answer is checked against the shortcuts. | Your answer is put down to a shortcut exactly when one leads to it, going by the meanings in slip_meanings.stet. On a problem that was dealt, no two shortcuts lead to the same wrong answer, which the dealer checks for each one that it draws. | The sentence that explains each shortcut. |
+| A shortcut brings fresh problems on which it fails. | The first time that you take a shortcut on a problem, you owe three problems for it, and the next one in that topic or in Mixed is aimed at it. On an aimed problem the shortcut can be taken, and every answer that it leads to is wrong. No problem is one of the recent ones that the dealer was given. The dealer keeps those two rules by checking each problem that it draws. | That the dealer always finds a problem, and that copying out the question never answers it. That the page remembers the last eleven, and which questions a topic has. |
+| Only the first try is scored. | A problem adds one try at its first right or wrong answer, and one pass if that's right. A pass pays off one problem of the shortcut that it was aimed at, and no other answer pays off any. Showing the solution first is reported as a miss. | That the page hands each mark to the problem that it's for, and saves the result, even with two tabs. |
+| The traced number shows the mistake. | Every wrong answer to a problem that was dealt has such a number. For a permutation, it goes through the problem's own layers, or your own swaps, and doesn't end where your answer needs it to. For a count, it ends where that many repeats leave it. That's away from home unless your count restores the start, and then it's seen to come home sooner. | The walk on the page, and what's said about it. That the page passes a mistake along with its own problem is checked on every call. |
 
-It's also proved that no permutation sends two numbers to the same place, that inverses undo and powers repeat, and that a problem earns credit only if its first answer is right. The proofs cover calls that return, and say nothing about what's drawn. For that, page tests read back the diagrams, rings, charts and scores, and compare them with a pretend student who does her own arithmetic.
+It's also proved that no permutation sends two numbers to the same place, that inverses undo and powers repeat, and that a permutation which the page writes out reads back the same. No handler passes `drill.answer` a mark that the marker didn't give, or calls `drill.forget_progress` unless you've confirmed. Those two rest on Stet's experimental model of a page, and don't stop new code in drill.stet from going round those functions.
+
+Marking and finding the traced number are proved to return, but most of the other proofs cover only calls that do. None says anything about what's drawn. For that, page tests read back the diagrams, rings, charts and scores, and compare them with a pretend student who does her own arithmetic. After each of their events, they also check that the problem is in the course's direction and in the chosen topic.
 
     stet prove --thorough
     stet test --thorough --scripts
+    python3 slow/planted.py    # plants each mistake in slow/mistakes.txt, and sees it caught: about 15 minutes
 
 ## The code
 
 - site/src/rules/ has the mathematics, the marking and the wording, with no state or views.
+- In that folder, spelling.stet, marking_rules.stet, slip_meanings.stet and round_to_round.stet say what the claims mean, and the two files of lemmas only help to prove them.
 - site/src/drill.stet has the state, and site/src/app.stet and site/src/views/ draw it.
 - site/src/student.tests is the pretend student.
 
