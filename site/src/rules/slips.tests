@@ -50,3 +50,19 @@ test "two and two can't tell adding from multiplying" {
   expect not tells_slips_apart(posed(:order(parse("(1 2)(3 4)"))))
   expect tells_slips_apart(posed(:order(parse("(1 2)(3 4 5)"))))
 }
+
+test "on a power, the one cycle that she stops after may be one of σ's" {
+  expect not Slip.one_cycle.fails_on(posed(:power(parse("(1 2 3 4)"), 2)))
+  expect not Slip.one_cycle.fails_on(posed(:power(parse("(1 2 3 4)(5 6)"), 2)))
+  expect Slip.one_cycle.fails_on(posed(:power(parse("(1 2 3 4)(5 6)"), 3)))
+  expect diagnose(posed(:power(parse("(1 2 3 4)(5 6 7 8)"), 2)), written("(1 3)(2 4)"))
+    == :one_cycle
+  expect diagnose(posed(:power(parse("(1 2)(3 4 5)"), 2)), written("(1)(2)")) == :one_cycle
+}
+
+test "the lengths that she adds may include the cycles of one" {
+  // This product is (1 2)(3 4 5)(6), and 2 + 3 + 1 is its order.
+  expect not Slip.added_lengths.fails_on(posed(:order_of_product(pair("(1 6 2)(3 4 5)", "(1 6)"))))
+  problem = posed(:order(parse("(1 7)(3 4 5)")))
+  expect diagnose(problem, :count(7)) == :added_lengths and diagnose(problem, :count(8)) is none
+}
