@@ -1,6 +1,7 @@
 import ./journey
 import ./marking
 import ./notation
+import ./wording
 
 fn every_request() -> List<Request> {
   var requests = List<Request>()
@@ -75,6 +76,70 @@ test "adding the lengths is caught on its problems" (seed: Int, level: Level) {
   digits_written = notation.write(problem.subject()).bytes.count(byte => byte.is_digit())
   expect marking.mark(problem, "{digits_written}")
     is :wrong(marking.Mistake { slip: some(:added_lengths), .. })
+}
+
+// What she'd type if she took `cycle` to be all of the shuffle that she's working on.
+fn from_one_cycle(problem: Problem, cycle: Cycle) -> Text {
+  alone = cycle.permutation()
+  match problem.question {
+    :product(_) | :into_cycles(_) => notation.write(alone)
+    :inverse(_) | :inverse_of_product(_) => notation.write(alone.inverse())
+    :power(_, exponent) => notation.write(alone.power(exponent))
+    :order(_) | :order_of_product(_) => "{cycle.points.size}"
+    :into_swaps(_) => notation.write_cycles(cycles.swaps_of(alone, problem.direction))
+  }
+}
+
+// The ways to take a shortcut with a pencil, starting from the question and not from its answer.
+fn by_hand(slip: Slip, problem: Problem) -> List<Text> {
+  subject = problem.subject()
+  givens: List<Permutation> = if problem.pair() is some(pair) {
+    [pair.left, pair.right]
+  } else {
+    [subject]
+  }
+
+  printed = givens.flat_map(given => cycles.cycles_of(given))
+  match slip {
+    :backward => [wording.solution(Problem { ..problem, direction: problem.direction.opposite() })]
+    :one_cycle => cycles.cycles_of(subject).map(cycle => from_one_cycle(problem, cycle))
+    :added_lengths => {
+      // She writes no fixed points, those that she sees, or all of them up to the highest.
+      seen = permutation.points_up_to(9).filter(point => cycles.mentions(printed, point))
+      [List<Point>(), seen, permutation.points_up_to(seen.max() else 1)].map(numbers => {
+        "{cycles.lengths_of(subject).sum() + numbers.count(point => not subject.moves(point))}"
+      })
+    }
+    :multiplied_lengths => {
+      var total = 1
+      for length in cycles.lengths_of(subject) { total *= length }
+      ["{total}"]
+    }
+    :wrong_way_round => match problem.question {
+      :power(sigma, exponent) => [notation.write(sigma.power(exponent.abs()))]
+      :into_cycles(sigma) => [notation.write(sigma.inverse())]
+      else => [notation.write(subject)]
+    }
+    :not_multiplied_out => {
+      var count = 1
+      while printed.any(cycle => count % cycle.points.size != 0) { count += 1 }
+      ["{count}"]
+    }
+  }
+}
+
+test "however she takes a shortcut, it fails on every kind of problem that's aimed at it" {
+  set_time_limit(120s)
+  for request in every_request() {
+    slip = request.trap else continue
+    for seed in 0..20 {
+      problem = deal(request, [], seed)
+      for typed in by_hand(slip, problem) {
+        named = if marking.mark(problem, typed) is :wrong(mistake) { mistake.slip } else { none }
+        expect (request, seed, typed, named) == (request, seed, typed, request.trap)
+      }
+    }
+  }
 }
 
 // The first eleven questions that are drawn stand for the recent ones, which some requests feel,

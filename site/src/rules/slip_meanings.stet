@@ -35,6 +35,19 @@ pub proof fn backward_is_wrong_and_named(problem: Problem, hers: Permutation) {
   claim diagnose(problem, :permutation(hers)) == Slip.backward
 }
 
+// If stopping after one cycle is said to fail on a power, then raising just one of σ's cycles never
+// gives the answer.
+pub proof fn one_cycle_is_not_the_power(
+  problem: Problem,
+  sigma: Permutation,
+  exponent: Exponent,
+  cycle: Cycle,
+) {
+  require problem.question == :power(sigma, exponent) and Slip.one_cycle.fails_on(problem)
+  require cycles.cycles_of(sigma).has(cycle)
+  claim cycle.permutation().power(exponent) != problem.target()
+}
+
 spec fn is_backward(problem: Problem, hers: Permutation) -> Bool {
   other_way = problem.direction.opposite()
   every point in 1..=last_point {

@@ -2,7 +2,7 @@
 import ./cycles { Cycle }
 import ./direction { Direction }
 import ./permutation { Permutation, last_point }
-import ./problem { Answer, Form, Pair, Problem }
+import ./problem { Answer, Exponent, Form, Pair, Problem }
 
 part slip_meanings
 
