@@ -44,6 +44,7 @@ fn backward(problem: Problem) -> Text {
 table stopped_early(form: Form) -> Str {
   :order or :order_of_product => "That many repeats bring one cycle home, but every cycle has to be home at once."
   :into_swaps                 => "Those swaps make part of σ, but every one of its cycles needs swaps of its own."
+  :power                      => "What you have is right, but there's more. Follow every number, in every cycle of σ."
   else                        => "What you have is right, but there's more. When a cycle closes, start again from a number that's left."
 }
 

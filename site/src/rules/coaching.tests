@@ -58,6 +58,7 @@ test "each diagnosis says what she wrote in place of the answer" {
     ),
     (:inverse_of_product(factors), "(1 3 2 4)", "That's the shuffle itself."),
     (:power(sigma, -2), "(1 3 5 2 4)", "That's σ². A negative power"),
+    (:power(sigma, 2), "(6)(7)", "What you have is right, but there's more. Follow every number"),
     (:into_cycles(sigma), "(5 4 3 2 1)(6 7)", "That reads from the bottom row up."),
     (:into_cycles(sigma), "(6 7)", "What you have is right, but there's more."),
     (swaps_question("(1 2 3)(4 5)"), "(4 5)", "Those swaps make part of σ"),

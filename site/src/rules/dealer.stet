@@ -54,8 +54,11 @@ fn try_once(edit rng: Rng, request: Request) -> Problem? {
 }
 
 // Six numbers are the fewest on which adding, multiplying and the least common multiple all differ.
+// They're also the fewest on which two cycles of σ outlast a gentle power.
 fn size_for(request: Request) -> Point {
-  if request.form.asks_for_count() { max(request.level.size, 6) } else { request.level.size }
+  needs_six =
+    request.form.asks_for_count() or (request.form == :power and request.trap == Slip.one_cycle)
+  if needs_six { max(request.level.size, 6) } else { request.level.size }
 }
 
 fn is_worth_asking(problem: Problem) -> Bool {

@@ -46,6 +46,8 @@ pub proof fn one_cycle_is_not_the_power(
   require problem.question == :power(sigma, exponent) and Slip.one_cycle.fails_on(problem)
   require cycles.cycles_of(sigma).has(cycle)
   claim cycle.permutation().power(exponent) != problem.target()
+
+  is_raised_alone(problem.target(), sigma, exponent, cycle)
 }
 
 spec fn is_backward(problem: Problem, hers: Permutation) -> Bool {
@@ -64,8 +66,14 @@ spec fn is_stopped_early(problem: Problem, answer: Answer) -> Bool {
   match answer {
     :count(count) => problem.is_about_order()
       and any cycle in cycles.cycles_of(problem.target()) { count == cycle.points.size }
-    :permutation(hers) => not problem.is_about_order() and is_part_of(hers, problem.target())
+    :permutation(hers) => (not problem.is_about_order() and is_part_of(hers, problem.target()))
+      or (problem.question is :power(sigma, exponent) and raises_only_one(hers, sigma, exponent))
   }
+}
+
+// One cycle of σ may become several cycles of the power, or none.
+spec fn raises_only_one(hers: Permutation, sigma: Permutation, exponent: Exponent) -> Bool {
+  any cycle in cycles.cycles_of(sigma) { keeps_only(hers, sigma.power(exponent), cycle) }
 }
 
 spec fn is_part_of(hers: Permutation, target: Permutation) -> Bool {
@@ -130,6 +138,39 @@ proof fn only_one_undoes(pair: Pair, direction: Direction, inverse: Permutation)
 proof fn is_kept_alone(hers: Permutation, target: Permutation, cycle: Cycle) {
   require cycles.follows(cycle, target)
   claim (hers == cycle.permutation()) == keeps_only(hers, target, cycle)
+}
+
+proof fn is_raised_alone(hers: Permutation, sigma: Permutation, exponent: Exponent, cycle: Cycle) {
+  require cycles.follows(cycle, sigma)
+  claim (hers == cycle.permutation().power(exponent))
+    == keeps_only(hers, sigma.power(exponent), cycle)
+
+  prove every point in 1..=last_point {
+    cycle.points.has(point) == cycle.points.has(sigma.image(point))
+  } by {
+    cycles.is_closed(cycle, sigma, point)
+  }
+
+  if exponent < 0 {
+    repeats_agree(cycle, cycle.permutation().inverse(), sigma.inverse(), -exponent)
+  } else {
+    repeats_agree(cycle, cycle.permutation(), sigma, exponent)
+  }
+}
+
+proof fn repeats_agree(cycle: Cycle, alone: Permutation, whole: Permutation, times: Size) {
+  require every point in 1..=last_point {
+    cycle.points.has(point) == cycle.points.has(whole.image(point))
+      and alone.image(point) == if cycle.points.has(point) { whole.image(point) } else { point }
+  }
+
+  claim every point in 1..=last_point {
+    cycle.points.has(point) == cycle.points.has(after_repeats(whole, point, times))
+      and after_repeats(alone, point, times)
+        == if cycle.points.has(point) { after_repeats(whole, point, times) } else { point }
+  }
+
+  if times > 0 { repeats_agree(cycle, alone, whole, times - 1) }
 }
 
 proof fn only_one_is_least(least: Int, a: Int, b: Int) {

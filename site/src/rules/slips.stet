@@ -1,7 +1,7 @@
 // The shortcuts that students take, and the answers that each one leads to.
 import ./cycles { Cycle }
 import ./direction { Direction }
-import ./permutation { Permutation, last_point }
+import ./permutation { Permutation, after_repeats, last_point }
 import ./problem { Answer, Exponent, Form, Pair, Problem }
 
 part slip_meanings
@@ -58,9 +58,13 @@ fn composed_backward(problem: Problem) -> Answer {
   mirrored.solution()
 }
 
-// She has one of the cycles, or all of them but one.
+// She has one of the answer's cycles, or all of them but one, or has raised only one of σ's.
 fn stopped_early(problem: Problem) -> List<Answer> {
   claim every answer: Answer { result.has(answer) == is_stopped_early(problem, answer) }
+
+  if problem.question is :power(sigma, exponent) {
+    return some_cycles_of(problem.target()) + each_cycle_raised(sigma, exponent)
+  }
 
   if not problem.form().asks_for_count() { return some_cycles_of(problem.target()) }
   cycles.cycles_of(problem.target()).map(cycle => Answer.count(cycle.points.size))
@@ -94,6 +98,24 @@ fn some_cycles_of(target: Permutation) -> List<Answer> {
   }
 
   single + all_but_one
+}
+
+fn each_cycle_raised(sigma: Permutation, exponent: Exponent) -> List<Answer> {
+  claim every answer: Answer {
+    result.has(answer) == (answer is :permutation(hers) and raises_only_one(hers, sigma, exponent))
+  }
+
+  all = cycles.cycles_of(sigma)
+  prove every hers: Permutation {
+    every cycle in all {
+      (hers == cycle.permutation().power(exponent))
+        == keeps_only(hers, sigma.power(exponent), cycle)
+    }
+  } by {
+    is_raised_alone(hers, sigma, exponent, cycle)
+  }
+
+  all.map(cycle => Answer.permutation(cycle.permutation().power(exponent)))
 }
 
 fn without(sigma: Permutation, cycle: Cycle) -> Permutation {
