@@ -19,7 +19,9 @@ pub fn diagnosis(problem: Problem, mistake: Mistake) -> Text {
     :backward => backward(problem)
     :one_cycle => stopped_early(problem.form())
     :added_lengths => {
-      "That's {lengths.join(" + ")}. But the cycles don't take turns. They all move at once, and have to be home at once."
+      :count(sum) = mistake.answer else panic("a sum of lengths is a count")
+      fixed_points = " + 1".repeat(sum - cycles.lengths_of(problem.target()).sum())
+      "That's {lengths.join(" + ")}{fixed_points}. But the cycles don't take turns. They all move at once, and have to be home at once."
     }
     :multiplied_lengths => {
       "That's {lengths.join(" × ")}. But some of the lengths share a factor, so the cycles meet at home sooner."

@@ -1,5 +1,7 @@
+import ./dealer
 import ./notation { parse }
 import ./problem { pair, posed, swaps_question }
+import ./slips
 
 fn mistake_in(problem: Problem, typed: Str) -> Mistake {
   :wrong(mistake) = marking.mark(problem, typed) else panic("that isn't a wrong answer")
@@ -26,6 +28,18 @@ test "a diagnosis shows the sum that she did" {
   problem = posed(:order(parse("(1 2)(3 4 5 6)")))
   expect diagnosis(problem, mistake_in(problem, "6")).starts_with("That's 2 + 4. ")
   expect diagnosis(problem, mistake_in(problem, "8")).starts_with("That's 2 × 4. ")
+}
+
+test "a sum that she's said to have done comes to her answer" (seed: Int, level: dealer.Level) {
+  for form in [Form.order, :order_of_product] {
+    problem = dealer.deal(dealer.Request { form, level, direction: :right_to_left }, [], seed)
+    for count in 1..=9 {
+      :wrong(mistake) = marking.mark(problem, "{count}") else continue
+      if mistake.slip != slips.Slip.added_lengths { continue }
+      (said, _) = diagnosis(problem, mistake).cut('.')
+      expect said.words().list().filter_map(word => word.to_int()).sum() == count
+    }
+  }
 }
 
 test "a diagram with fewer layers than repeats says why" {

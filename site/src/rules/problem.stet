@@ -99,6 +99,12 @@ pub fn Problem.subject(self) -> Permutation {
   }
 }
 
+// True if a permutation that the question gives moves this number.
+pub fn Problem.involves(self, point: Point) -> Bool {
+  pair = @pair() else return @subject().moves(point)
+  pair.left.moves(point) or pair.right.moves(point)
+}
+
 // The permutation that has to be written down, or whose order has to be found.
 pub fn Problem.target(self) -> Permutation {
   claim every point in 1..=last_point {

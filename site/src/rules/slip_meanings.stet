@@ -9,7 +9,7 @@ pub spec fn Slip.leads_to(self, problem: Problem, answer: Answer) -> Bool {
     :backward => answer is :permutation(hers) and is_backward(problem, hers)
     :one_cycle => is_stopped_early(problem, answer)
     :added_lengths =>
-      problem.is_about_order() and answer is :count(count) and count == lengths.sum()
+      problem.is_about_order() and answer is :count(count) and is_sum_of_lengths(problem, count)
     :multiplied_lengths =>
       problem.is_about_order() and answer is :count(count) and count == product_of(lengths)
     :wrong_way_round => answer is :permutation(hers) and is_wrong_way_round(problem, hers)
@@ -92,6 +92,17 @@ spec fn leaves_out(hers: Permutation, target: Permutation, cycle: Cycle) -> Bool
   every point in 1..=last_point {
     hers.image(point) == if cycle.points.has(point) { point } else { target.image(point) }
   }
+}
+
+// She writes no fixed points, or those that the question involves, or all up to its highest number.
+spec fn is_sum_of_lengths(problem: Problem, count: Int) -> Bool {
+  is_highest = 0 <= count <= last_point and every point in 1..=last_point {
+    if point >= count { problem.involves(point) == (point == count) }
+  }
+
+  count == cycles.cycles_of(problem.target()).map(cycle => cycle.points.size).sum()
+    or count == permutation.points_up_to(last_point).count(point => problem.involves(point))
+    or is_highest
 }
 
 spec fn is_wrong_way_round(problem: Problem, hers: Permutation) -> Bool {

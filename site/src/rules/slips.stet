@@ -35,7 +35,7 @@ pub fn Slip.answers(self, problem: Problem) -> List<Answer> {
   match self {
     :backward => [composed_backward(problem)]
     :one_cycle => stopped_early(problem)
-    :added_lengths => [:count(cycles.lengths_of(problem.target()).sum())]
+    :added_lengths => sums_of_lengths(problem)
     :multiplied_lengths => [:count(multiply_all(cycles.lengths_of(problem.target())))]
     :wrong_way_round => gone_the_wrong_way(problem)
     :not_multiplied_out => measured_as_written(problem)
@@ -129,6 +129,20 @@ fn without(sigma: Permutation, cycle: Cycle) -> Permutation {
   }
 
   sigma.then(cycle.permutation().inverse())
+}
+
+// If she writes fixed points too, then the lengths add up to however many numbers she has written.
+fn sums_of_lengths(problem: Problem) -> List<Answer> {
+  claim every answer: Answer {
+    result.has(answer) == (answer is :count(count) and is_sum_of_lengths(problem, count))
+  }
+
+  points = permutation.points_up_to(last_point)
+  [
+    :count(cycles.lengths_of(problem.target()).sum()),
+    :count(points.count(point => problem.involves(point))),
+    :count(points.last_where(point => problem.involves(point)) else 0),
+  ]
 }
 
 fn multiply_all(lengths: [Int]) -> Int {
