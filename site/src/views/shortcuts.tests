@@ -161,3 +161,19 @@ test "starting over asks first" {
   tab.click("Forget them")
   expect tab.count(css(".owing, .trap, .score")) == 0
 }
+
+test "a shortcut that's taken in a second topic is still drilled in the first" {
+  tab = start()
+  compose_backward(tab)
+  tab.click("Factoring")
+  while not text_of(tab, ".instruction").contains("swaps") { tab.click("Skip") }
+  compose_backward(tab)
+  for topic in ["Products", "Factoring", "Products"] {
+    tab.click(topic)
+    expect text_of(tab, ".trap") == "On this one, composing backward won't work."
+    solve_and_go_on(tab)
+  }
+
+  expect tab.count(css(".trap")) == 0
+    and text_of(tab, ".cleared small") == "Caught 2 times · cleared"
+}
