@@ -53,6 +53,9 @@ pub fn Progress.record(edit self, event: Event) {
     :slipped(slip, form) => is_caught(self, old self, slip, form)
   }
 
+  // She's never let off a problem, in any topic, except by passing one for that shortcut.
+  claim every habit in old @habits { event == :passed(habit.slip) or @still_owes(habit) }
+
   match event {
     :passed(trap) => {
       @tried += 1
@@ -81,6 +84,12 @@ spec fn Progress.follows_from(self, before: Progress, events: [Event]) -> Bool {
     [:missed, :slipped(slip, form)] =>
       @is_scored(before, 1, 0) and is_caught(self, before, slip, form)
     else => true
+  }
+}
+
+spec fn Progress.still_owes(self, before: Habit) -> Bool {
+  before.owed == 0 or any habit in @habits {
+    habit.slip == before.slip and habit.form == before.form and habit.owed >= before.owed
   }
 }
 
