@@ -34,11 +34,12 @@ pub const problems_to_clear = 3
 
 pub type Owed = Int where 0 <= it <= problems_to_clear
 
-// A shortcut that she has been caught taking, most recently on a question of this form.
+// A shortcut that she has been caught taking on a question of this form.
 pub data Habit { slip: Slip, form: Form, times_caught: Size, owed: Owed }
   where can_happen(slip, form)
 
-// The habits are listed with the most recently caught first.
+// The habits are listed with the most recently caught first. A shortcut has one for each form that
+// it was taken on, and the first of those has its total count and its largest debt.
 pub data Progress { habits: List<Habit> = [], tried: Size = 0, right: Size = 0 }
 
 // Only the first try at a problem is a pass or a miss, but a slip may come at any try.
@@ -116,7 +117,7 @@ pub spec fn is_caught(now: Progress, before: Progress, slip: Slip, form: Form) -
     and latest.form == form
     and latest.owed == 3
     and latest.times_caught == (before.habit(slip)?.times_caught else 0) + 1
-    and now.habits[1..] == before.habits.filter(habit => habit.slip != slip)
+    and now.habits[1..] == before.habits.filter(habit => (habit.slip, habit.form) != (slip, form))
 }
 
 fn Progress.pay_off(edit self, slip: Slip) {
@@ -132,7 +133,7 @@ fn Progress.catch_taking(edit self, slip: Slip, form: Form) {
   }
 
   times_caught = (@habit(slip)?.times_caught else 0) + 1
-  @habits.retain(habit => habit.slip != slip)
+  @habits.retain(habit => habit.slip != slip or habit.form != form)
   @habits.insert(0, Habit { slip, form, times_caught, owed: problems_to_clear })
 }
 
@@ -171,7 +172,10 @@ test "slipping again starts the count over" {
     progress.record(event)
   }
 
-  expect progress.habits == [Habit { slip: :backward, form: :into_swaps, times_caught: 2, owed: 3 }]
+  expect progress.habits == [
+    Habit { slip: :backward, form: :into_swaps, times_caught: 2, owed: 3 },
+    Habit { slip: :backward, form: :product, times_caught: 1, owed: 2 },
+  ]
 }
 
 test "the latest slip comes first, within the topic that she chose" {
