@@ -177,3 +177,22 @@ test "a shortcut that's taken in a second topic is still drilled in the first" {
   expect tab.count(css(".trap")) == 0
     and text_of(tab, ".cleared small") == "Caught 2 times · cleared"
 }
+
+test "the fresh problem is for the shortcut that she has just traced, even if it's a repeat" {
+  tab = start()
+  while cycles_in(student.product(tab)).size < 2 { tab.click("Skip") }
+  answer(tab, work_out(tab, direction: "left to right"))
+  answer(tab, student.spell(cycles_in(student.product(tab))[..1]))
+  compose_backward(tab)
+  expect text_of(tab, ".trap") == "On this one, composing backward won't work."
+  expect text_of(tab, ".owing small") == "Caught 1 time · 3 to go|Caught 1 time · 3 to go"
+}
+
+test "a shortcut that she repeats is owed again, though another tab has cleared it" {
+  first = start()
+  answer(first, work_out(first, direction: "left to right"))
+  second = open_tab("/")
+  for _ in 0..3 { solve_and_go_on(second) }
+  compose_backward(first)
+  expect text_of(first, ".trap") == "On this one, composing backward won't work."
+}
