@@ -23,7 +23,8 @@ fn record_after(record: Progress, round: Round, mark: Mark) -> Progress {
   after
 }
 
-// A shortcut that she's newly caught taking brings a fresh problem, on which it fails.
+// Whatever she has done before, the shortcut that she has just taken brings a fresh problem on
+// which it fails.
 pub proof fn a_shortcut_brings_its_problem(
   record: Progress,
   round: Round,
@@ -33,7 +34,8 @@ pub proof fn a_shortcut_brings_its_problem(
   recent: [Question],
   seed: Int,
 ) {
-  require round.is_news(mark, slip) and choices.topic.covers(round.problem.form())
+  require round.is_open() and mark is :wrong(mistake) and mistake.slip == slip
+  require choices.topic.covers(round.problem.form())
   claim if record_after(record, round, mark) returns after
       and Round.next(after, choices, recent, seed) returns next {
     next.trap == slip and slip.fails_on(next.problem) and not recent.has(next.problem.question)

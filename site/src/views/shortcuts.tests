@@ -121,9 +121,9 @@ test "whatever she does in two tabs, her score and her shortcut agree with a pla
     if move == :compose_backward and not seat.is_caught {
       seat.is_caught = true
       caught += 1
-      owed = 3
     }
 
+    if move == :compose_backward { owed = 3 }
     if move is :solve | :peek { seat.is_over = true }
     if move is :go_on | :reload { seat = Seat { is_aimed: owed > 0 } }
 
