@@ -42,16 +42,22 @@ pub data Habit { slip: Slip, form: Form, times_caught: Size, owed: Owed }
 // it was taken on, and the first of those has its total count and its largest debt.
 pub data Progress { habits: List<Habit> = [], tried: Size = 0, right: Size = 0 }
 
-// Only the first try at a problem is a pass or a miss, but a slip may come at any try.
-pub type Event = passed(trap: Slip?) | missed | slipped(slip: Slip, form: Form)
+// Only the first try at a problem is a pass or a miss, but a slip may come at any try. One that she
+// repeats on the same problem is drilled just the same, and isn't counted twice.
+pub type Event =
+  | passed(trap: Slip?)
+  | missed
+  | slipped(slip: Slip, form: Form)
+  | slipped_again(slip: Slip, form: Form)
 
 pub fn Progress.record(edit self, event: Event) {
-  claim @tried == old @tried + if event is :slipped(_, _) { 0 } else { 1 }
+  claim @tried == old @tried + if event is :passed(_) | :missed { 1 } else { 0 }
   claim @right == old @right + if event is :passed(_) { 1 } else { 0 }
   claim match event {
     :passed(some(slip)) => is_paid_off(@habits, old @habits, slip)
     :passed(none) | :missed => @habits == old @habits
-    :slipped(slip, form) => is_caught(self, old self, slip, form)
+    :slipped(slip, form) => is_caught(self, old self, slip, form, is_repeat: false)
+    :slipped_again(slip, form) => is_caught(self, old self, slip, form, is_repeat: true)
   }
 
   // She's never let off a problem, in any topic, except by passing one for that shortcut.
@@ -64,7 +70,10 @@ pub fn Progress.record(edit self, event: Event) {
       if trap is some(slip) { @pay_off(slip) }
     }
     :missed => @tried += 1
-    :slipped(slip, form) => @catch_taking(slip, form)
+    :slipped(slip, form) => @catch_taking(slip, form, (@habit(slip)?.times_caught else 0) + 1)
+
+    // She may have started over in another tab since the first time.
+    :slipped_again(slip, form) => @catch_taking(slip, form, @habit(slip)?.times_caught else 1)
   }
 }
 
@@ -81,9 +90,12 @@ spec fn Progress.follows_from(self, before: Progress, events: [Event]) -> Bool {
     [:missed] => @is_scored(before, 1, 0) and @habits == before.habits
     [:passed(none)] => @is_scored(before, 1, 1) and @habits == before.habits
     [:passed(some(slip))] => @is_scored(before, 1, 1) and is_paid_off(@habits, before.habits, slip)
-    [:slipped(slip, form)] => @is_scored(before, 0, 0) and is_caught(self, before, slip, form)
+    [:slipped(slip, form)] =>
+      @is_scored(before, 0, 0) and is_caught(self, before, slip, form, is_repeat: false)
+    [:slipped_again(slip, form)] =>
+      @is_scored(before, 0, 0) and is_caught(self, before, slip, form, is_repeat: true)
     [:missed, :slipped(slip, form)] =>
-      @is_scored(before, 1, 0) and is_caught(self, before, slip, form)
+      @is_scored(before, 1, 0) and is_caught(self, before, slip, form, is_repeat: false)
     else => true
   }
 }
@@ -111,12 +123,19 @@ pub spec fn is_paid_off(now: [Habit], before: [Habit], slip: Slip) -> Bool {
 
 // The shortcut is at the head of her list with the full three to go, and the others are as they
 // were.
-pub spec fn is_caught(now: Progress, before: Progress, slip: Slip, form: Form) -> Bool {
+pub spec fn is_caught(
+  now: Progress,
+  before: Progress,
+  slip: Slip,
+  form: Form,
+  is_repeat: Bool,
+) -> Bool {
+  so_far = before.habit(slip)?.times_caught
   now.habits.first() is some(latest)
     and latest.slip == slip
     and latest.form == form
     and latest.owed == 3
-    and latest.times_caught == (before.habit(slip)?.times_caught else 0) + 1
+    and latest.times_caught == (if is_repeat { so_far else 1 } else { (so_far else 0) + 1 })
     and now.habits[1..] == before.habits.filter(habit => (habit.slip, habit.form) != (slip, form))
 }
 
@@ -126,13 +145,12 @@ fn Progress.pay_off(edit self, slip: Slip) {
   }
 }
 
-fn Progress.catch_taking(edit self, slip: Slip, form: Form) {
+fn Progress.catch_taking(edit self, slip: Slip, form: Form, times_caught: Size) {
   // Her very next problem is aimed at this slip, unless she changes the topic.
   claim every topic: Topic {
     if topic.covers(form) { @due(topic) is some(habit) and habit.slip == slip }
   }
 
-  times_caught = (@habit(slip)?.times_caught else 0) + 1
   @habits.retain(habit => habit.slip != slip or habit.form != form)
   @habits.insert(0, Habit { slip, form, times_caught, owed: problems_to_clear })
 }

@@ -57,9 +57,8 @@ pub fn Round.is_over(self) -> Bool { @stage is :solved | :shown }
 
 spec fn Round.is_open(self) -> Bool { @stage is :untried | :mistaken(_) }
 
-// The mark shows a shortcut that she hasn't already been caught taking on this problem.
-spec fn Round.is_news(self, mark: Mark, slip: Slip) -> Bool {
-  @is_open() and mark is :wrong(mistake) and mistake.slip == slip and not @caught.has(slip)
+spec fn Round.catches(self, mark: Mark, slip: Slip) -> Bool {
+  @is_open() and mark is :wrong(mistake) and mistake.slip == slip
 }
 
 // Takes in the mark for an answer, and returns what it means for her progress.
@@ -71,16 +70,18 @@ pub fn Round.answer(edit self, mark: Mark) -> List<Event> {
 
   claim result.has(:missed) == (old @stage is :untried and mark is :wrong(_))
 
-  // A shortcut is reported the first time that she takes it on this problem.
+  // A shortcut is reported whenever she takes it, and as new only the first time on this problem.
   claim every slip: Slip {
     every form: Form {
-      result.has(:slipped(slip, form)) == (old @is_news(mark, slip) and form == @problem.form())
+      is_taken = old @catches(mark, slip) and form == @problem.form()
+      result.has(:slipped(slip, form)) == (is_taken and not old @caught.has(slip))
+        and result.has(:slipped_again(slip, form)) == (is_taken and old @caught.has(slip))
     }
   }
 
   claim result.size <= 1 or result is [:missed, :slipped(_, _)]
   claim every slip: Slip {
-    @caught.has(slip) == (old @caught.has(slip) or old @is_news(mark, slip))
+    @caught.has(slip) == (old @caught.has(slip) or old @catches(mark, slip))
   }
 
   claim match mark {
@@ -102,7 +103,10 @@ pub fn Round.answer(edit self, mark: Mark) -> List<Event> {
       @stage = :mistaken(mistake)
       @wrong_tries += 1
       if is_first_try { events.push(:missed) }
-      if mistake.slip is some(slip) and not @caught.has(slip) {
+      slip = mistake.slip else return events
+      if @caught.has(slip) {
+        events.push(:slipped_again(slip, @problem.form()))
+      } else {
         @caught.push(slip)
         events.push(:slipped(slip, @problem.form()))
       }

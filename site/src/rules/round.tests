@@ -15,11 +15,11 @@ test "a right first try passes, once" {
   expect round.stage == :solved
 }
 
-test "a slip is caught at any try, but only once, and a correction earns nothing" {
+test "a slip is caught at any try, but is new only once, and a correction earns nothing" {
   var round = start()
   expect round.try_text("(1 2)") == [:missed]
   expect round.try_text("(1 3 4 2)") == [:slipped(:backward, :product)]
-  expect round.try_text("(3 4 2 1)").is_empty()
+  expect round.try_text("(3 4 2 1)") == [:slipped_again(:backward, :product)]
   expect round.try_text("(1 3 2 4)").is_empty() and round.stage == :solved
 }
 
@@ -29,7 +29,7 @@ test "looking at the solution is a miss, and ends the round" {
   expect round.try_text("(1 3 2 4)").is_empty() and round.stage == :shown
 }
 
-test "a shortcut that's taken twice on a problem is counted once, and the newest one is next" {
+test "a shortcut that's taken twice on a problem is counted once, and the latest one is next" {
   var round = Round(posed(:inverse(notation.parse("(1 2 3)(4 5)"))), none), record = Progress {}
   for typed in ["(4 5)", "(1 2 3)(4 5)", "(1 3 2)"] {
     mark = marking.mark(round.problem, typed)
@@ -38,9 +38,9 @@ test "a shortcut that's taken twice on a problem is counted once, and the newest
   }
 
   expect record.habits.map(habit => (habit.slip, habit.times_caught, habit.owed))
-    == [(Slip.wrong_way_round, 1, 3), (Slip.one_cycle, 1, 3)]
+    == [(Slip.one_cycle, 1, 3), (Slip.wrong_way_round, 1, 3)]
   choices = Choices { topic: :mixed, level: :gentle, direction: :left_to_right }
-  expect Round.next(record, choices, [], 0).trap == Slip.wrong_way_round
+  expect Round.next(record, choices, [], 0).trap == Slip.one_cycle
 }
 
 test "each topic asks every kind of question that it has, and no other" {

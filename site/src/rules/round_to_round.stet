@@ -12,8 +12,8 @@ fn record_after(record: Progress, round: Round, mark: Mark) -> Progress {
   // problems in debt, and nothing else changes what she owes.
   claim if is_pass and round.trap is some(slip) {
     is_paid_off(result.habits, record.habits, slip)
-  } else if mark is :wrong(mistake) and mistake.slip is some(slip) and round.is_news(mark, slip) {
-    is_caught(result, record, slip, round.problem.form())
+  } else if mark is :wrong(mistake) and mistake.slip is some(slip) and round.is_open() {
+    is_caught(result, record, slip, round.problem.form(), is_repeat: round.caught.has(slip))
   } else {
     result.habits == record.habits
   }
