@@ -70,3 +70,11 @@ test "two rows are read aloud as they're drawn" {
     }
   }
 }
+
+test "a right answer isn't marked wrong for having more than twenty swaps" {
+  tab = start(topic: "Factoring", level: "Hard")
+  while not text_of(tab, ".instruction").contains("swaps") { tab.click("Skip") }
+  tab.paste("Your answer", "(1 9)".repeat(20) + student.work_out(tab))
+  tab.click("Check")
+  expect text_of(tab, ".verdict") == "Right"
+}

@@ -42,3 +42,11 @@ test "a visit to the workbench keeps a half-written answer" {
   tab.click("Drill")
   expect tab.is_visible("Check") and tab.value("Your answer") == "(1 2"
 }
+
+test "the last of twenty-one swaps is multiplied too" {
+  tab = start()
+  tab.click("Workbench")
+  tab.type("Cycles to multiply", "")
+  tab.paste("Cycles to multiply", "(1 2)".repeat(20) + "(3 4)")
+  expect tab.texts(css("dd.math"))[0] == "(3 4)"
+}
