@@ -105,3 +105,31 @@ test "a question isn't asked again until eleven others have been" {
     tab.click("Skip")
   }
 }
+
+test "text of any length stays in its field, and is either used whole or refused as too long" {
+  set_time_limit(120s)
+  tab = start(topic: "Factoring", level: "Hard")
+  while not text_of(tab, ".instruction").contains("swaps") { tab.click("Skip") }
+  (sigma, swaps) = (student.given(tab), work_out(tab))
+
+  // These cancel in pairs, so the swaps that matter come last.
+  length = each(100, 101, 300, 500, 501, 20_000)
+  text = ("(1 9)(1 9)".repeat((length - swaps.size) / 10) + swaps).pad_start(length)
+  refusal = if length > 500 { "That's too long. Keep it to 500 characters." } else { "" }
+
+  tab.paste("Your answer", text.first_chars(length - 1))
+  tab.click("Close the cycle")
+  tab.click("Check")
+  expect tab.value("Your answer") == text and text_of(tab, ".advice") == refusal
+  expect text_of(tab, ".score") == if length > 500 { "" } else { "1 of 1 right first time" }
+
+  tab.click("Workbench")
+  tab.type("Cycles to multiply", "")
+  tab.paste("Cycles to multiply", text)
+  expect tab.value("Cycles to multiply") == text
+  if length > 500 {
+    expect text_of(tab, ".workbench [role=status]") == refusal and tab.count(css("dd")) == 0
+  } else {
+    expect student.shuffle_from(tab.texts(css("dd.math"))[0]) == sigma
+  }
+}
