@@ -14,6 +14,7 @@ pub type Unreadable =
   | out_of_range(number: Text, last: Point)
   | repeated(Point)
   | not_a_count
+  | too_long
 
 pub fn Unreadable.advice(self) -> Text {
   match self {
@@ -24,7 +25,17 @@ pub fn Unreadable.advice(self) -> Text {
     :out_of_range(number, last) => "{number} isn't one of the numbers 1 to {last}."
     :repeated(point) => "{point} is in the same cycle twice. A cycle closes by itself."
     :not_a_count => "Write a whole number of repeats, from 1 to 999."
+    :too_long => "That's too long. Keep it to {longest_text} characters."
   }
+}
+
+// This is room for a hundred swaps. Each cycle gets a ring or a layer, and more would be slow to
+// draw.
+const longest_text = 500
+
+// A field calls this in place of cutting its text short, since what's left might still be read.
+pub fn check_length(typed: Str) {
+  if typed.char_count() > longest_text { fail Unreadable.too_long }
 }
 
 const identity_names: List<Text> = ["e", "ε", "i", "id", "identity"]

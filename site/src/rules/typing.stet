@@ -23,6 +23,7 @@ pub fn press(typed: Str, key: Key) -> Text {
 
 // The cycles so far, counting one that hasn't been closed yet.
 pub fn cycles_so_far(typed: Str, last: Point) -> List<Cycle> {
+  notation.check_length(typed) catch _ { return [] }
   notation.read_cycles(press(typed, :close), last) catch _ { [] }
 }
 

@@ -1,6 +1,7 @@
 // One round of the drill: the question, her answer, and what comes of it.
 import ../drill
 import ../rules/marking
+import ../rules/notation
 import ../rules/problem { Problem }
 import ../rules/round { Round }
 import ../rules/typing
@@ -11,9 +12,6 @@ import ./rings { Rings }
 import ./shortcuts { TrapBanner }
 import ./solution { Solution }
 import ./trace { Trace }
-
-// This is room for twenty swaps, where eight are always enough.
-const longest_answer = 100
 
 pub view Exercise(round: Round) {
   <section class="sheet" aria-label="Problem">
@@ -41,7 +39,10 @@ view AnswerForm(problem: Problem, is_over: Bool) {
   var advice: Text? = none
 
   fn check() {
-    mark = marking.mark(problem, @typed) catch unreadable {
+    mark = {
+      notation.check_length(@typed)
+      marking.mark(problem, @typed)
+    } catch unreadable {
       @advice = unreadable.advice()
       return
     }
@@ -51,7 +52,7 @@ view AnswerForm(problem: Problem, is_over: Bool) {
   }
 
   fn press(key: typing.Key) {
-    @typed = typing.press(@typed, key).first_chars(longest_answer)
+    @typed = typing.press(@typed, key)
     @advice = none
   }
 
@@ -67,7 +68,6 @@ view AnswerForm(problem: Problem, is_over: Bool) {
       inputmode={if is_count { "numeric" } else { "none" }}
       autocomplete="off"
       spellcheck="false"
-      maxlength={longest_answer}
       disabled={is_over}
       value={edit @typed}
       on.input={@advice = none}

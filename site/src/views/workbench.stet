@@ -15,7 +15,10 @@ live reading = read_product(@typed)
 
 fn read_product(text: Str) -> Reading {
   if text.is_blank() { return :advice("Write some cycles, such as (1 2)(2 3).") }
-  written = notation.read_cycles(text, last_point) catch problem {
+  written = {
+    notation.check_length(text)
+    notation.read_cycles(text, last_point)
+  } catch problem {
     return :advice(problem.advice())
   }
 
@@ -33,7 +36,6 @@ pub view Workbench(direction: Direction) {
           aria-label="Cycles to multiply"
           autocomplete="off"
           spellcheck="false"
-          maxlength="100"
           value={edit @typed}
         />
       </div>
