@@ -78,3 +78,12 @@ test "a right answer isn't marked wrong for having more than twenty swaps" {
   tab.click("Check")
   expect text_of(tab, ".verdict") == "Right"
 }
+
+test "the keypad corrects the number at the caret" {
+  tab = start()
+  tab.type("Your answer", "(1 2 4)(4 5)")
+  for _ in 0..6 { tab.press("left") }
+  tab.click("Erase")
+  tab.click(css(".number-key", text: "3"))
+  expect tab.value("Your answer") == "(1 2 3)(4 5)"
+}
