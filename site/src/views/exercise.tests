@@ -87,3 +87,30 @@ test "the keypad corrects the number at the caret" {
   tab.click(css(".number-key", text: "3"))
   expect tab.value("Your answer") == "(1 2 3)(4 5)"
 }
+
+test "wherever the caret or the selection is, the keypad changes the numbers there and no others" {
+  set_time_limit(120s)
+  (text, selected) = each(("(1 2)(3 4)", 0), ("(1 2)(3 4)", 2), ("(123)∘(4)", 0))
+  tab = start(level: "Standard")
+  for start_at in 0..=text.char_count() - selected {
+    tab.type("Your answer", text)
+    for _ in start_at..text.char_count() { tab.press("left") }
+    for _ in 0..selected { tab.press("shift+right") }
+    for number in ["6", "7"] { tab.click(css(".number-key", text: number)) }
+
+    (before, after) =
+      (text.first_chars(start_at), text[text.first_chars(start_at + selected).size..])
+    numbers = tab.value("Your answer")
+      .replace("(", " ")
+      .replace(")", " ")
+      .words()
+      .list()
+      .filter_map(word => word.to_int())
+    expect numbers == student.numbers_in("{before}67{after}")
+  }
+
+  tab.type("Your answer", text)
+  for _ in 0..2 { tab.press("shift+left") }
+  tab.click("Erase")
+  expect tab.value("Your answer") == text.first_chars(text.char_count() - 2)
+}
