@@ -5,9 +5,30 @@ import ./permutation { Point }
 
 pub type Key = open | close | number(Point) | erase
 
-// What the text becomes when a key of the keypad is pressed. It adds spaces and opens cycles
-// itself.
-pub fn press(typed: Str, key: Key) -> Text {
+// A field's text, in three parts. Nothing is selected if there's only a caret.
+pub data Selection { before: Text, selected: Text = "", after: Text = "" }
+
+// Returns the text on each side of the caret, once a key of the keypad has been pressed.
+pub fn Selection.press(self, key: Key) -> (Text, Text) {
+  is_cut = key == :erase and not @selected.is_empty()
+  before = spaced_out(if is_cut { @before } else { press_at_end(@before, key) })
+  (before, spaced_out(before + @after)[before.size..])
+}
+
+// The keypad spaces its numbers, and a cycle can't be read if only some of them are spaced.
+fn spaced_out(typed: Str) -> Text {
+  var text = "", follows_digit = false
+  for character in typed.chars {
+    if follows_digit and character.is_digit() { text.push(' ') }
+    text.push_char(character)
+    follows_digit = character.is_digit()
+  }
+
+  text
+}
+
+// The keypad adds spaces and opens cycles itself.
+fn press_at_end(typed: Str, key: Key) -> Text {
   text = typed.trim_end()
   is_open = text.count("(") > text.count(")")
   match key {
@@ -24,12 +45,12 @@ pub fn press(typed: Str, key: Key) -> Text {
 // The cycles so far, counting one that hasn't been closed yet.
 pub fn cycles_so_far(typed: Str, last: Point) -> List<Cycle> {
   notation.check_length(typed) catch _ { return [] }
-  notation.read_cycles(press(typed, :close), last) catch _ { [] }
+  notation.read_cycles(press_at_end(typed, :close), last) catch _ { [] }
 }
 
 fn pressed(keys: [Key]) -> Text {
   var text = ""
-  for key in keys { text = press(text, key) }
+  for key in keys { text = press_at_end(text, key) }
 
   text
 }
@@ -41,7 +62,7 @@ test "the keypad spaces numbers, and opens and closes cycles" {
 
 test "erasing takes back one key" {
   expect pressed([:number(1), :number(3), :erase]) == "(1"
-  expect pressed([:erase]) == "" and press("(1 σ", :erase) == "(1"
+  expect pressed([:erase]) == "" and press_at_end("(1 σ", :erase) == "(1"
 }
 
 test "a cycle that's still open is counted" {

@@ -1,10 +1,11 @@
 // One round of the drill: the question, her answer, and what comes of it.
+import browser
 import ../drill
 import ../rules/marking
 import ../rules/notation
 import ../rules/problem { Problem }
 import ../rules/round { Round }
-import ../rules/typing
+import ../rules/typing { Selection }
 import ../rules/wording
 import ./keypad { Keypad }
 import ./question { Question }
@@ -52,7 +53,10 @@ view AnswerForm(problem: Problem, is_over: Bool) {
   }
 
   fn press(key: typing.Key) {
-    @typed = typing.press(@typed, key)
+    selection = selection_in_answer()
+    (before, after) = (selection else Selection { before: @typed }).press(key)
+    @typed = before + after
+    if selection is not none { Window.place_caret("answer", before) }
     @advice = none
   }
 
@@ -83,4 +87,15 @@ view AnswerForm(problem: Problem, is_over: Bool) {
       <div class="draft"><Rings written={typing.cycles_so_far(@typed, problem.size)}/></div>
     </div>
   }
+}
+
+// This is none unless the field has the focus, since she can't see its caret otherwise.
+fn selection_in_answer() -> Selection? {
+  field = try document.query_selector("#answer:focus")?.as<HTMLInputElement>()
+  text = field.value
+
+  // The browser counts in UTF-16 units.
+  start = String.slice(text, 0, try field.selection_start).size
+  end = String.slice(text, 0, try field.selection_end).size
+  Selection { before: text[..start], selected: text[start..end], after: text[end..] }
 }

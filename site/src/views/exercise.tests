@@ -90,7 +90,11 @@ test "the keypad corrects the number at the caret" {
 
 test "wherever the caret or the selection is, the keypad changes the numbers there and no others" {
   set_time_limit(120s)
-  (text, selected) = each(("(1 2)(3 4)", 0), ("(1 2)(3 4)", 2), ("(123)∘(4)", 0))
+  (text, selected, erased) = each(
+    ("(1 2)(3 4)", 0, "(1 2)(3 "),
+    ("(1 2)(3 4)", 2, "(1 2)(3 "),
+    ("(123)∘(4)", 0, "(1 2 3)∘("),
+  )
   tab = start(level: "Standard")
   for start_at in 0..=text.char_count() - selected {
     tab.type("Your answer", text)
@@ -103,6 +107,7 @@ test "wherever the caret or the selection is, the keypad changes the numbers the
     numbers = tab.value("Your answer")
       .replace("(", " ")
       .replace(")", " ")
+      .replace("∘", " ")
       .words()
       .list()
       .filter_map(word => word.to_int())
@@ -112,5 +117,5 @@ test "wherever the caret or the selection is, the keypad changes the numbers the
   tab.type("Your answer", text)
   for _ in 0..2 { tab.press("shift+left") }
   tab.click("Erase")
-  expect tab.value("Your answer") == text.first_chars(text.char_count() - 2)
+  expect tab.value("Your answer") == erased
 }
