@@ -1,4 +1,4 @@
-import test_tabs { css }
+import test_tabs { css, open_tab }
 import ../student { start, text_of }
 
 with test_tabs
@@ -49,4 +49,18 @@ test "the last of twenty-one swaps is multiplied too" {
   tab.type("Cycles to multiply", "")
   tab.paste("Cycles to multiply", "(1 2)".repeat(20) + "(3 4)")
   expect tab.texts(css("dd.math"))[0] == "(3 4)"
+}
+
+test "each tab's workbench keeps its own cycles through a reload" {
+  benches = [(start(), "(7 8 9)(1 7"), (open_tab("/"), "")]
+  for (tab, text) in benches {
+    tab.click("Workbench")
+    tab.type("Cycles to multiply", text)
+  }
+
+  for (tab, text) in benches {
+    tab.reload()
+    tab.click("Workbench")
+    expect tab.value("Cycles to multiply") == text
+  }
 }
