@@ -1,4 +1,5 @@
 // A place to multiply any cycles, such as those from her homework.
+import storage
 import ../rules/cycles { Cycle }
 import ../rules/direction { Direction }
 import ../rules/journey
@@ -9,8 +10,9 @@ import ./rings { Rings }
 
 type Reading = cycles(List<Cycle>) | advice(Text)
 
-// This is kept while she's back at the drill.
-var typed = "(1 3 2)(2 4 5)(5 6)(1 4)"
+// Each tab keeps its own, while she's back at the drill and through a reload.
+live kept = storage.slot<Text>("permutation-workbench", "(1 3 2)(2 4 5)(5 6)(1 4)", area: :session)
+live typed = @kept.value
 live reading = read_product(@typed)
 
 fn read_product(text: Str) -> Reading {
@@ -36,7 +38,8 @@ pub view Workbench(direction: Direction) {
           aria-label="Cycles to multiply"
           autocomplete="off"
           spellcheck="false"
-          value={edit @typed}
+          value={@typed}
+          on.input={@kept.set(value)}
         />
       </div>
       match @reading {
