@@ -123,3 +123,13 @@ test "on a phone, a long diagram keeps the traveling number in sight" {
   tab.click("Walk it for me")
   expect 0.0 < tab.bounding_box(css("#traveler")).x < 320.0
 }
+
+test "a number that's pressed to change the browser's tab takes no step" {
+  (tab, modifier) = (start(), each("ctrl", "alt", "meta"))
+  answer(tab, work_out(tab, direction: "left to right"))
+  before = text_of(tab, ".coach")
+  for number in 1..=9 {
+    tab.press("{modifier}+{number}")
+    expect text_of(tab, ".coach") == before
+  }
+}
