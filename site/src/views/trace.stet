@@ -39,7 +39,11 @@ pub view Trace(problem: Problem, mistake: Mistake) {
     aria-label="Trace"
     tabindex="-1"
     autofocus
-    on.keydown={if event.key.to_int() is some(digit) and 1 <= digit <= problem.size { pick(digit) }}
+    on.keydown={
+      // Shift is allowed, since some keyboards need it for their numbers.
+      if event.ctrl or event.alt or event.meta { return }
+      if event.key.to_int() is some(digit) and 1 <= digit <= problem.size { pick(digit) }
+    }
   >
     <header>
       <div>
