@@ -1,7 +1,7 @@
 // The drill's state. Other files can read it, and change it only by calling the functions here.
 import json { Json }
 import storage
-import ./rules/dealer { Level }
+import ./rules/dealer { Level, questions_remembered }
 import ./rules/direction { Direction }
 import ./rules/marking { Mark }
 import ./rules/problem { Question }
@@ -17,9 +17,6 @@ data Saved {
 }
 
 Saved is Json
-
-// A question isn't asked again until this many others have been.
-const questions_remembered = 11
 
 live store = storage.slot("permutation-drill", Saved {})
 

@@ -18,6 +18,9 @@ pub data Request { form: Form, level: Level, direction: Direction, trap: Slip? =
 // The string diagram of a power has a layer for each repeat, and more than this would be a chore.
 const max_layers = 5
 
+// A question isn't asked again until this many others have been. Some requests have only twenty.
+pub const questions_remembered = 11
+
 // A test checks that even the rarest kind of problem takes only a small part of this.
 const max_tries = 20_000
 

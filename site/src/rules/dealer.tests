@@ -21,7 +21,7 @@ test "every request can be met, many times running without a repeat" {
   set_time_limit(120s)
   for request in every_request() {
     var recent = List<Question>()
-    for seed in 0..12 {
+    for seed in 0..=questions_remembered {
       problem = deal(request, recent, seed)
       expect problem.size >= request.level.size
       expect permutation.points_up_to(9)[problem.size..]
@@ -142,7 +142,7 @@ test "however she takes a shortcut, it fails on every kind of problem that's aim
   }
 }
 
-// The first eleven questions that are drawn stand for the recent ones, which some requests feel,
+// The first questions that are drawn stand for the recent ones, which some requests feel,
 // having only twenty in all. With one fit in 200 draws, the chance that `max_tries` all miss is
 // below 1 in 10^43.
 test "no request is so rare that the dealer could run out of tries" {
@@ -153,7 +153,7 @@ test "no request is so rare that the dealer could run out of tries" {
     for _ in 0..2_000 {
       problem = try_once(edit rng, request) else continue
       if recent.has(problem.question) { continue }
-      if recent.size < 11 { recent.push(problem.question) } else { fitting += 1 }
+      if recent.size < questions_remembered { recent.push(problem.question) } else { fitting += 1 }
       if fitting == 10 { break }
     }
 
