@@ -82,8 +82,8 @@ rules/slips.stet
 
 rule: the sum of the lengths is one too many
 rules/slips.stet
-- .sum())]
-+ .sum() + 1)]
+- .sum()),
++ .sum() + 1),
 
 rule: the dealer doesn't tell shortcuts apart
 rules/dealer.stet
@@ -268,9 +268,14 @@ drill.stet
 + { _ = playing.give_up() }
 
 page: recent questions are soon forgotten
-drill.stet
+rules/dealer.stet
 - const questions_remembered = 11
 + const questions_remembered = 9
+
+page: more recent questions are remembered than some requests have
+rules/dealer.stet
+- const questions_remembered = 11
++ const questions_remembered = 25
 
 page: the level is ignored
 drill.stet
