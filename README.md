@@ -12,28 +12,39 @@ It's written in Stet, whose pages are experimental. It needs Node 22.15 or later
 1. Say which way your course multiplies. The button at the top changes that later.
 2. Pick a topic and a level, and type an answer or use the keypad. `(1 3 2)(4 5)`, `(5,4)(2,1,3)` and `(45)(321)` are all the same answer.
 3. If it's wrong, walk one number through the diagram, by clicking or with the number keys. Then correct your answer, or go on.
-4. If you took a shortcut, the next problems in that topic, and in Mixed, are ones on which it fails, until you've solved three at the first try.
+4. If you took a shortcut, the next problems in that topic, and in Mixed, are ones on which it fails, until you've solved three at the first try. If you owe problems for several shortcuts, the latest comes first, and each problem is aimed at just one.
 
-The page knows six shortcuts: composing backward, stopping after one cycle, adding lengths, multiplying lengths, going round a cycle the wrong way, and taking the least common multiple of cycles that overlap. The Workbench multiplies any cycles that you give it. Your choices, score and shortcuts are saved in the browser, and a reload deals a new problem.
+The page knows six shortcuts: composing backward, stopping after one cycle, adding lengths, multiplying lengths, going round a cycle the wrong way, and taking the least common multiple of cycles that overlap. The Workbench multiplies the cycles that you give it, and keeps them until its tab is closed. Your choices, score and shortcuts are saved in the browser, and a reload deals a new problem.
+
+## Questions for the owner
+
+- **Should a reload bring back the problem?** It deals a new one, as a change of topic or level does, and a half-written answer goes with the old one. It also forgets the recent questions, which each tab keeps for itself, so one that you've just seen can come up again. At Gentle that can be about one time in twenty. The alternative is to save the round and those questions.
+- **Should overlapping cycles cost a try?** They don't, and you're told whether they equal the answer. So you can test a guess by adding `(1)` to it, and composing backward isn't named until you've multiplied out. The alternative is to mark them wrong when they make another permutation.
+- **Should Gentle ever ask a two-step question?** It does while you owe problems for a shortcut that you took on the inverse or the order of a product. The alternative is to hold those until you go back up a level.
+- **Is stopping after two of four cycles a shortcut?** It's marked wrong and traced, but not named, unless those two come from one cycle of a power's σ.
 
 ## Where the brief was silent
 
 - **Cycle notation means disjoint cycles.** Otherwise copying out the question would be a right answer. Overlapping cycles are never marked wrong, though: you're asked to finish, and told if they already equal the answer. Text that can't be read costs nothing either.
 - **Factoring is of two kinds:** from two rows into disjoint cycles, and from cycles into swaps. Any swaps that make the permutation are right.
 - **The numbers go up to 9,** so that `(132)` has one reading.
-- **Only the first try is scored.** Showing the solution before you've tried is a miss, and skipping isn't.
+- **Only the first try is scored.** Showing the solution before you've tried is a miss, and skipping isn't. A shortcut that you repeat on one problem is counted once.
+- **Stopping after one cycle** means giving one of the answer's cycles, or all but one. On a power, it also means raising just one of σ's.
+- **Adding the lengths** may count fixed points as 1s: all those that the question involves, or all up to its highest number.
+- **Gentle has five numbers,** or six for an order and for a power that's aimed at stopping after one cycle.
+- **A field takes 500 characters.** Longer text is refused, and never cut short.
 
 ## The rules, and how each is kept
 
 | Rule | Proved | Only tested |
 |-|-|-|
-| Every cycle notation for the answer is accepted. | When the question asks for disjoint cycles, any that you type with the problem's numbers are marked right when they make the answer, and wrong when they make anything else. That holds whatever their order, their starting points or the fixed points that are written, and whether a cycle's numbers are spaced out by blanks and commas or all run together. Overlapping cycles are neither right nor wrong. | Pasted signs such as thin spaces and ∘, `()` and the identity's names other than `e`. That other text is refused, and with what advice. The keypad. |
-| Every problem can be answered. | A problem that's dealt uses only the numbers up to its size, and typing in the solution that's shown is marked right. Whatever you type, marking it ends in a mark or a refusal, and never in a crash. | That the keypad has those numbers, and the field has room. |
+| Every cycle notation for the answer is accepted. | When the question asks for disjoint cycles, any that the marker is given with the problem's numbers are marked right when they make the answer, and wrong when they make anything else. That holds whatever their order, their starting points or the fixed points that are written, and whether a cycle's numbers are spaced out by blanks and commas or all run together. Overlapping cycles are neither right nor wrong. | Pasted signs such as thin spaces and ∘, `()` and the identity's names other than `e`. That other text is refused, and with what advice. The keypad. |
+| Every problem can be answered. | A problem that's dealt uses only the numbers up to its size, and typing in the solution that's shown is marked right. Whatever you type, marking it ends in a mark or a refusal, and never in a crash. | That the keypad has those numbers, and the field hands over all of your text, up to its limit. |
 | The course's direction holds everywhere. | Products, their inverses and orders, your swaps and the sample swaps are all multiplied in the problem's direction, and a problem is dealt in the direction that was asked for. A diagram's layers make the answer, and a product's are its factors in the order in which they act. | That the page asks for the chosen direction, and follows a change, even from another tab. That the drawings, the sentences and the workbench follow it. |
 | A question that tests the direction never uses two permutations that commute. | No question can hold such a pair, or ask for the swaps of a permutation that's its own inverse. For a product, the inverse of a product or swaps, any text that would be right in the other direction is marked wrong, as composing backward. | |
 | The order is the fewest repeats that restore the start. | That count is marked right, and any other up to 999 is marked wrong. It's the least common multiple of the cycles' lengths. | Reading a count that has blanks round it, and refusing what isn't a count. |
-| A wrong answer is checked against the shortcuts. | Your answer is put down to a shortcut exactly when one leads to it, going by the meanings in slip_meanings.stet. On a problem that was dealt, no two shortcuts lead to the same wrong answer, which the dealer checks for each one that it draws. | The sentence that explains each shortcut. |
-| A shortcut brings fresh problems on which it fails. | The first time that you take a shortcut on a problem, you owe three problems for it, and the next one in that topic or in Mixed is aimed at it. On an aimed problem the shortcut can be taken, and every answer that it leads to is wrong. No problem is one of the recent ones that the dealer was given. The dealer keeps those two rules by checking each problem that it draws. | That the dealer always finds a problem, and that copying out the question never answers it. That the page remembers the last eleven, and which questions a topic has. |
+| A wrong answer is checked against the shortcuts. | Your answer is put down to a shortcut exactly when one leads to it, going by the meanings in slip_meanings.stet. On a problem that was dealt, no two shortcuts lead to the same wrong answer, which the dealer checks for each one that it draws. | That those meanings match how a shortcut is taken by hand. The sentence that explains each shortcut. |
+| A shortcut brings fresh problems on which it fails. | Whenever you take a shortcut, you owe three problems for it, and one that's dealt straight afterward in that topic or in Mixed is aimed at it. No answer but a pass at that shortcut lessens what you owe for it in any topic. On an aimed problem the shortcut can be taken, and every answer that it leads to by those meanings is wrong. No problem is one of the recent ones that the dealer was given. The dealer keeps those two rules by checking each problem that it draws. | That the dealer always finds a problem, and that copying out the question never answers it. That a tab remembers the last eleven until it's reloaded, that the level is followed, and which questions a topic has. |
 | Only the first try is scored. | A problem adds one try at its first right or wrong answer, and one pass if that's right. A pass pays off one problem of the shortcut that it was aimed at, and no other answer pays off any. Showing the solution first is reported as a miss. | That the page hands each mark to the problem that it's for, and saves the result, even with two tabs. |
 | The traced number shows the mistake. | Every wrong answer to a problem that was dealt has such a number. For a permutation, it goes through the problem's own layers, or your own swaps, and doesn't end where your answer needs it to. For a count, it ends where that many repeats leave it. That's away from home unless your count restores the start, and then it's seen to come home sooner. | The walk on the page, and what's said about it. That the page passes a mistake along with its own problem is checked on every call. |
 
