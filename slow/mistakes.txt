@@ -258,9 +258,9 @@ views/exercise.stet
 + <Keypad size={min(problem.size, 8)}
 
 page: an answer may only be short
-views/exercise.stet
-- const longest_answer = 100
-+ const longest_answer = 30
+rules/notation.stet
+- const longest_text = 500
++ const longest_text = 30
 
 page: the score isn't saved after a look at the solution
 drill.stet
