@@ -16,20 +16,40 @@ It's written in Stet, whose pages are experimental. It needs Node 22.15 or later
 
 The page knows six shortcuts: composing backward, stopping after one cycle, adding lengths, multiplying lengths, going round a cycle the wrong way, and taking the least common multiple of cycles that overlap. The Workbench multiplies the cycles that you give it, and keeps them until its tab is closed. Your choices, score and shortcuts are saved in the browser, and a reload deals a new problem.
 
-## Questions for the owner
+## Homework
 
-- **Should a reload bring back the problem?** It deals a new one, as a change of topic or level does, and a half-written answer goes with the old one. It also forgets the recent questions, which each tab keeps for itself, so one that you've just seen can come up again. At Gentle that can be about one time in twenty. The alternative is to save the round and those questions.
-- **Should overlapping cycles cost a try?** They don't, and you're told whether they equal the answer. So you can test a guess by adding `(1)` to it, and composing backward isn't named until you've multiplied out. The alternative is to mark them wrong when they make another permutation.
-- **Should Gentle ever ask a two-step question?** It does while you owe problems for a shortcut that you took on the inverse or the order of a product. The alternative is to hold those until you go back up a level.
-- **Is stopping after two of four cycles a shortcut?** It's marked wrong and traced, but not named, unless those two come from one cycle of a power's σ.
+On the Homework screen you enter a problem from your textbook, and choose whether it asks for disjoint cycles, the order or swaps. Your answer is marked and traced as in the drill, and may use any of 1 to 9. The solution appears only when you're right or ask for it, and says when the direction made no difference. Homework never changes your score, and never lessens what you owe.
 
-## Where the brief was silent
+**The problem** is a row of factors, such as `(1 2 3)[s t^2]^-1`. A factor is a cycle, one of the names σ, τ and ρ (typed `s`, `t` and `r`), or a row in round or square brackets. You define the names that you need, as disjoint cycles. A factor may have one exponent, from -999 to 999, written `^-1` or `⁻¹`.
 
+**The trace** for disjoint cycles has a layer for each cycle or name, or its inverse, in the order in which they act. A power is unrolled, less its whole laps, and an inverted group runs in reverse. Whatever is asked, a problem that unrolls to more than 60 layers is refused.
+
+**Shortcuts** are judged from the problem's result. If several fit, the first here is named. It's counted once per problem, you owe three drill problems for it, and "Drill this shortcut" deals one.
+
+| Shortcut | In homework, it's | Owed in |
+|-|-|-|
+| Composing backward | an answer that would be right in the other direction, or swaps that make the result when they're read the other way | Products |
+| Stopping after one cycle | one of the result's cycles, or all but one, or the length of one | Products, Order or Factoring, by what was asked |
+| Adding the lengths | their sum, unless the result is the identity | Order |
+| Multiplying the lengths | their product | Order |
+| Going the wrong way round | the result's inverse, if disjoint cycles are asked for and some exponent is negative | Inverses |
+| Measuring before multiplying | the least common multiple of the outermost factors' orders | Order |
+
+Changing the problem, a definition, what's asked or the direction clears the mark, the trace and the solution, and keeps your text. The problem, the definitions and what's asked last until the tab is closed. Moving between screens loses nothing.
+
+## Decisions
+
+The owner has settled these.
+
+- **A reload deals a new drill problem,** as a change of topic or level does, and a half-written answer goes with the old one. It also forgets the recent questions, which each tab keeps for itself, so one that you've just seen can come up again. At Gentle that can be about one time in twenty.
+- **Overlapping cycles don't cost a try,** and you're told whether they equal the answer. So you can test a guess by adding `(1)` to it, and composing backward isn't named until you've multiplied out.
+- **Gentle asks a two-step question** while you owe problems for a shortcut that you took on the inverse or the order of a product.
+- **Stopping after two of four cycles isn't a shortcut.** It's marked wrong and traced, but not named, unless those two come from one cycle of a dealt power's σ.
 - **Cycle notation means disjoint cycles.** Otherwise copying out the question would be a right answer. Overlapping cycles are never marked wrong, though: you're asked to finish, and told if they already equal the answer. Text that can't be read costs nothing either.
 - **Factoring is of two kinds:** from two rows into disjoint cycles, and from cycles into swaps. Any swaps that make the permutation are right.
 - **The numbers go up to 9,** so that `(132)` has one reading.
 - **Only the first try is scored.** Showing the solution before you've tried is a miss, and skipping isn't. A shortcut that you repeat on one problem is counted once.
-- **Stopping after one cycle** means giving one of the answer's cycles, or all but one. On a power, it also means raising just one of σ's.
+- **Stopping after one cycle** means giving one of the answer's cycles, or all but one. On a dealt power, it also means raising just one of σ's.
 - **Adding the lengths** may count fixed points as 1s: all those that the question involves, or all up to its highest number.
 - **Gentle has five numbers,** or six for an order and for a power that's aimed at stopping after one cycle.
 - **A field takes 500 characters.** Longer text is refused, and never cut short.
