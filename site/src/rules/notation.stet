@@ -80,7 +80,7 @@ pub fn read_cycles(typed: Str, last: Point) -> List<Cycle> {
 }
 
 // Text that's pasted from notes may have thin spaces, or a sign for multiplication.
-fn with_plain_spaces(typed: Str) -> Text {
+pub fn with_plain_spaces(typed: Str) -> Text {
   claim if is_plain(typed) { result == typed }
 
   var text = ""
@@ -98,7 +98,7 @@ fn outside_a_cycle(rest: Str) -> Unreadable {
   if rest[0].is_digit() { :no_parentheses } else { :stray(rest.first_chars(1)) }
 }
 
-fn read_cycle(inside: Str, last: Point) -> Cycle {
+pub fn read_cycle(inside: Str, last: Point) -> Cycle {
   claim if succeeds {
     every point in result.points { point <= last }
   }
@@ -202,7 +202,7 @@ pub fn write(sigma: Permutation) -> Text {
   write_cycles(cycles.cycles_of(sigma))
 }
 
-const raised_digits: List<Text> = ["⁰", "¹", "²", "³", "⁴", "⁵", "⁶", "⁷", "⁸", "⁹"]
+pub const raised_digits: List<Text> = ["⁰", "¹", "²", "³", "⁴", "⁵", "⁶", "⁷", "⁸", "⁹"]
 
 pub fn superscript(exponent: Int) -> Text {
   "{exponent}".bytes.map(byte => if byte == '-' { "⁻" } else { raised_digits[byte - '0'] }).join("")
