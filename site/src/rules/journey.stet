@@ -9,7 +9,12 @@ import ./problem { Exponent, Problem }
 part journey_lemmas
 
 // One factor of a product. Lists of layers are always in the order in which they act.
-pub data Layer { name: Text, sigma: Permutation }
+pub data Layer { name: Text, sigma: Permutation, is_inverse: Bool = false }
+
+pub fn Layer.undone(self) -> Layer {
+  name = if @is_inverse { @name.trim_suffix("⁻¹") } else { "{@name}⁻¹" }
+  Layer { name, sigma: @sigma.inverse(), is_inverse: not @is_inverse }
+}
 
 // Where a point is once it has been through all the layers.
 spec fn destination(layers: [Layer], start: Point) -> Point {
@@ -86,11 +91,10 @@ spec fn are_given_by(layers: [Layer], problem: Problem) -> Bool {
   }
 }
 
-fn undone(layers: [Layer]) -> List<Layer> {
+pub fn undone(layers: [Layer]) -> List<Layer> {
   claim result.size == layers.size and combined(result) == combined(layers).inverse()
 
-  back =
-    layers.reversed().map(layer => Layer { name: "{layer.name}⁻¹", sigma: layer.sigma.inverse() })
+  back = layers.reversed().map(layer => layer.undone())
   proof retraces(layers, back)
   back
 }
@@ -127,21 +131,9 @@ pub fn layers_of_solution(problem: Problem) -> List<Layer> {
 fn layers_of_power(sigma: Permutation, exponent: Exponent) -> List<Layer> {
   claim combined(result) == sigma.power(exponent)
 
-  step = if exponent < 0 {
-    Layer { name: "σ⁻¹", sigma: sigma.inverse() }
-  } else {
-    Layer { name: "σ", sigma }
-  }
-
-  proof permutation.inverse_undoes_repeats(sigma, sigma.order())
-  prove every point in 1..=last_point {
-    after_repeats(step.sigma, point, exponent.abs() % sigma.order())
-      == after_repeats(step.sigma, point, exponent.abs())
-  } by {
-    permutation.whole_laps_cancel(step.sigma, point, sigma.order(), exponent.abs())
-  }
-
-  repeated(step, exponent.abs() % sigma.order())
+  given = Layer { name: "σ", sigma }
+  proof permutation.power_less_laps(sigma, exponent)
+  repeated(if exponent < 0 { given.undone() } else { given }, exponent.abs() % sigma.order())
 }
 
 // If her answer were right, `start` would end at `expected`.

@@ -49,3 +49,12 @@ proof fn same_layer_repeats(layers: [Layer], sigma: Permutation) {
 
   if layers.size > 0 { same_layer_repeats(layers[..layers.size - 1], sigma) }
 }
+
+// Two lists of layers that are joined act one after the other.
+pub proof fn act_in_turn(first: [Layer], second: [Layer]) {
+  claim every point in 1..=last_point {
+    destination(first + second, point) == destination(second, destination(first, point))
+  }
+
+  if second.size > 0 { act_in_turn(first, second[..second.size - 1]) }
+}

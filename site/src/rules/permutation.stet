@@ -173,3 +173,16 @@ pub proof fn inverse_undoes_repeats(sigma: Permutation, times: Size) {
     repeats_add(sigma.inverse(), point, 1, times - 1)
   }
 }
+
+// Whole laps can be left out of a power, whichever way it goes round.
+pub proof fn power_less_laps(sigma: Permutation, exponent: Int) {
+  require -999 <= exponent <= 999
+  spec step = if exponent < 0 { sigma.inverse() } else { sigma }
+  claim every point in 1..=last_point {
+    after_repeats(step, point, exponent.abs() % sigma.order())
+      == after_repeats(step, point, exponent.abs())
+  } by {
+    inverse_undoes_repeats(sigma, sigma.order())
+    whole_laps_cancel(step, point, sigma.order(), exponent.abs())
+  }
+}
