@@ -28,6 +28,9 @@ const max_tries = 20_000
 pub fn deal(request: Request, recent: [Question], seed: Int) -> Problem {
   claim result.direction == request.direction and result.form() == request.form
   claim not recent.has(result.question)
+
+  // Only homework can hold factors that commute, or swaps that read the same both ways.
+  claim result.question is not :homework(_)
   claim result.fits_its_size() and result.size >= request.level.size
   claim if request.trap is some(slip) { slip.fails_on(result) }
   claim slips.names_every_slip(result) and result.target() != permutation.identity()
@@ -79,7 +82,7 @@ fn is_worth_asking(problem: Problem) -> Bool {
 fn draw_question(edit rng: Rng, request: Request, size: Point) -> Question? {
   claim if result is some(question) {
     problem = Problem { question, size, direction: request.direction }
-    problem.form() == request.form and problem.fits_its_size()
+    problem.form() == request.form and problem.fits_its_size() and question is not :homework(_)
   }
 
   sigma = draw_permutation(edit rng, size)

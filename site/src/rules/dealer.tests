@@ -87,6 +87,7 @@ fn from_one_cycle(problem: Problem, cycle: Cycle) -> Text {
     :power(_, exponent) => notation.write(alone.power(exponent))
     :order(_) | :order_of_product(_) => "{cycle.points.size}"
     :into_swaps(_) => notation.write_cycles(cycles.swaps_of(alone, problem.direction))
+    :homework(_) => panic("homework was dealt")
   }
 }
 

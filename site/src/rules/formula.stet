@@ -1,6 +1,7 @@
 // A problem as a textbook prints it, such as (1 2 3)[στ²]⁻¹.
 import ./cycles { Cycle }
 import ./notation
+import ./permutation { Point }
 import ./problem { Exponent }
 
 pub table Name | symbol: Str | letter: Str {
@@ -33,4 +34,24 @@ pub fn write(row: [Factor]) -> Text {
   }
 
   text
+}
+
+// Each factor, and those that are inside it.
+pub fn at_any_depth(row: [Factor]) -> List<Factor> {
+  var all = List<Factor>()
+  for factor in row {
+    all.push(factor)
+    if factor.base is :group(_, inside) { all.append(at_any_depth(inside)) }
+  }
+
+  all
+}
+
+// The numbers that are written in a cycle or a definition. A group has none of its own.
+pub fn Base.numbers(self) -> List<Point> {
+  match self {
+    :cycle(cycle) => cycle.points
+    :named(definition) => definition.written.flat_map(cycle => cycle.points)
+    :group(_, _) => []
+  }
 }

@@ -37,11 +37,12 @@ pub fn mark(problem: Problem, typed: Str) -> Mark {
     }
 
   claim if succeeds {
-    match problem.question {
-      :order(_) | :order_of_product(_) =>
-        is_fair_to_count(result, problem, notation.read_count(typed))
-      :into_swaps(_) => is_fair_to_swaps(result, problem, notation.read_cycles(typed, problem.size))
-      else => is_fair_to_cycles(result, problem, notation.read_cycles(typed, problem.size))
+    if problem.is_about_order() {
+      is_fair_to_count(result, problem, notation.read_count(typed))
+    } else if problem.is_about_swaps() {
+      is_fair_to_swaps(result, problem, notation.read_cycles(typed, problem.size))
+    } else {
+      is_fair_to_cycles(result, problem, notation.read_cycles(typed, problem.size))
     }
   }
 

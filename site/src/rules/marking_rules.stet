@@ -54,7 +54,7 @@ pub proof fn every_notation_is_accepted(
   written: List<Cycle>,
   hers: Permutation,
 ) {
-  require not problem.is_about_order() and problem.question is not :into_swaps(_)
+  require not problem.is_about_order() and not problem.is_about_swaps()
   require notation.is_spelling_of(typed, written) and cycles.are_within(written, problem.size)
   require is_notation_for(written, hers)
   claim if hers == problem.target() {
@@ -67,8 +67,8 @@ pub proof fn every_notation_is_accepted(
   notation_has_one_meaning(written, hers, cycles.product(written, problem.direction))
 }
 
-// Whatever the question, an answer that would be right in the other direction is wrong in hers,
-// and she's told why.
+// Whatever the dealt question, an answer that would be right in the other direction is wrong in
+// hers, and she's told why.
 pub proof fn backward_is_always_caught(problem: Problem, typed: Str) {
   spec mirrored = Problem { ..problem, direction: problem.direction.opposite() }
 

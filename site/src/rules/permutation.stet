@@ -177,6 +177,7 @@ pub proof fn inverse_undoes_repeats(sigma: Permutation, times: Size) {
 // Whole laps can be left out of a power, whichever way it goes round.
 pub proof fn power_less_laps(sigma: Permutation, exponent: Int) {
   require -999 <= exponent <= 999
+
   spec step = if exponent < 0 { sigma.inverse() } else { sigma }
   claim every point in 1..=last_point {
     after_repeats(step, point, exponent.abs() % sigma.order())

@@ -1,10 +1,11 @@
-// What the drill can ask, and what the right answer is.
+// What the drill or her homework can ask, and what the right answer is.
 import ./cycles
 import ./direction { Direction, commute }
+import ./homework { Homework }
 import ./permutation { Permutation, Point, last_point }
 
-// The two factors of a product, as they're written. Every question about a product holds one of
-// these, so none of them can have the same answer in both directions.
+// The two factors of a product, as they're written. Every dealt question about a product holds one
+// of these, so none of them can have the same answer in both directions.
 pub type Pair { pub readonly left: Permutation, pub readonly right: Permutation }
   claim any point in 1..=last_point {
     @left.image(@right.image(point)) != @right.image(@left.image(point))
@@ -50,6 +51,7 @@ pub type Question =
   | order_of_product(Pair)
   | into_cycles(Permutation)
   | into_swaps(Asymmetric)
+  | homework(Homework)
 
 // A question without its numbers.
 pub type Form =
@@ -80,6 +82,7 @@ pub fn Problem.form(self) -> Form {
     :order_of_product(_) => :order_of_product
     :into_cycles(_) => :into_cycles
     :into_swaps(_) => :into_swaps
+    :homework(own) => own.asked.form
   }
 }
 
@@ -96,11 +99,13 @@ pub fn Problem.subject(self) -> Permutation {
     :product(pair) | :inverse_of_product(pair) | :order_of_product(pair) => pair.product(@direction)
     :inverse(sigma) | :power(sigma, _) | :order(sigma) | :into_cycles(sigma) => sigma
     :into_swaps(given) => given.sigma
+    :homework(own) => own.sigma
   }
 }
 
-// True if a permutation that the question gives moves this number.
+// True if this number is written in a cycle that the question gives.
 pub fn Problem.involves(self, point: Point) -> Bool {
+  if @question is :homework(own) { return own.numbers.has(point) }
   pair = @pair() else return @subject().moves(point)
   pair.left.moves(point) or pair.right.moves(point)
 }
@@ -116,6 +121,7 @@ pub fn Problem.target(self) -> Permutation {
       :power(sigma, exponent) => result.image(point) == sigma.power(exponent).image(point)
       :order(sigma) | :into_cycles(sigma) => result.image(point) == sigma.image(point)
       :into_swaps(given) => result.image(point) == given.sigma.image(point)
+      :homework(own) => result.image(point) == own.sigma.image(point)
     }
   }
 
@@ -137,6 +143,7 @@ pub spec fn Problem.fits_its_size(self) -> Bool {
     :inverse(sigma) | :power(sigma, _) | :order(sigma) | :into_cycles(sigma) =>
       sigma.is_within(@size)
     :into_swaps(given) => given.sigma.is_within(@size)
+    :homework(_) => @size == last_point
   }
 }
 
@@ -154,7 +161,14 @@ pub proof fn answer_fits_too(problem: Problem) {
   }
 }
 
-pub spec fn Problem.is_about_order(self) -> Bool { @question is :order(_) | :order_of_product(_) }
+pub spec fn Problem.is_about_order(self) -> Bool {
+  @question is :order(_) | :order_of_product(_)
+    or (@question is :homework(own) and own.asked == :order)
+}
+
+pub spec fn Problem.is_about_swaps(self) -> Bool {
+  @question is :into_swaps(_) or (@question is :homework(own) and own.asked == :swaps)
+}
 
 pub fn Problem.solution(self) -> Answer {
   claim match result {

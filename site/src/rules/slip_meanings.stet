@@ -6,13 +6,20 @@ part of slips
 pub spec fn Slip.leads_to(self, problem: Problem, answer: Answer) -> Bool {
   lengths = cycles.cycles_of(problem.target()).map(cycle => cycle.points.size)
   match self {
+    :backward if problem.question is :homework(own) => is_backward_on_homework(own, answer)
     :backward => answer is :permutation(hers) and is_backward(problem, hers)
     :one_cycle => is_stopped_early(problem, answer)
+
+    // The identity has no lengths to add.
+    :added_lengths if problem.question is :homework(_) and lengths.is_empty() => false
     :added_lengths =>
       problem.is_about_order() and answer is :count(count) and is_sum_of_lengths(problem, count)
     :multiplied_lengths =>
       problem.is_about_order() and answer is :count(count) and count == product_of(lengths)
     :wrong_way_round => answer is :permutation(hers) and is_wrong_way_round(problem, hers)
+    :not_multiplied_out if problem.question is :homework(own) => own.asked == :order
+      and answer is :count(count)
+      and is_first_common_multiple(count, own.factor_orders)
     :not_multiplied_out => is_measured_as_written(problem, answer)
   }
 }
@@ -28,9 +35,11 @@ pub spec fn names_every_slip(problem: Problem) -> Bool {
   }
 }
 
-// Composing backward never happens to work, and is never put down to another shortcut.
+// On a dealt problem, composing backward never happens to work, and is never put down to another
+// shortcut.
 pub proof fn backward_is_wrong_and_named(problem: Problem, hers: Permutation) {
   require Slip.backward.leads_to(problem, :permutation(hers))
+    and problem.question is not :homework(_)
   claim hers != problem.target()
   claim diagnose(problem, :permutation(hers)) == Slip.backward
 }
@@ -60,6 +69,21 @@ spec fn is_backward(problem: Problem, hers: Permutation) -> Bool {
       else => false
     }
   }
+}
+
+// It would be right in the other direction, or it's swaps that make the result when they're read
+// that way.
+spec fn is_backward_on_homework(own: Homework, answer: Answer) -> Bool {
+  match (own.asked, answer) {
+    (:cycles, :permutation(hers)) => hers == own.other_way
+    (:order, :count(count)) => count == own.other_way.order()
+    (:swaps, :permutation(hers)) => undoes(hers, own.other_way) or undoes(hers, own.sigma)
+    else => false
+  }
+}
+
+spec fn undoes(hers: Permutation, sigma: Permutation) -> Bool {
+  every point in 1..=last_point { hers.image(sigma.image(point)) == point }
 }
 
 spec fn is_stopped_early(problem: Problem, answer: Answer) -> Bool {
@@ -109,11 +133,11 @@ spec fn is_wrong_way_round(problem: Problem, hers: Permutation) -> Bool {
   could_turn_round = match problem.question {
     :inverse(_) | :inverse_of_product(_) | :into_cycles(_) => true
     :power(_, exponent) => exponent <= 0
+    :homework(own) => own.asked == :cycles and any exponent in own.exponents { exponent < 0 }
     else => false
   }
 
-  could_turn_round
-    and every point in 1..=last_point { hers.image(problem.target().image(point)) == point }
+  could_turn_round and undoes(hers, problem.target())
 }
 
 spec fn is_measured_as_written(problem: Problem, answer: Answer) -> Bool {
@@ -134,6 +158,15 @@ spec fn is_least_common_multiple(count: Int, a: Int, b: Int) -> Bool {
     and count % a == 0
     and count % b == 0
     and every fewer in 1..count { fewer % a != 0 or fewer % b != 0 }
+}
+
+// No answer is above 999.
+spec fn is_first_common_multiple(count: Int, orders: [Size]) -> Bool {
+  require every order in orders { order >= 1 }
+
+  1 <= count <= 999 and (every order in orders { count % order == 0 }) and every fewer in 1..count {
+    any order in orders { fewer % order != 0 }
+  }
 }
 
 proof fn only_one_undoes(pair: Pair, direction: Direction, inverse: Permutation) {

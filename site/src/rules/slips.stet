@@ -1,6 +1,7 @@
 // The shortcuts that students take, and the answers that each one leads to.
 import ./cycles { Cycle }
 import ./direction { Direction }
+import ./homework { Homework }
 import ./permutation { Permutation, after_repeats, last_point }
 import ./problem { Answer, Exponent, Form, Pair, Problem }
 
@@ -25,25 +26,80 @@ pub table can_happen(slip: Slip, form: Form) -> Bool {
   _                                     | _                           => false
 }
 
+// The form of question in which she owes problems for taking this shortcut.
+pub fn Slip.owed_in(self, problem: Problem) -> Form {
+  if problem.question is not :homework(_) { return problem.form() }
+  match self {
+    :backward => :product
+    :wrong_way_round => :inverse
+    :not_multiplied_out => :order_of_product
+    else => problem.form()
+  }
+}
+
 // The answers that someone who takes the shortcut might give. On some problems, they'd be right.
 pub fn Slip.answers(self, problem: Problem) -> List<Answer> {
   claim every answer: Answer { result.has(answer) == @leads_to(problem, answer) }
   claim never panics
   claim terminates
 
+  if problem.question is :homework(own) { return @answers_to_homework(problem, own) }
   if not can_happen(self, problem.form()) { return [] }
   match self {
     :backward => [composed_backward(problem)]
     :one_cycle => stopped_early(problem)
     :added_lengths => sums_of_lengths(problem)
-    :multiplied_lengths => [:count(multiply_all(cycles.lengths_of(problem.target())))]
+    :multiplied_lengths => [product_of_lengths(problem)]
     :wrong_way_round => gone_the_wrong_way(problem)
     :not_multiplied_out => measured_as_written(problem)
   }
 }
 
+fn Slip.answers_to_homework(self, problem: Problem, own: Homework) -> List<Answer> {
+  proved require problem.question == :homework(own)
+  claim every answer: Answer { result.has(answer) == @leads_to(problem, answer) }
+  claim never panics
+  claim terminates
+
+  match (self, own.asked) {
+    (:backward, :cycles) => [:permutation(own.other_way)]
+    (:backward, :order) => [:count(own.other_way.order())]
+
+    // Swaps that make something in the other direction make its inverse in this one.
+    (:backward, :swaps) => [
+      :permutation(own.other_way.inverse()), :permutation(own.sigma.inverse()),
+    ]
+    (:one_cycle, _) => stopped_early(problem)
+    (:added_lengths, :order) if own.sigma != permutation.identity() => sums_of_lengths(problem)
+    (:multiplied_lengths, :order) => [product_of_lengths(problem)]
+    (:wrong_way_round, :cycles) if own.exponents.any(exponent => exponent < 0) => [
+      :permutation(own.sigma.inverse()),
+    ]
+    (:not_multiplied_out, :order) => first_common_multiple(own.factor_orders)
+    else => []
+  }
+}
+
+// The list is empty if that's more than she can answer.
+fn first_common_multiple(orders: [Size]) -> List<Answer> {
+  proved require every order in orders { order >= 1 }
+  claim every answer: Answer {
+    result.has(answer) == (answer is :count(count) and is_first_common_multiple(count, orders))
+  }
+
+  for count in 1..=999 {
+    invariant every fewer in 1..count {
+      any order in orders { fewer % order != 0 }
+    }
+
+    if orders.all(order => count % order == 0) { return [:count(count)] }
+  }
+
+  []
+}
+
 fn composed_backward(problem: Problem) -> Answer {
-  proved require can_happen(:backward, problem.form())
+  proved require can_happen(:backward, problem.form()) and problem.question is not :homework(_)
   claim every answer: Answer {
     (answer == result) == (answer is :permutation(hers) and is_backward(problem, hers))
   }
@@ -145,6 +201,10 @@ fn sums_of_lengths(problem: Problem) -> List<Answer> {
   ]
 }
 
+fn product_of_lengths(problem: Problem) -> Answer {
+  :count(multiply_all(cycles.lengths_of(problem.target())))
+}
+
 fn multiply_all(lengths: [Int]) -> Int {
   proved require lengths.size <= last_point
     and every length in lengths { 1 <= length <= last_point }
@@ -211,7 +271,7 @@ pub fn diagnose(problem: Problem, wrong: Answer) -> Slip? {
   // She's told of the first shortcut that leads to her answer, and never of one that doesn't.
   claim match result {
     some(named) => named.leads_to(problem, wrong)
-      and can_happen(named, problem.form())
+      and can_happen(named, named.owed_in(problem))
       and every slip: Slip { Int(slip) >= Int(named) or not slip.leads_to(problem, wrong) }
     none => every slip: Slip { not slip.leads_to(problem, wrong) }
   }

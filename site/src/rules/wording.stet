@@ -1,5 +1,7 @@
 // How a problem is put into words.
 import ./cycles
+import ./direction { Direction }
+import ./homework { Homework }
 import ./marking { Mark }
 import ./notation
 import ./permutation { Permutation, Point }
@@ -15,6 +17,22 @@ pub fn unknown(problem: Problem) -> Text {
     :order(_) => "order of σ"
     :order_of_product(_) => "order of στ"
     :into_cycles(_) | :into_swaps(_) => "σ"
+    :homework(own) => if own.asked == :order {
+      "order of {subject(problem)}"
+    } else {
+      subject(problem)
+    }
+  }
+}
+
+// A longer name would swamp a sentence, or a layer of a diagram on a phone.
+const longest_name = 24
+
+// What to call the permutation that the question starts from.
+pub fn subject(problem: Problem) -> Text {
+  match problem.question {
+    :homework(own) => if own.text.char_count() <= longest_name { own.text } else { "the product" }
+    else => if problem.pair() is none { "σ" } else { "στ" }
   }
 }
 
@@ -22,10 +40,10 @@ pub fn instruction(problem: Problem) -> Text {
   match problem.form() {
     :product | :inverse | :inverse_of_product | :power =>
       "Write {unknown(problem)} as disjoint cycles."
-    :order => "How many repeats of σ does it take to restore the start?"
-    :order_of_product => "How many repeats of στ does it take to restore the start?"
+    :order | :order_of_product =>
+      "How many repeats of {subject(problem)} does it take to restore the start?"
     :into_cycles => "Factor σ into disjoint cycles."
-    :into_swaps => "Factor σ into swaps, which are cycles of two."
+    :into_swaps => "Factor {subject(problem)} into swaps, which are cycles of two."
   }
 }
 
@@ -76,19 +94,58 @@ pub fn method(problem: Problem) -> Text {
     :inverse_of_product(_) => "The last thing done is the first to be undone, so (στ)⁻¹ = τ⁻¹σ⁻¹."
     :power(sigma, exponent) => power_method(sigma, exponent)
     :order(sigma) => order_method(sigma)
-    :order_of_product(_) => {
-      "Multiply first: στ = {notation.write(problem.target())}. {order_method(problem.target())}"
-    }
+    :order_of_product(_) => "{multiplied_first(problem)} {order_method(problem.target())}"
     :into_cycles(_) => {
       "Follow a number until it comes home. Then start again from one that's left, until none is."
     }
-    :into_swaps(_) => {
-      "That's one way of many. In each cycle, swap the first number with each of the others in turn, starting from the {problem.direction.first_factor}."
-    }
+    :into_swaps(_) => swaps_method(problem.direction)
+    :homework(own) => homework_method(problem, own)
   }
 }
 
+fn multiplied_first(problem: Problem) -> Text {
+  "Multiply first: {subject(problem)} = {notation.write(problem.target())}."
+}
+
+fn swaps_method(direction: Direction) -> Text {
+  "That's one way of many. In each cycle, swap the first number with each of the others in turn, starting from the {direction.first_factor}."
+}
+
+fn homework_method(problem: Problem, own: Homework) -> Text {
+  if own.sigma == permutation.identity() {
+    return "Every number ends where it started, so that's the identity, e. " + match own.asked {
+      :cycles => "It has no cycles to write."
+      :order => "One repeat restores the start."
+      :swaps => "It needs no swaps."
+    }
+  }
+
+  first = if own.text == notation.write(own.sigma) { "" } else { "{multiplied_first(problem)} " }
+  match own.asked {
+    :cycles => "{which_acts_first(problem)} Follow a number through every layer, then follow the number that it lands on, until the cycle closes."
+    :order => first + order_method(own.sigma)
+    :swaps => first + swaps_method(problem.direction)
+  }
+}
+
+// Says that the direction made no difference to her homework, if it made none.
+pub fn indifference(problem: Problem) -> Text? {
+  :homework(own) = problem.question else return none
+  if own.sigma != own.other_way {
+    if own.asked != :order or own.sigma.order() != own.other_way.order() { return none }
+    return "The direction made no difference to the order, though {problem.direction.opposite().label} the product would be {notation.write(own.other_way)}."
+  }
+
+  said = "The direction made no difference: it comes to {notation.write(own.sigma)} either way."
+  if own.asked != :swaps or own.sigma == own.sigma.inverse() { return said }
+  "{said} Your swaps still have to be read {problem.direction.label}."
+}
+
 pub fn which_acts_first(problem: Problem) -> Text {
+  if problem.question is :homework(_) {
+    return "Your course multiplies {problem.direction.label}, so in a product, the factor on the {problem.direction.first_factor} acts first."
+  }
+
   first = problem.direction.acting_order(["σ", "τ"])[0]
   "Your course multiplies {problem.direction.label}, so in στ, {first} acts first."
 }

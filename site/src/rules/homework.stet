@@ -1,0 +1,73 @@
+// A problem of her own. It's worked out once, in the course's direction, as it's posed.
+import ./direction { Direction }
+import ./formula { Definition, Factor, Name }
+import ./journey { Layer }
+import ./permutation { Permutation, Point, last_point }
+import ./problem { Exponent, Form, Problem }
+import ./unrolling { layers_in, product_of, unroll, value_of }
+
+// She answers as she does for a dealt question of that form.
+pub table Asked | label: Str        | form: Form {
+  cycles        | "Disjoint cycles" | :product
+  order         | "The order"       | :order
+  swaps         | "Swaps"           | :into_swaps
+}
+
+// `other_way` is what it would come to in the other direction. `definitions`, `numbers` and
+// `exponents` are those that the problem uses, at any depth.
+pub type Homework {
+  pub readonly asked: Asked,
+  pub readonly text: Text,
+  pub readonly sigma: Permutation,
+  pub readonly other_way: Permutation,
+  pub readonly layers: List<Layer>,
+  pub readonly factor_orders: List<Size>,
+  pub readonly definitions: List<Definition>,
+  pub readonly numbers: List<Point>,
+  pub readonly exponents: List<Exponent>,
+}
+  claim journey.combined(@layers) == @sigma and @layers.size <= 60
+  claim every order in @factor_orders { order >= 1 }
+
+// This is none if the problem unrolls to too many layers.
+pub fn pose(row: [Factor], asked: Asked, direction: Direction) -> Problem? {
+  claim (result is none) == (layers_in(row, direction) > 60)
+  claim if result is some(problem) {
+    problem.size == last_point
+      and problem.direction == direction
+      and problem.question is :homework(own)
+      and own.asked == asked
+      and own.sigma == product_of(row, direction)
+      and own.other_way == product_of(row, direction.opposite())
+      and own.layers.size == layers_in(row, direction)
+      and own.factor_orders.size == row.size
+      and every at in 0..row.size {
+        own.factor_orders[at] == value_of(row[at], direction).order()
+      }
+  }
+
+  unrolled = unroll(row, direction)
+  layers = try unrolled.layers
+  factors = formula.at_any_depth(row)
+  own = Homework {
+    asked,
+    text: formula.write(row),
+    sigma: unrolled.sigma,
+    other_way: unroll(row, direction.opposite()).sigma,
+    layers,
+    factor_orders: row.map(factor => unroll([factor], direction).sigma.order()),
+    definitions: Name.all.filter_map(name => definition_of(name, factors)),
+    numbers: factors.flat_map(factor => factor.base.numbers()),
+    exponents: factors.filter_map(factor => factor.exponent),
+  }
+
+  Problem { question: :homework(own), size: last_point, direction }
+}
+
+fn definition_of(name: Name, factors: [Factor]) -> Definition? {
+  for factor in factors {
+    if factor.base is :named(definition) and definition.name == name { return definition }
+  }
+
+  none
+}
