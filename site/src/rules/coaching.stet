@@ -1,10 +1,11 @@
 // What the page says about a wrong answer, before, during and after the trace.
 import ./cycles
+import ./homework { Homework }
 import ./journey { Journey, Layer }
 import ./marking { Mistake }
 import ./notation
 import ./permutation { Point }
-import ./problem { Form, Problem }
+import ./problem { Answer, Form, Problem }
 import ./wording
 
 pub fn her_answer(mistake: Mistake) -> Text {
@@ -16,8 +17,10 @@ pub fn diagnosis(problem: Problem, mistake: Mistake) -> Text {
     else return "That isn't a shortcut that this page knows, but one number will show where it goes astray."
   lengths = cycles.lengths_of(problem.target()).map(length => "{length}")
   match slip {
+    :backward if problem.question is :homework(own) =>
+      backward_on_homework(problem, own, mistake.answer)
     :backward => backward(problem)
-    :one_cycle => stopped_early(problem.form())
+    :one_cycle => stopped_early(problem.form(), wording.subject(problem))
     :added_lengths => {
       :count(sum) = mistake.answer else panic("a sum of lengths is a count")
       fixed_points = " + 1".repeat(sum - cycles.lengths_of(problem.target()).sum())
@@ -27,6 +30,10 @@ pub fn diagnosis(problem: Problem, mistake: Mistake) -> Text {
       "That's {lengths.join(" × ")}. But some of the lengths share a factor, so the cycles meet at home sooner."
     }
     :wrong_way_round => wrong_way_round(problem)
+    :not_multiplied_out if problem.question is :homework(own) => {
+      orders = Set.of(own.factor_orders).keys().map(order => "{order}")
+      "That's the least common multiple of the factors' orders, lcm({orders.join(", ")}). The rule is only for disjoint cycles, and the factors of {wording.subject(problem)} overlap, so multiply them first."
+    }
     :not_multiplied_out => {
       "That's the least common multiple of the lengths in σ and τ. The rule is only for disjoint cycles, and these overlap, so multiply them first."
     }
@@ -36,18 +43,31 @@ pub fn diagnosis(problem: Problem, mistake: Mistake) -> Text {
 fn backward(problem: Problem) -> Text {
   match problem.form() {
     :into_swaps => {
-      "Those swaps make σ if they're read {problem.direction.opposite().label}, but your course multiplies {problem.direction.label}."
+      "Those swaps make {wording.subject(problem)} if they're read {problem.direction.opposite().label}, but your course multiplies {problem.direction.label}."
     }
     :inverse_of_product => "That's the inverse of τσ. {wording.which_acts_first(problem)}"
     else => "That's τσ. {wording.which_acts_first(problem)}"
   }
 }
 
-table stopped_early(form: Form) -> Str {
-  :order or :order_of_product => "That many repeats bring one cycle home, but every cycle has to be home at once."
-  :into_swaps                 => "Those swaps make part of σ, but every one of its cycles needs swaps of its own."
-  :power                      => "What you have is right, but there's more. Follow every number, in every cycle of σ."
-  else                        => "What you have is right, but there's more. When a cycle closes, start again from a number that's left."
+fn backward_on_homework(problem: Problem, own: Homework, hers: Answer) -> Text {
+  (name, other_way) = (wording.subject(problem), problem.direction.opposite().label)
+  match own.asked {
+    :cycles | :order => "That's {if own.asked == :order { "the order of " } else { "" }}{name} if it's multiplied {other_way}. {wording.which_acts_first(problem)}"
+    :swaps if hers == :permutation(own.sigma.inverse()) => backward(problem)
+    :swaps => "Those swaps make {name} only if both are read {other_way}. {wording.which_acts_first(problem)}"
+  }
+}
+
+fn stopped_early(form: Form, name: Str) -> Text {
+  match form {
+    :order | :order_of_product =>
+      "That many repeats bring one cycle home, but every cycle has to be home at once."
+    :into_swaps =>
+      "Those swaps make part of {name}, but every one of its cycles needs swaps of its own."
+    :power => "What you have is right, but there's more. Follow every number, in every cycle of σ."
+    else => "What you have is right, but there's more. When a cycle closes, start again from a number that's left."
+  }
 }
 
 fn wrong_way_round(problem: Problem) -> Text {
@@ -56,6 +76,7 @@ fn wrong_way_round(problem: Problem) -> Text {
       "That's σ{notation.superscript(-exponent)}. A negative power goes round each cycle the other way."
     }
     :into_cycles(_) => "That reads from the bottom row up. Each number goes to the one below it."
+    :homework(_) => "That's the inverse of {wording.subject(problem)}. A negative exponent goes round each cycle the other way."
     else => "That's the shuffle itself. Its inverse goes round each cycle the other way."
   }
 }
@@ -66,6 +87,7 @@ pub fn setup(problem: Problem, mistake: Mistake, trace: Journey) -> Text? {
     :inverse(_) | :inverse_of_product(_) =>
       "If your answer is the inverse, it will bring {trace.start} back."
     :power(sigma, exponent) => wording.cancelled_repeats(sigma, exponent)
+    :homework(own) if own.asked == :cycles => wording.unrolled_powers(own)
     _
         if mistake.answer is :count(count)
           and count > trace.layers.size
@@ -78,21 +100,36 @@ pub fn setup(problem: Problem, mistake: Mistake, trace: Journey) -> Text? {
 
 // A layer's name, with its cycles where they'd help her to take the next step.
 pub fn layer_in_full(problem: Problem, layer: Layer) -> Text {
+  if is_read_backward(problem, layer) {
+    return "the inverse of {layer_in_full(problem, layer.undone())}"
+  }
+
   written = notation.write(layer.sigma)
-  is_named_by_cycles = layer.name.starts_with("(") or layer.name == written
+
+  // The layer that's repeated for an order may be a whole row of cycles, not yet multiplied.
+  is_cycle = layer.name.starts_with("(") and not problem.form().asks_for_count()
+  is_named_by_cycles = is_cycle or layer.name == written
 
   // Writing out σ's cycles would answer the question that asks for them.
   if is_named_by_cycles or problem.form() == :into_cycles { return layer.name }
   "{layer.name} = {written}"
 }
 
+// Her homework may be no more than one inverse, and then its cycles would be the solution.
+fn is_read_backward(problem: Problem, layer: Layer) -> Bool {
+  layer.is_inverse and problem.question is :homework(_)
+}
+
 pub fn step_hint(problem: Problem, layer: Layer, from: Point) -> Text {
   to = layer.sigma.image(from)
   if problem.form() == :into_cycles { return "Find {from} in the top row: {to} is below it." }
-  all = cycles.cycles_of(layer.sigma)
+  is_backward = is_read_backward(problem, layer)
+  all = cycles.cycles_of(if is_backward { layer.sigma.inverse() } else { layer.sigma })
   cycle = all.first_where(each => each.points.has(from))
     else return "Nothing here moves {from}, so it stays where it is."
-  if cycle.points.last() == from {
+  if is_backward {
+    "{notation.write_cycle(cycle)} sends {to} to {from}, so its inverse takes {from} back to {to}."
+  } else if cycle.points.last() == from {
     "{from} is last in {notation.write_cycle(cycle)}, so it wraps round to {to}."
   } else {
     "In {notation.write_cycle(cycle)}, {from} is followed by {to}."
@@ -106,7 +143,7 @@ pub fn conclusion(problem: Problem, mistake: Mistake, trace: Journey) -> Text {
   match problem.form() {
     :inverse | :inverse_of_product =>
       "An inverse has to bring {start} back, but with yours it ends at {end}."
-    :into_swaps => "Your product {sends(start, end)}, but σ {sends(start, trace.expected)}."
+    :into_swaps => "Your product {sends(start, end)}, but {wording.subject(problem)} {sends(start, trace.expected)}."
     else => "So {wording.unknown(problem)} {sends(start, end)}, but your answer {sends(start, trace.expected)}."
   }
 }
@@ -117,7 +154,7 @@ fn sends(from: Point, to: Point) -> Text {
 
 fn count_conclusion(problem: Problem, count: Int, trace: Journey) -> Text {
   lap = cycles.orbit(problem.target(), trace.start).points.size
-  rhythm = "{trace.start} is home every {lap} repeats"
+  rhythm = "{trace.start} is home every {if lap == 1 { "repeat" } else { "{lap} repeats" }}"
   if trace.end() == trace.start {
     "{rhythm}. Your {count} does bring every number home, but a smaller count does too."
   } else {

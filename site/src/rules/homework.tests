@@ -181,7 +181,6 @@ test "the solution says when the direction made no difference, and only then" {
 
 test "the solution speaks of her problem, and of the identity" {
   expect wording.unknown(entered("sts^-1", asked: :order)) == "order of στσ⁻¹"
-  expect wording.unknown(entered("(1 2)(2 3)(3 4)(4 5)(5 6)")) == "the product"
   expect wording.method(entered("ts", asked: :order))
     .starts_with("Multiply first: τσ = (1 5 2 3 4). ")
   expect wording.method(entered("(1 2 3)", asked: :swaps)).starts_with("That's one way of many.")

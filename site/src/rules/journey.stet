@@ -5,6 +5,7 @@ import ./marking { Mistake }
 import ./notation
 import ./permutation { Permutation, Point, after_repeats, last_point, restores_start }
 import ./problem { Exponent, Problem }
+import ./wording
 
 part journey_lemmas
 
@@ -114,6 +115,7 @@ fn repeated(layer: Layer, times: Size) -> List<Layer> {
 pub fn layers_of_solution(problem: Problem) -> List<Layer> {
   claim combined(result) == problem.target()
   claim if problem.question is :product(_) | :order_of_product(_) { are_given_by(result, problem) }
+  claim if problem.question is :homework(own) and own.asked != :swaps { result == own.layers }
   claim never panics
   claim terminates
 
@@ -121,9 +123,10 @@ pub fn layers_of_solution(problem: Problem) -> List<Layer> {
   match problem.question {
     :inverse(_) | :inverse_of_product(_) => undone(given)
     :power(sigma, exponent) => layers_of_power(sigma, exponent)
-    :into_swaps(_) => {
+    _ if problem.form() == :into_swaps => {
       layers_of_cycles(cycles.swaps_of(problem.target(), problem.direction), problem.direction)
     }
+    :homework(own) => own.layers
     else => given
   }
 }
@@ -153,7 +156,7 @@ pub fn Journey.end(self) -> Point {
 }
 
 pub fn for_mistake(problem: Problem, mistake: Mistake) -> Journey {
-  require mistake.is_made_on(problem) and problem.target() != permutation.identity()
+  require mistake.is_made_on(problem)
 
   // The element that she's given to trace is always one that shows the mistake.
   claim if mistake.answer is :permutation(_) { result.end() != result.expected }
@@ -199,7 +202,8 @@ spec fn Journey.tries_permutation(
       and @layers[@layers.size - 1].sigma == hers
       and @end() == hers.image(problem.subject().image(@start))
       and @expected == @start
-    :into_swaps(_) => (written.is_empty() or are_layers_of(@layers, written, problem.direction))
+    _ if problem.is_about_swaps() => (written.is_empty()
+        or are_layers_of(@layers, written, problem.direction))
       and @end() == her_image
       and @expected == right_image
     else =>
@@ -213,7 +217,7 @@ spec fn Journey.tries_count(self, sigma: Permutation, count: Int) -> Bool {
   @layers.size >= 1
     and (every layer in @layers { layer.sigma == sigma })
     and @expected == @start
-    and sigma.moves(@start)
+    and (sigma.moves(@start) or sigma == permutation.identity())
     and @end() == after_repeats(sigma, @start, count)
     and if restores_start(sigma, count) { @layers.size < count } else { @end() != @start }
 }
@@ -228,17 +232,21 @@ fn parting(take layers: List<Layer>, expected: Permutation) -> Journey {
 // Every sum of cycle lengths is this short, so that mistake is always walked in full.
 const longest_walk = last_point
 
+// A layer is as wide as its name, and has to fit on a phone with a column on each side.
+const longest_name = 20
+
 // Follows a point that her count of repeats leaves away from home. If there's none, her count is a
-// multiple of the order, and this goes once round the longest cycle.
+// multiple of the order, and this goes once round the longest cycle. The identity has only cycles
+// of one.
 fn for_count(problem: Problem, count: Int) -> Journey {
   proved require 1 <= count <= 999 and count != problem.target().order()
-  proved require problem.target() != permutation.identity()
   claim result.tries_count(problem.target(), count)
   claim never panics
   claim terminates
 
   sigma = problem.target()
-  layer = Layer { name: if problem.pair() is none { "σ" } else { "στ" }, sigma }
+  name = wording.subject(problem)
+  layer = Layer { name: if name.char_count() <= longest_name { name } else { "the result" }, sigma }
   if sigma.power(count).first_difference(permutation.identity()) is some(stray) {
     orbit = cycles.orbit(sigma, stray)
     lap = orbit.points.size
@@ -252,7 +260,7 @@ fn for_count(problem: Problem, count: Int) -> Journey {
   }
 
   all = cycles.cycles_of(sigma)
-  longest = all.max_by(cycle => cycle.points.size) else never
+  longest = all.max_by(cycle => cycle.points.size) else cycles.orbit(sigma, 1)
   start = longest.points[0]
   proof cycles.home_at_multiples(longest, sigma, 0, longest.points.size)
   Journey { layers: repeated(layer, longest.points.size), start, expected: start }

@@ -1,4 +1,7 @@
+import random
 import ./dealer { Level, Request }
+import ./formula_reader { any_row, defined }
+import ./homework { Asked, entered }
 import ./notation { parse }
 import ./permutation { from_swaps }
 import ./problem { Form, pair, posed, swaps_question }
@@ -79,5 +82,41 @@ test "every wrong answer has a journey" (
   journey = traced(problem, typed)
   is_multiple = form.asks_for_count() and count % problem.target().order() == 0
   expect not journey.layers.is_empty() and journey.stops().all(stop => stop <= problem.size)
+  expect (journey.stops().last() == journey.expected) == is_multiple
+}
+
+test "her own problem is traced through its layers, its result's repeats or her swaps" {
+  expect traced(entered("(st)^-1"), "e").names() == ["σ⁻¹", "τ⁻¹"]
+  expect traced(entered("sts^-1", asked: :order), "3").names() == ["στσ⁻¹", "στσ⁻¹", "στσ⁻¹"]
+  expect traced(entered("(1 2)(2 3)(3 4)(4 5)(5 6)", asked: :order), "1").names() == ["the result"]
+  expect traced(entered("st", asked: :swaps), "(1 2)(8 9)").names() == ["(8 9)", "(1 2)"]
+}
+
+test "the identity has a number to trace, even when it has no layers" {
+  outside = traced(entered("(1 2 3)(1 3 2)"), "(8 9)")
+  expect outside.stops() == [8, 8, 8] and outside.expected == 9
+  nothing = traced(entered("(1 2 3)^3"), "(1 2 3)")
+  expect nothing.stops() == [1] and nothing.expected == 2
+  expect traced(entered("(1 2 3)(1 3 2)", asked: :order), "3").stops() == [1, 1]
+}
+
+test "every wrong answer to her own problem has a journey" (
+  request: (Asked, Direction),
+  seed: Int,
+  swaps: List<(Point, Point)>,
+  count: notation.Count,
+) {
+  (asked, direction) = request
+  var rng = random.new(seed)
+  problem = homework.pose(any_row(edit rng, defined()), asked, direction) else return
+  typed = match asked {
+    :order => "{count}"
+    :swaps => notation.write_cycles(cycles.swaps_of(from_swaps(swaps), direction))
+    :cycles => notation.write(from_swaps(swaps))
+  }
+
+  if marking.mark(problem, typed) is :right { return }
+  journey = traced(problem, typed)
+  is_multiple = asked == :order and count % problem.target().order() == 0
   expect (journey.stops().last() == journey.expected) == is_multiple
 }

@@ -25,13 +25,10 @@ pub fn unknown(problem: Problem) -> Text {
   }
 }
 
-// A longer name would swamp a sentence, or a layer of a diagram on a phone.
-const longest_name = 24
-
 // What to call the permutation that the question starts from.
 pub fn subject(problem: Problem) -> Text {
   match problem.question {
-    :homework(own) => if own.text.char_count() <= longest_name { own.text } else { "the product" }
+    :homework(own) => own.text
     else => if problem.pair() is none { "σ" } else { "στ" }
   }
 }
@@ -162,6 +159,14 @@ pub fn cancelled_repeats(sigma: Permutation, exponent: Int) -> Text? {
   if exponent.abs() < order { return none }
   (asked, left) = (notation.superscript(exponent), notation.superscript(exponent % order))
   "Every {order} repeats restore the start, so σ{asked} = σ{left}."
+}
+
+// Says what has become of the exponents in her homework's diagram, if it has any.
+pub fn unrolled_powers(own: Homework) -> Text? {
+  if own.exponents.is_empty() { return none }
+  if own.layers.is_empty() { return "Whole laps of a power change nothing, and that leaves no layers." }
+  laps = "A power's repeats are laid out in turn, less any whole laps."
+  if own.layers.any(layer => layer.is_inverse) { "{laps} An inverse runs in reverse." } else { laps }
 }
 
 fn order_method(sigma: Permutation) -> Text {
