@@ -164,9 +164,16 @@ pub fn cancelled_repeats(sigma: Permutation, exponent: Int) -> Text? {
 // Says what has become of the exponents in her homework's diagram, if it has any.
 pub fn unrolled_powers(own: Homework) -> Text? {
   if own.exponents.is_empty() { return none }
-  if own.layers.is_empty() { return "Whole laps of a power change nothing, and that leaves no layers." }
+  if own.layers.is_empty() {
+    return "Whole laps of a power change nothing, and that leaves no layers."
+  }
+
   laps = "A power's repeats are laid out in turn, less any whole laps."
-  if own.layers.any(layer => layer.is_inverse) { "{laps} An inverse runs in reverse." } else { laps }
+  if own.layers.any(layer => layer.is_inverse) {
+    "{laps} An inverse runs in reverse."
+  } else {
+    laps
+  }
 }
 
 fn order_method(sigma: Permutation) -> Text {

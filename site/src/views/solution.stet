@@ -1,25 +1,21 @@
-// The worked solution, once a round is over.
-import ../drill
+// The worked solution, once she's right or has asked for it.
 import ../rules/journey
-import ../rules/round { Round }
+import ../rules/problem { Problem }
 import ../rules/wording
 import ./explorer { Explorer }
 import ./homecomings { Homecomings }
 
-pub view Solution(round: Round) {
-  problem = round.problem
-
-  <section class="sheet" class.right={round.stage is :solved} aria-label="Solution">
+// `id` is the verdict's, and the children go beside it.
+pub view Solution(id: HtmlName, problem: Problem, is_solved: Bool, children: view()) {
+  <section class="sheet" class.right={is_solved} aria-label="Solution">
     <header>
       <div>
-        <h2 id="verdict" class="verdict">
-          if round.stage is :solved { "Right" } else { "The solution" }
+        <h2 id={id} class="verdict">
+          if is_solved { "Right" } else { "The solution" }
         </h2>
         <p class="math result">"{wording.unknown(problem)} = {wording.solution(problem)}"</p>
       </div>
-      <button class="primary" aria-describedby="verdict" autofocus on.click={drill.next_problem()}>
-        "Next problem"
-      </button>
+      children()
     </header>
     <p class="method">{wording.method(problem)}</p>
     if not problem.form().asks_for_count() or problem.pair() is not none {

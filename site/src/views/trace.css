@@ -16,4 +16,4 @@ section:focus-visible { outline: none; }
 .hint { color: var(--wrong); }
 .coach .muted, .hint { font-size: 0.9rem; }
 
-footer { display: flex; flex-wrap: wrap; justify-content: center; gap: 0.6rem; }
+footer { display: flex; flex-wrap: wrap; align-items: center; justify-content: center; gap: 0.6rem; }

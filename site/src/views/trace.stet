@@ -1,5 +1,4 @@
 // After a wrong answer, she walks one number through the string diagram, a layer at a time.
-import ../drill
 import ../rules/coaching
 import ../rules/journey { Journey }
 import ../rules/marking { Mistake }
@@ -12,7 +11,8 @@ import ./homecomings { Homecomings }
 // A longer chart of repeats wouldn't fit.
 const longest_chart = 24
 
-pub view Trace(problem: Problem, mistake: Mistake) {
+// `onward` draws the buttons that lead on, given whether the walk is over.
+pub view Trace(id: HtmlName, problem: Problem, mistake: Mistake, onward: view(Bool)) {
   var walked: Size = 0
   var wrong_pick: Point? = none
   live trace = journey.for_mistake(problem, mistake)
@@ -28,13 +28,13 @@ pub view Trace(problem: Problem, mistake: Mistake) {
     @wrong_pick = none
 
     // On a phone, a long diagram scrolls sideways.
-    Window.scroll_into_view("traveler")
+    Window.scroll_into_view("{id}-traveler")
   }
 
-  task come_into_view { Window.scroll_into_view("trace") }
+  task come_into_view { Window.scroll_into_view(id) }
 
   <section
-    id="trace"
+    id={id}
     class="sheet wrong"
     aria-label="Trace"
     tabindex="-1"
@@ -65,6 +65,7 @@ pub view Trace(problem: Problem, mistake: Mistake) {
     />
     <figure>
       <Walk
+        traveler_id="{id}-traveler"
         problem={problem}
         trace={@trace}
         walked={@walked}
@@ -81,21 +82,16 @@ pub view Trace(problem: Problem, mistake: Mistake) {
         }
       </figcaption>
     </figure>
-    if @walked < @trace.layers.size {
-      <footer>
-        <button class="ghost small" on.click={walk_to(@trace.layers.size)}>"Walk it for me"</button>
-      </footer>
-    } else {
-      if mistake.answer is :count(count) and count <= longest_chart {
-        <Homecomings sigma={problem.target()} repeats={count}/>
-      }
-      <footer>
-        <button on.click={Window.focus("answer")}>"Correct my answer"</button>
-        <button class="primary" autofocus on.click={drill.next_problem()}>
-          "Try a fresh problem"
-        </button>
-      </footer>
+    is_walked = @walked == @trace.layers.size
+    if is_walked and mistake.answer is :count(count) and count <= longest_chart {
+      <Homecomings sigma={problem.target()} repeats={count}/>
     }
+    <footer>
+      if not is_walked {
+        <button class="ghost small" on.click={walk_to(@trace.layers.size)}>"Walk it for me"</button>
+      }
+      onward(is_walked)
+    </footer>
   </section>
 }
 
@@ -124,7 +120,14 @@ view Coach(problem: Problem, mistake: Mistake, trace: Journey, walked: Size, wro
 }
 
 // The diagram, with the next column's numbers as buttons.
-view Walk(problem: Problem, trace: Journey, walked: Size, wrong_pick: Point?, on.pick: Point) {
+view Walk(
+  traveler_id: HtmlName,
+  problem: Problem,
+  trace: Journey,
+  walked: Size,
+  wrong_pick: Point?,
+  on.pick: Point,
+) {
   stops = trace.stops()
   is_done = walked == trace.layers.size
 
@@ -147,7 +150,7 @@ view Walk(problem: Problem, trace: Journey, walked: Size, wrong_pick: Point?, on
         </button>
       } else if column <= walked and stops[column] == point {
         <span
-          id={if column == walked { "traveler" }}
+          id={if column == walked { traveler_id }}
           class="bead filled point-{trace.start}"
           aria-hidden="true"
         >

@@ -119,9 +119,9 @@ test "on a phone, a long diagram keeps the traveling number in sight" {
   tab.resize(360, 740)
   answer(tab, "{cycles_in(given(tab)).sum(cycle => cycle.size)}")
   expect tab.overflows_horizontally(css(".diagram"))
-  expect 0.0 < tab.bounding_box(css("#traveler")).x < 320.0
+  expect 0.0 < tab.bounding_box(css("#trace-traveler")).x < 320.0
   tab.click("Walk it for me")
-  expect 0.0 < tab.bounding_box(css("#traveler")).x < 320.0
+  expect 0.0 < tab.bounding_box(css("#trace-traveler")).x < 320.0
 }
 
 test "a number that's pressed to change the browser's tab takes no step" {
