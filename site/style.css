@@ -33,7 +33,9 @@ main { padding: 0 0 4rem; }
 .choices [role=tablist] { max-width: 100%; }
 
 .desk { display: grid; grid-template-columns: minmax(0, 1fr) 18rem; gap: 1.5rem; align-items: start; padding: 0; margin: 0; }
-.work { display: grid; grid-template-columns: minmax(0, 1fr); gap: 1rem; }
+
+/* Her own problem may be a long row of names, with no space to break at. */
+.work { display: grid; grid-template-columns: minmax(0, 1fr); gap: 1rem; overflow-wrap: anywhere; }
 
 .sheet {
   display: grid;

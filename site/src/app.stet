@@ -9,6 +9,7 @@ import ./rules/progress { Topic }
 import ./rules/round { Round }
 import ./views/directions { Directions, Welcome }
 import ./views/exercise { Exercise }
+import ./views/homework { Homework }
 import ./views/shortcuts { Shortcuts }
 import ./views/workbench { Workbench }
 
@@ -23,19 +24,24 @@ claim never uses dealer.deal except [Round.next]
 table Screen | label: Str {
   drill      | "Drill"
   workbench  | "Workbench"
+  homework   | "Homework"
 }
 
 view Page() {
   var screen = Screen.drill
+  var opened: List<Screen> = [:drill]
+
+  fn show(chosen: Screen) {
+    @screen = chosen
+    if not @opened.has(chosen) { @opened.push(chosen) }
+  }
 
   <header class="masthead">
     <h1>"Composing Permutations " <em>"by Hand"</em></h1>
     if drill.course_direction is some(direction) {
       <nav class="segmented">
         for choice in Screen.all {
-          <button aria-pressed={choice == @screen} on.click={@screen = choice}>
-            {choice.label}
-          </button>
+          <button aria-pressed={choice == @screen} on.click={show(choice)}>{choice.label}</button>
         }
       </nav>
       <DirectionButton direction={direction}/>
@@ -43,9 +49,15 @@ view Page() {
   </header>
   <main>
     if drill.course_direction is some(direction) {
-      // The drill is only hidden, so that it keeps a half-written answer or a half-walked trace.
+      // A screen that she leaves is only hidden, so that it keeps a half-written answer or a
+      // half-walked trace.
       <div class="drill" hidden={@screen != :drill}><Drill/></div>
-      if @screen == :workbench { <Workbench direction={direction}/> }
+      if @opened.has(:workbench) {
+        <div hidden={@screen != :workbench}><Workbench direction={direction}/></div>
+      }
+      if @opened.has(:homework) {
+        <div class="homework" hidden={@screen != :homework}><Homework/></div>
+      }
     } else {
       <Welcome on.choose={drill.choose_direction(value)}/>
     }

@@ -16,6 +16,21 @@ pub fn start(
   tab
 }
 
+pub fn start_homework(
+  problem: Str,
+  asked: Str = "Disjoint cycles",
+  sigma: Str = "",
+  tau: Str = "",
+) -> BrowserTab {
+  tab = start()
+  tab.click("Homework")
+  tab.type("Your problem", problem)
+  tab.type("Define σ", sigma)
+  tab.type("Define τ", tau)
+  tab.click(asked)
+  tab
+}
+
 pub fn answer(tab: BrowserTab, text: Str) {
   tab.type("Your answer", text)
   tab.click("Check")

@@ -5,6 +5,7 @@ import ./formula { Base, Brackets, Definition, Factor, Name }
 import ./notation { Unreadable, raised_digits }
 import ./permutation { Point, last_point }
 import ./problem { Exponent }
+import ./unrolling { most_layers }
 
 // Why some text isn't a problem, or isn't a definition.
 pub type Refusal =
@@ -20,6 +21,7 @@ pub type Refusal =
   | second_exponent
   | undefined(Name)
   | overlapping(Point)
+  | too_many_layers
 
 pub fn Refusal.advice(self) -> Text {
   match self {
@@ -37,6 +39,7 @@ pub fn Refusal.advice(self) -> Text {
     :second_exponent => "A factor takes one exponent. To raise a power, group it, as in [s^2]^3."
     :undefined(name) => "Define {name.symbol} first, as disjoint cycles."
     :overlapping(point) => "{point} is in two cycles. Define a name as disjoint cycles."
+    :too_many_layers => "That unrolls to more than {most_layers} layers, which is too many to trace. Try a part of it."
   }
 }
 

@@ -33,6 +33,14 @@ pub fn subject(problem: Problem) -> Text {
   }
 }
 
+// The names that her homework uses, as they were read.
+pub fn definitions(problem: Problem) -> Text {
+  :homework(own) = problem.question else return ""
+  each =
+    own.definitions.map(given => "{given.name.symbol} = {notation.write_cycles(given.written)}")
+  if each.is_empty() { "" } else { "where {each.join(", ")}" }
+}
+
 pub fn instruction(problem: Problem) -> Text {
   match problem.form() {
     :product | :inverse | :inverse_of_product | :power =>

@@ -5,7 +5,8 @@ import ../rules/permutation { Permutation }
 
 // The chart runs up to `repeats`, and picks out that column.
 pub view Homecomings(sigma: Permutation, repeats: Int) {
-  longest = cycles.lengths_of(sigma).max() else 1
+  // The identity has no cycles to chart.
+  longest = cycles.lengths_of(sigma).max() else return
 
   <figure>
     <div

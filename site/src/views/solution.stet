@@ -18,12 +18,10 @@ pub view Solution(id: HtmlName, problem: Problem, is_solved: Bool, children: vie
       children()
     </header>
     <p class="method">{wording.method(problem)}</p>
-    if not problem.form().asks_for_count() or problem.pair() is not none {
-      <Explorer
-        layers={journey.layers_of_solution(problem)}
-        size={problem.size}
-        direction={problem.direction}
-      />
+    if wording.indifference(problem) is some(note) { <p class="indifference">{note}</p> }
+    layers = journey.layers_of_solution(problem)
+    if problem.question is not :order(_) and not layers.is_empty() {
+      <Explorer layers={layers} size={problem.size} direction={problem.direction}/>
     }
     if problem.solution() is :count(order) {
       <Homecomings sigma={problem.target()} repeats={order}/>

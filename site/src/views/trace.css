@@ -11,7 +11,7 @@ section:focus-visible { outline: none; }
 .hers { font-size: 1.45rem; line-height: 1.2; }
 .legend { display: block; }
 .step, .conclusion { font-size: 1.25rem; text-wrap: balance; }
-.step span { white-space: nowrap; }
+.step span { display: inline-block; }
 .onward { font-size: 1.25rem; }
 .hint { color: var(--wrong); }
 .coach .muted, .hint { font-size: 0.9rem; }

@@ -1,0 +1,84 @@
+// The state of her homework. Other files can read it, and change it only by calling the functions
+// here.
+import json { Json }
+import storage
+import ./drill
+import ./rules/entry { Entry }
+import ./rules/formula { Name }
+import ./rules/homework { Asked }
+import ./rules/marking
+import ./rules/notation
+import ./rules/problem { Problem }
+import ./rules/round { Stage }
+import ./rules/wording
+
+data Kept { entry: Entry = Entry {} }
+
+Kept is Json
+
+// Each tab keeps its own, through a reload.
+live kept = storage.slot("permutation-homework", Kept {}, area: :session)
+
+pub live entered = @kept.value.entry
+pub live reading = drill.course_direction.map(direction => @entered.read(direction))
+
+// A mark is kept with the problem that it was given for.
+pub data Outcome { problem: Problem, stage: Stage }
+
+pub var outcome: Outcome? = none
+pub var answers_marked = 0
+
+// Why her answer couldn't be marked.
+pub var advice: Text? = none
+
+// After every event, any mark, trace or solution is for the problem that's showing.
+tested claim if @outcome is some(shown) { @reading == some(:posed(shown.problem)) }
+
+// The direction may change in another tab.
+task clear_on_change {
+  restart on @entered, drill.course_direction
+
+  @outcome = none
+  @advice = none
+}
+
+pub fn write_problem(text: Str) { @kept.change(saved => saved.entry.problem = text) }
+
+pub fn define(name: Name, text: Str) { @kept.change(saved => saved.entry.definition(name) = text) }
+
+pub fn ask_for(asked: Asked) { @kept.change(saved => saved.entry.asked = asked) }
+
+pub fn check(typed: Str) {
+  some(:posed(problem)) = @reading else {
+    @advice = "Finish the problem first."
+    return
+  }
+
+  mark = {
+    notation.check_length(typed)
+    marking.mark(problem, typed)
+  } catch unreadable {
+    @advice = unreadable.advice()
+    return
+  }
+
+  @advice = wording.unfinished(mark)
+  stage: Stage = match mark {
+    :right => :solved
+    :wrong(mistake) => :mistaken(mistake)
+    :overlapping(_, _) | :not_a_swap(_) => return
+  }
+
+  @outcome = Outcome { problem, stage }
+  @answers_marked += 1
+}
+
+// She may go on to try another answer, and "Right" mustn't seem to be about that one.
+pub fn rewrite_answer() {
+  @advice = none
+  if edit @outcome is some(shown) and shown.stage is :solved { shown.stage = :shown }
+}
+
+pub fn show_solution() {
+  if @reading is some(:posed(problem)) { @outcome = Outcome { problem, stage: :shown } }
+}

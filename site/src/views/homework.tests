@@ -1,0 +1,210 @@
+import test_tabs { BrowserTab, css, open_tab }
+import ../student { answer, drawn_direction, drawn_layer, start_homework, text_of }
+
+with test_tabs
+
+fn conjugate() -> BrowserTab {
+  start_homework("sts^-1", sigma: "(1 2 3)", tau: "(1 4)(2 5)")
+}
+
+fn verdict(tab: BrowserTab, text: Str) -> Text {
+  answer(tab, text)
+  text_of(tab, ".verdict")
+}
+
+fn change_direction(tab: BrowserTab, from: Str, to: Str) {
+  tab.click("Multiplying {from}")
+  tab.click("Multiply {to}")
+}
+
+test "she walks a number through her own problem, and sees the solution only once she's right" {
+  tab = start_homework("(1 2 3)(2 4)(1 4 5)")
+  expect verdict(tab, "(1 5)(2 3 4)") == "Composing backward"
+  expect text_of(tab, ".layer-name") == "(1 4 5)|(2 4)|(1 2 3)"
+  expect drawn_direction(tab, ".homework") == "right to left"
+  expect drawn_layer(tab, 1) == student.shuffle_from("(1 4 5)")
+  tab.click("Go to 4")
+  tab.press("2")
+  tab.click("Go to 3")
+  expect text_of(tab, ".conclusion")
+    == "So (1 2 3)(2 4)(1 4 5) sends 1 to 3, but your answer sends 1 to 5."
+  expect not tab.screen().contains("(1 3)(2 4 5)")
+
+  tab.click("Correct my answer")
+  expect tab.is_focused("Your answer")
+  expect verdict(tab, "(524)(3,1)") == "Right"
+  expect text_of(tab, ".result") == "(1 2 3)(2 4)(1 4 5) = (1 3)(2 4 5)"
+  expect text_of(tab, ".indifference") == ""
+}
+
+test "a change of direction clears the mark and keeps her text, and a reload keeps the problem" {
+  tab = conjugate()
+  expect text_of(tab, ".reading p") == "στσ⁻¹|where σ = (1 2 3), τ = (1 4)(2 5)"
+  expect verdict(tab, "(2 4)") == "Stopping after one cycle"
+  expect verdict(tab, "(2 4)(3 5)") == "Right"
+  change_direction(tab, "right to left", "left to right")
+  expect text_of(tab, ".verdict, .result") == "" and tab.value("Your answer") == "(2 4)(3 5)"
+  tab.click("Check")
+  expect text_of(tab, ".verdict") == "Composing backward"
+  expect drawn_direction(tab, ".homework") == "left to right"
+  expect verdict(tab, "(1 5)(3 4)") == "Right"
+
+  tab.type("Define ρ", "(6 7")
+  tab.click("Swaps")
+  other = open_tab("/")
+  other.click("Homework")
+  expect other.value("Your problem") == ""
+  other.type("Your problem", "(8 9)")
+  tab.reload()
+  tab.click("Homework")
+  expect ["Your problem", "Define σ", "Define τ", "Define ρ"].map(field => tab.value(field))
+    == ["sts^-1", "(1 2 3)", "(1 4)(2 5)", "(6 7"]
+  expect text_of(tab, ".homework [aria-pressed=true]") == "Swaps"
+}
+
+test "any change clears the mark, the trace and the solution for good, and keeps her answer" {
+  set_time_limit(120s)
+  (tab, typed) = (conjugate(), each("(2 4)", "(2 4)(3 5)", "(2 4)(3 5)(2)"))
+  other = open_tab("/")
+  for change in ["problem", "definition", "asked", "direction"] {
+    answer(tab, typed)
+    expect text_of(tab, ".verdict, .advice") != ""
+    for is_undone in [false, true] {
+      match change {
+        "problem" => tab.type("Your problem", if is_undone { "sts^-1" } else { "sts^" })
+        "definition" => tab.type("Define τ", if is_undone { "(1 4)(2 5)" } else { "(1 4)" })
+        "asked" => tab.click(if is_undone { "Disjoint cycles" } else { "The order" })
+        _ if is_undone => change_direction(other, "left to right", "right to left")
+        else => change_direction(other, "right to left", "left to right")
+      }
+
+      expect text_of(tab, ".verdict, .advice, .diagram") == "" and tab.value("Your answer") == typed
+    }
+  }
+}
+
+test "a solution that she asks for says when the direction made no difference" {
+  (problem, result) = each(
+    ("(1 2)(3 4 5)^2", "(1 2)(3 4 5)² = (1 2)(3 5 4)"),
+    ("[(1 2)(3 4 5)]^2", "[(1 2)(3 4 5)]² = (3 5 4)"),
+  )
+  tab = start_homework(problem)
+  expect text_of(tab, ".result") == ""
+  tab.click("Show the solution")
+  expect text_of(tab, ".verdict") == "The solution" and text_of(tab, ".result") == result
+  expect text_of(tab, ".indifference").starts_with("The direction made no difference")
+}
+
+test "each wrong order is traced" {
+  tab = start_homework("(1 2 3)(3 4 5)(6 7)", asked: "The order")
+  for (count, named, route) in [
+    ("6", "Measuring before multiplying", "1 → 2 → 3 → 4 → 5 → 1 → 2"),
+    ("7", "Adding the lengths", "1 → 2 → 3 → 4 → 5 → 1 → 2 → 3"),
+    ("5", "Stopping after one cycle", "6 → 7 → 6 → 7 → 6 → 7"),
+    ("20", "Not quite", "1 → 2 → 3 → 4 → 5 → 1"),
+  ] {
+    expect verdict(tab, count) == named
+    tab.click("Walk it for me")
+    expect text_of(tab, ".route") == route
+  }
+
+  expect verdict(tab, "10") == "Right" and text_of(tab, ".cycle .label") == "(1 2 3 4 5)|(6 7)"
+}
+
+test "she can try other swaps once she's right, and each is marked for itself" {
+  tab = start_homework("(1 2 3)(3 4)", asked: "Swaps")
+  expect verdict(tab, "(1 2)(2 3)(3 4)") == "Right" and verdict(tab, "(1 4)(1 3)(1 2)") == "Right"
+  expect verdict(tab, "(1 2 3 4)") == "The solution"
+  expect text_of(tab, ".advice").starts_with("(1 2 3 4) isn't a swap.")
+  expect verdict(tab, "(1 2)(1 4)(1 3)") == "Composing backward"
+  expect text_of(tab, ".layer-name") == "(1 3)|(1 4)|(1 2)"
+}
+
+test "the identity is marked, traced and solved, even when it unrolls to nothing" {
+  tab = start_homework("(1 2 3)^3")
+  expect verdict(tab, "(1 2 3)") == "Not quite" and text_of(tab, ".layer") == ""
+  expect text_of(tab, ".filled") == "1" and text_of(tab, ".expected") == "2"
+  expect text_of(tab, ".conclusion")
+    == "So (1 2 3)³ leaves 1 where it is, but your answer sends 1 to 2."
+  expect verdict(tab, "(1)(9)") == "Right" and text_of(tab, ".result") == "(1 2 3)³ = e"
+
+  tab.type("Your problem", "(1 2 3)(1 3 2)")
+  tab.click("The order")
+  expect verdict(tab, "3") == "Measuring before multiplying"
+  tab.click("Go to 1")
+  expect text_of(tab, ".conclusion").starts_with("1 is home every repeat.")
+  expect verdict(tab, "1") == "Right" and text_of(tab, ".chart") == ""
+}
+
+test "a problem that's refused gets advice, and can't be marked or solved" {
+  five_and_four = "(1 2 3 4)(5 6 7 8 9)"
+  (problem, sigma, advice) = each(
+    ("sr", "(1 2)", "Define ρ first"),
+    ("s", "(1 2)(2 3)", "2 is in two cycles. Define a name as disjoint cycles."),
+    ("[(1 2)(2 3)", "", "missing its closing “]”"),
+    ("s^19 s^19 s^19 s^4", five_and_four, "more than 60 layers"),
+    ("s".pad_start(501), five_and_four, "too long"),
+    ("s", five_and_four.pad_start(501), "too long"),
+  )
+
+  tab = start_homework(problem, asked: each("Disjoint cycles", "The order", "Swaps"), sigma: sigma)
+  expect text_of(tab, ".refusal").contains(advice) and not tab.is_visible("Show the solution")
+  expect tab.value("Your problem") == problem and tab.value("Define σ") == sigma
+  expect verdict(tab, "e") == "" and text_of(tab, ".advice") == "Finish the problem first."
+}
+
+test "a bad definition doesn't stop a problem that has no use for it, and an answer has 500 characters" {
+  tab = start_homework("(1 2)", sigma: "(1 2)(2 3)")
+  expect text_of(tab, ".refusal").contains("2 is in two cycles.")
+  expect verdict(tab, "(2 1)".pad_start(501)) == "" and text_of(tab, ".advice").contains("too long")
+  expect verdict(tab, "(2 1)".pad_start(500)) == "Right"
+}
+
+test "moving between screens loses nothing" {
+  tab = conjugate()
+  answer(tab, "e")
+  tab.click("Go to 1")
+  tab.type("Your answer", "(2 4")
+  tab.click("Drill")
+  tab.type("Your answer", "(1 2")
+  tab.click("Workbench")
+  tab.type("Power", "-1")
+  tab.click("Homework")
+  expect tab.value("Your answer") == "(2 4" and text_of(tab, ".route") == "2 → 1"
+  tab.click("Drill")
+  expect tab.value("Your answer") == "(1 2"
+  tab.click("Workbench")
+  expect tab.value("Power") == "-1"
+}
+
+test "on a phone, she can answer on the keypad and walk sixty layers" {
+  set_time_limit(120s)
+  tab = start_homework("s^19 s^19 s^19 s^3", sigma: "(1 2 3 4)(5 6 7 8 9)")
+  tab.resize(360, 740)
+  for number in ["8", "9"] { tab.click(css(".homework .number-key", text: number)) }
+  tab.click("Close the cycle")
+  tab.click("Check")
+  expect tab.texts(css(".layer")).size == 60 and not tab.overflows_horizontally(css("html"))
+  for step in ["Go to 9", "Go to 5", "Go to 6", "Walk it for me"] {
+    tab.click(step)
+    expect 0.0 < tab.bounding_box(css("#homework-trace-traveler")).x < 320.0
+  }
+
+  expect verdict(tab, "e") == "Right"
+}
+
+test "the longest problems fit a phone, whatever is asked" {
+  set_time_limit(120s)
+  problem =
+    each("{"[".repeat(248)}st{"]".repeat(248)}^2", "(1 2)".repeat(59) + "(1 2 3 4 5 6 7 8 9)^-1")
+  tab = start_homework(problem, sigma: "(1 2)(3 4)(5 6)(7 8)(9)", tau: "(1 2 3 4 5 6 7 8 9)")
+  tab.resize(360, 740)
+  for (asked, wrong) in [("Disjoint cycles", "(1 9)"), ("The order", "23"), ("Swaps", "(1 9)")] {
+    tab.click(asked)
+    expect verdict(tab, wrong) == "Not quite"
+    for step in ["Walk it for me", "Show the solution", "Homework"] {
+      expect not tab.overflows_horizontally(css("html"))
+      tab.click(step)
+    }
+  }
+}
