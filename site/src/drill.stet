@@ -4,9 +4,10 @@ import storage
 import ./rules/dealer { Level, questions_remembered }
 import ./rules/direction { Direction }
 import ./rules/marking { Mark }
-import ./rules/problem { Question }
+import ./rules/problem { Form, Question }
 import ./rules/progress { Event, Progress, Topic }
 import ./rules/round { Choices, Round }
+import ./rules/slips { Slip }
 
 // The direction is none until she has said which one her course uses.
 data Saved {
@@ -66,6 +67,10 @@ pub fn answer(mark: Mark) {
 
 pub fn show_solution() {
   if edit @current is some(playing) { save(playing.give_up()) }
+}
+
+pub fn owe(slip: Slip, form: Form, is_repeat: Bool) {
+  @store.change(saved => saved.progress.owe(slip, form, is_repeat))
 }
 
 fn save(events: [Event]) { @store.change(saved => saved.progress.record_all(events)) }

@@ -3,16 +3,18 @@
 import json { Json }
 import storage
 import ./drill
+import ./rules/catches { Catches }
 import ./rules/entry { Entry }
 import ./rules/formula { Name }
 import ./rules/homework { Asked }
 import ./rules/marking
 import ./rules/notation
 import ./rules/problem { Problem }
+import ./rules/progress { Progress }
 import ./rules/round { Stage }
 import ./rules/wording
 
-data Kept { entry: Entry = Entry {} }
+data Kept { entry: Entry = Entry {}, catches: Catches = Catches {} }
 
 Kept is Json
 
@@ -49,6 +51,10 @@ pub fn define(name: Name, text: Str) { @kept.change(saved => saved.entry.definit
 pub fn ask_for(asked: Asked) { @kept.change(saved => saved.entry.asked = asked) }
 
 pub fn check(typed: Str) {
+  // It changes her record only by `Progress.owe`, which keeps her score and all that she owes.
+  claim never uses Progress.record except [Progress.owe]
+  claim never uses drill.forget_progress
+
   some(:posed(problem)) = @reading else {
     @advice = "Finish the problem first."
     return
@@ -71,6 +77,10 @@ pub fn check(typed: Str) {
 
   @outcome = Outcome { problem, stage }
   @answers_marked += 1
+  if mark is :wrong(mistake) and mistake.slip is some(slip) {
+    is_repeat = @kept.change(saved => saved.catches.note(problem, slip))
+    drill.owe(slip, slip.owed_in(problem), is_repeat)
+  }
 }
 
 // She may go on to try another answer, and "Right" mustn't seem to be about that one.
@@ -80,5 +90,7 @@ pub fn rewrite_answer() {
 }
 
 pub fn show_solution() {
+  claim never uses Progress.record
+
   if @reading is some(:posed(problem)) { @outcome = Outcome { problem, stage: :shown } }
 }

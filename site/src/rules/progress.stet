@@ -83,6 +83,17 @@ pub fn Progress.record_all(edit self, events: [Event]) {
   for event in events { @record(event) }
 }
 
+// All that homework does to her record.
+pub fn Progress.owe(edit self, slip: Slip, form: Form, is_repeat: Bool) {
+  claim is_caught(self, old self, slip, form, is_repeat)
+
+  // Her score is as it was, and she owes no less of anything.
+  claim @is_scored(old self, 0, 0)
+  claim every habit in old @habits { @still_owes(habit) }
+
+  @record(if is_repeat { :slipped_again(slip, form) } else { :slipped(slip, form) })
+}
+
 // What `record` does, for the few events that one answer can bring.
 spec fn Progress.follows_from(self, before: Progress, events: [Event]) -> Bool {
   match events {

@@ -20,3 +20,4 @@ h2 { font-size: 1.3rem; font-weight: 500; }
 
 footer { display: flex; margin: 0 -0.7rem -0.5rem; }
 footer button { color: var(--muted-foreground); }
+.owed-in { font-size: 0.85rem; }

@@ -1,4 +1,5 @@
 // She enters a problem from her textbook, answers it, and is marked and traced.
+import ../drill
 import ../notebook { Outcome }
 import ../rules/entry { Reading }
 import ../rules/formula { Name }
@@ -6,6 +7,7 @@ import ../rules/homework { Asked }
 import ../rules/permutation { last_point }
 import ../rules/wording
 import ./answer_form { AnswerForm }
+import ./shortcuts { Tally }
 import ./solution { Solution }
 import ./trace { Trace }
 
@@ -39,6 +41,10 @@ pub view Homework() {
         <Marked key={notebook.answers_marked} outcome={outcome}/>
       }
     </div>
+    <Tally record={drill.record}>
+      view whereabouts(topic) { <span class="owed-in">"Owed in {topic.label}"</span> }
+      view actions() {}
+    </Tally>
   </div>
 }
 

@@ -208,3 +208,104 @@ test "the longest problems fit a phone, whatever is asked" {
     }
   }
 }
+
+// Each shortcut that she owes problems for, as the page lists it.
+fn owing(tab: BrowserTab) -> Text { text_of(tab, ".owing .title, .owing small, .owed-in") }
+
+test "a shortcut is counted once on a problem, and being right neither pays it off nor scores" {
+  tab = start_homework("(1 2 3)(2 4)(1 4 5)")
+  once = "Composing backward|Caught 1 time · 3 to go|Owed in Products"
+  for text in ["(1 5)(2 3 4)", "(1 5)(2 3 4)", "(8 9)", "(524)(3,1)"] {
+    answer(tab, text)
+    expect owing(tab) == once and text_of(tab, ".score") == ""
+  }
+
+  // It's still that problem when she has spelled it another way, or reloaded.
+  tab.type("Your problem", "(123) (24) (145)")
+  tab.type("Define ρ", "(1 2)")
+  tab.reload()
+  tab.click("Homework")
+  answer(tab, "(1 5)(2 3 4)")
+  expect owing(tab) == once
+
+  tab.click("Drill")
+  expect text_of(tab, ".trap") == "On this one, composing backward won't work."
+  tab.click("Start over")
+  tab.click("Forget them")
+  expect owing(tab) == "" and not tab.is_visible("Start over")
+}
+
+test "another definition, question or direction is another problem, and is counted" {
+  tab = conjugate()
+  answer(tab, "(2 4)")
+  tab.type("Define τ", "(1 4)(2 6)")
+  answer(tab, "(2 4)")
+  tab.click("Swaps")
+  answer(tab, "(2 4)")
+  change_direction(tab, "right to left", "left to right")
+  answer(tab, "(3 4)")
+  expect owing(tab) == "Stopping after one cycle|Caught 4 times · 3 to go|Owed in Factoring"
+}
+
+data Slipped { problem: Text, asked: Text, answer: Text, title: Text, topic: Text }
+
+fn each_way_to_slip() -> List<Slipped> {
+  (three_cycles, cycles, order) = ("(1 2 3)(3 4 5)(6 7)", "Disjoint cycles", "The order")
+  [
+    ("[(1 2)(2 3)]^-1", cycles, "(1 2 3)", "Composing backward", "Products"),
+    ("(1 2)(2 3)(1 2 3)", order, "1", "Composing backward", "Products"),
+    ("(1 2 3)(3 4)", "Swaps", "(1 2)(1 3)(1 4)", "Composing backward", "Products"),
+    ("((1 2)(3 4 5))⁻¹", cycles, "(1 2)(3 4 5)", "Going the wrong way round", "Inverses"),
+    (three_cycles, cycles, "(6 7)", "Stopping after one cycle", "Products"),
+    (three_cycles, order, "5", "Stopping after one cycle", "Order"),
+    (three_cycles, "Swaps", "(6 7)", "Stopping after one cycle", "Factoring"),
+    (three_cycles, order, "7", "Adding the lengths", "Order"),
+    ("(1 2)(3 4 5 6)", order, "8", "Multiplying the lengths", "Order"),
+    (three_cycles, order, "6", "Measuring before multiplying", "Order"),
+  ].map(((problem, asked, typed, title, topic)) => Slipped {
+    problem,
+    asked,
+    answer: typed,
+    title,
+    topic,
+  })
+}
+
+test "each shortcut is owed in its own topic, and no other is owed with it" {
+  slipped = each_way_to_slip()[each(0..10)]
+  tab = start_homework(slipped.problem, asked: slipped.asked)
+  answer(tab, slipped.answer)
+  expect owing(tab) == "{slipped.title}|Caught 1 time · 3 to go|Owed in {slipped.topic}"
+}
+
+test "homework in one tab leaves the score and the debts that the drill makes in another" {
+  homework = start_homework("(1 2)(2 3)")
+  drilling = open_tab("/")
+  answer(drilling, student.work_out(drilling, direction: "left to right"))
+  drilling.click("Skip")
+  answer(drilling, student.work_out(drilling))
+  for (text, tally) in [
+    ("(1 2 3)", "Caught 1 time · 2 to go"),
+    ("e", "Caught 1 time · 2 to go"),
+    ("(1 3 2)", "Caught 2 times · 3 to go"),
+  ] {
+    answer(homework, text)
+    if homework.is_visible("Show the solution") { homework.click("Show the solution") }
+    for tab in [homework, drilling] {
+      expect text_of(tab, ".owing small, .score") == "{tally}|1 of 2 right first time"
+    }
+  }
+}
+
+test "progress that was saved before there was homework still opens" {
+  tab = open_tab("/")
+  tab.store(
+    :local,
+    "permutation-drill",
+    `{"direction":"left_to_right","topic":"powers","level":"hard","progress":{"habits":[{"slip":"backward","form":"into_swaps","times_caught":4,"owed":1}],"tried":9,"right":5}}`,
+  )
+  tab.reload()
+  tab.click("Homework")
+  expect owing(tab) == "Composing backward|Caught 4 times · 1 to go|Owed in Factoring"
+  expect text_of(tab, ".score") == "5 of 9 right first time"
+}

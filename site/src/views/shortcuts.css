@@ -13,6 +13,7 @@ li small { color: var(--state); }
 .owing .title, .cleared .title { color: var(--foreground); font-weight: 600; }
 
 footer { display: flex; flex-wrap: wrap; justify-content: space-between; gap: 0.3rem; padding-top: 0.8rem; border-top: 1px solid var(--rule); }
+footer:empty { display: none; }
 
 .trap {
   display: flex;

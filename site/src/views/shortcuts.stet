@@ -2,7 +2,7 @@
 import icons { Icon }
 import widgets/dialog
 import ../drill
-import ../rules/progress { Habit, Progress, problems_to_clear }
+import ../rules/progress { Habit, Progress, Topic, problems_to_clear }
 import ../rules/round { Round }
 import ../rules/slips { Slip }
 
@@ -21,6 +21,25 @@ pub view Shortcuts(record: Progress) {
     }
   }
 
+  <Tally record={record}>
+    view whereabouts(topic) {
+      if drill.topic != topic and drill.topic != :mixed {
+        <button class="link small" on.click={drill.choose_topic(topic)}>
+          "Practice in {topic.label}"
+        </button>
+      }
+    }
+    view actions() {
+      // Homework can leave her with shortcuts and no score.
+      if record.tried > 0 or not record.habits.is_empty() {
+        <button class="link small" on.click={start_over()}>"Start over"</button>
+      }
+    }
+  </Tally>
+}
+
+// `whereabouts` follows each shortcut that she owes problems for, given the topic that they're in.
+pub view Tally(record: Progress, whereabouts: view(Topic), actions: view()) {
   <aside class="sheet" aria-label="Your progress">
     <div>
       <h2>"Tempting shortcuts"</h2>
@@ -29,18 +48,20 @@ pub view Shortcuts(record: Progress) {
       </p>
     </div>
     <ul>
-      for slip in Slip.all { <Shortcut slip={slip} habit={record.habit(slip)}/> }
+      for slip in Slip.all {
+        <Shortcut slip={slip} habit={record.habit(slip)} whereabouts={whereabouts}/>
+      }
     </ul>
-    if record.tried > 0 {
-      <footer>
+    <footer>
+      if record.tried > 0 {
         <p class="score"><strong>"{record.right} of {record.tried}"</strong>" right first time"</p>
-        <button class="link small" on.click={start_over()}>"Start over"</button>
-      </footer>
-    }
+      }
+      actions()
+    </footer>
   </aside>
 }
 
-view Shortcut(slip: Slip, habit: Habit?) {
+view Shortcut(slip: Slip, habit: Habit?, whereabouts: view(Topic)) {
   <li class.owing={(habit?.owed else 0) > 0} class.cleared={habit?.owed == 0}>
     <Icon
       name={match habit?.owed {
@@ -56,12 +77,7 @@ view Shortcut(slip: Slip, habit: Habit?) {
           "Caught {caught.times_caught.with_noun("time", "times")} · "
           if caught.owed == 0 { "cleared" } else { "{caught.owed} to go" }
         </small>
-        if caught.owed > 0 and not drill.topic.covers(caught.form) {
-          topic = progress.topic_of(caught.form)
-          <button class="link small" on.click={drill.choose_topic(topic)}>
-            "Practice in {topic.label}"
-          </button>
-        }
+        if caught.owed > 0 { whereabouts(progress.topic_of(caught.form)) }
       }
     </div>
   </li>
