@@ -19,7 +19,7 @@ claim before drill.answer(mark) {
 }
 
 claim before drill.forget_progress() { dialog.confirm returned true }
-claim never uses dealer.deal except [Round.next]
+claim never uses dealer.deal except [Round.next, Round.aimed_at]
 
 table Screen | label: Str {
   drill      | "Drill"
@@ -56,7 +56,7 @@ view Page() {
         <div hidden={@screen != :workbench}><Workbench direction={direction}/></div>
       }
       if @opened.has(:homework) {
-        <div class="homework" hidden={@screen != :homework}><Homework/></div>
+        <div class="homework" hidden={@screen != :homework}><Homework on.drill={show(:drill)}/></div>
       }
     } else {
       <Welcome on.choose={drill.choose_direction(value)}/>

@@ -51,10 +51,20 @@ pub fn next_problem() {
   Window.focus("answer")
 }
 
-fn deal() {
+pub fn practice(slip: Slip, form: Form) {
+  set_topic(progress.topic_of(form))
+  deal(aim: (slip, form))
+  Window.focus("answer")
+}
+
+fn deal(aim: (Slip, Form)? = none) {
   direction = @course_direction else return
   choices = Choices { topic: @topic, level: @level, direction }
-  next = Round.next(@record, choices, @recent, Random.below(1_000_000_000))
+  seed = Random.below(1_000_000_000)
+  next = match aim {
+    some((slip, form)) => Round.aimed_at(slip, form, choices, @recent, seed)
+    none => Round.next(@record, choices, @recent, seed)
+  }
 
   @recent = @recent.last_items(questions_remembered - 1).list() + [next.problem.question]
   @current = next
@@ -81,11 +91,15 @@ pub fn choose_direction(direction: Direction) {
 
 pub fn choose_topic(chosen: Topic) {
   if chosen == @topic { return }
-  @topic = chosen
-  @store.change(saved => saved.topic = chosen)
+  set_topic(chosen)
 
   // The focus stays where it is, since she may be going along the topics with the arrow keys.
   deal()
+}
+
+fn set_topic(chosen: Topic) {
+  @topic = chosen
+  @store.change(saved => saved.topic = chosen)
 }
 
 pub fn choose_level(chosen: Level) {

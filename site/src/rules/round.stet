@@ -53,6 +53,18 @@ pub fn Round.next(record: Progress, choices: Choices, recent: [Question], seed: 
   Round(dealer.deal(request, recent, rng.below(1_000_000_000)), request.trap)
 }
 
+// Starts a round for the shortcut that she has asked to drill, whatever else she owes.
+pub fn Round.aimed_at(slip: Slip, form: Form, choices: Choices, recent: [Question], seed: Int) -> Round {
+  claim result.trap == slip and result.problem.form() == form
+  claim result.problem.fits_its_size() and result.problem.target() != permutation.identity()
+  claim slips.names_every_slip(result.problem)
+  claim result.stage == :untried and not recent.has(result.problem.question)
+  claim result.problem.direction == choices.direction
+
+  request = Request { form, level: choices.level, direction: choices.direction, trap: slip }
+  Round(dealer.deal(request, recent, seed), request.trap)
+}
+
 pub fn Round.is_over(self) -> Bool { @stage is :solved | :shown }
 
 spec fn Round.is_open(self) -> Bool { @stage is :untried | :mistaken(_) }

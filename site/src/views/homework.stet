@@ -11,7 +11,8 @@ import ./shortcuts { Tally }
 import ./solution { Solution }
 import ./trace { Trace }
 
-pub view Homework() {
+// `on.drill` is called once a problem is waiting for her in the drill.
+pub view Homework(on.drill) {
   reading = notebook.reading else return
   is_count = notebook.entered.asked == :order
 
@@ -38,7 +39,7 @@ pub view Homework() {
         }
       </section>
       if notebook.outcome is some(outcome) {
-        <Marked key={notebook.answers_marked} outcome={outcome}/>
+        <Marked key={notebook.answers_marked} outcome={outcome} on.drill={on.drill()}/>
       }
     </div>
     <Tally record={drill.record}>
@@ -112,12 +113,23 @@ view Field(text: Str, on.write: Text, ...input) {
   />
 }
 
-view Marked(outcome: Outcome) {
+view Marked(outcome: Outcome, on.drill) {
   if outcome.stage is :mistaken(mistake) {
     <Trace id="homework-trace" problem={outcome.problem} mistake={mistake}>
       view onward(is_walked) {
         if is_walked {
           <button on.click={Window.focus("homework-answer")}>"Correct my answer"</button>
+        }
+        if mistake.slip is some(slip) {
+          <button
+            class="primary"
+            on.click={
+              drill.practice(slip, slip.owed_in(outcome.problem))
+              on.drill()
+            }
+          >
+            "Drill this shortcut"
+          </button>
         }
       }
     </Trace>

@@ -271,11 +271,38 @@ fn each_way_to_slip() -> List<Slipped> {
   })
 }
 
-test "each shortcut is owed in its own topic, and no other is owed with it" {
+test "each shortcut is owed and drilled in its own topic, and no other is owed with it" {
   slipped = each_way_to_slip()[each(0..10)]
   tab = start_homework(slipped.problem, asked: slipped.asked)
   answer(tab, slipped.answer)
   expect owing(tab) == "{slipped.title}|Caught 1 time · 3 to go|Owed in {slipped.topic}"
+  tab.click("Drill this shortcut")
+  expect text_of(tab, "[aria-selected=true]") == slipped.topic and tab.is_focused("Your answer")
+  for _ in 0..3 {
+    expect text_of(tab, ".trap") == "On this one, {slipped.title.lower_ascii()} won't work."
+    answer(tab, student.work_out(tab))
+    tab.click("Next problem")
+  }
+
+  expect owing(tab) == "" and text_of(tab, ".score") == "3 of 3 right first time"
+}
+
+test "the button deals a fresh problem for its own shortcut, though she has taken a later one" {
+  tab = start_homework("(1 2 3)(2 4)(1 4 5)")
+  expect verdict(tab, "(8 9)") == "Not quite" and not tab.is_visible("Drill this shortcut")
+  answer(tab, "(1 5)(2 3 4)")
+  tab.click("Drill")
+  while student.cycles_in(student.product(tab)).size < 2 { tab.click("Skip") }
+  before = text_of(tab, ".given .math")
+  answer(tab, student.spell(student.cycles_in(student.product(tab))[..1]))
+  for owed in [3, 2] {
+    tab.click("Homework")
+    tab.click("Drill this shortcut")
+    expect text_of(tab, ".trap") == "On this one, composing backward won't work."
+    expect text_of(tab, ".given .math") != before
+    expect text_of(tab, ".owing small") == "Caught 1 time · {owed} to go|Caught 1 time · 3 to go"
+    answer(tab, student.work_out(tab))
+  }
 }
 
 test "homework in one tab leaves the score and the debts that the drill makes in another" {
@@ -308,4 +335,11 @@ test "progress that was saved before there was homework still opens" {
   tab.click("Homework")
   expect owing(tab) == "Composing backward|Caught 4 times · 1 to go|Owed in Factoring"
   expect text_of(tab, ".score") == "5 of 9 right first time"
+}
+
+test "random clicking and typing on her homework breaks nothing" {
+  set_time_limit(120s)
+  tab = conjugate()
+  answer(tab, "(2 4)")
+  tab.run_random_steps(100)
 }
