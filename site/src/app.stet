@@ -56,7 +56,9 @@ view Page() {
         <div hidden={@screen != :workbench}><Workbench direction={direction}/></div>
       }
       if @opened.has(:homework) {
-        <div class="homework" hidden={@screen != :homework}><Homework on.drill={show(:drill)}/></div>
+        <div class="homework" hidden={@screen != :homework}>
+          <Homework on.drill={show(:drill)}/>
+        </div>
       }
     } else {
       <Welcome on.choose={drill.choose_direction(value)}/>

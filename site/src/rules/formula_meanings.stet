@@ -21,16 +21,23 @@ spec fn value_of_base(base: Base, direction: Direction) -> Permutation {
   }
 }
 
-// Each cycle or name is a layer, and a power repeats its factor's layers, less its whole laps.
 pub spec fn layers_in(row: [Factor], direction: Direction) -> Int {
   claim result >= 0
 
   rightmost = row.last() else return 0
-  lap = value_of_base(rightmost.base, direction).order()
-  repeats = if rightmost.exponent is some(exponent) { exponent.abs() % lap } else { 1 }
-  layers_in(row[..row.size - 1], direction) + repeats * layers_in_base(rightmost.base, direction)
+  layers_in(row[..row.size - 1], direction) + layers_in_factor(rightmost, direction)
 }
 
+// A power repeats its base's layers, less its whole laps.
+pub spec fn layers_in_factor(factor: Factor, direction: Direction) -> Int {
+  claim result >= 0
+
+  once = layers_in_base(factor.base, direction)
+  exponent = factor.exponent else return once
+  exponent.abs() % value_of_base(factor.base, direction).order() * once
+}
+
+// Each cycle or name is a layer.
 spec fn layers_in_base(base: Base, direction: Direction) -> Int {
   claim result >= 0
 

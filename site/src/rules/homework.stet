@@ -4,7 +4,7 @@ import ./formula { Definition, Factor, Name }
 import ./journey { Layer }
 import ./permutation { Permutation, Point, last_point }
 import ./problem { Exponent, Form, Problem }
-import ./unrolling { layers_in, product_of, unroll, value_of }
+import ./unrolling { layers_in, product_of, unroll, unroll_factor, value_of }
 
 // She answers as she does for a dealt question of that form.
 pub table Asked | label: Str        | form: Form {
@@ -55,7 +55,7 @@ pub fn pose(row: [Factor], asked: Asked, direction: Direction) -> Problem? {
     sigma: unrolled.sigma,
     other_way: unroll(row, direction.opposite()).sigma,
     layers,
-    factor_orders: row.map(factor => unroll([factor], direction).sigma.order()),
+    factor_orders: row.map(factor => unroll_factor(factor, direction).sigma.order()),
     definitions: Name.all.filter_map(name => definition_of(name, factors)),
     numbers: factors.flat_map(factor => factor.base.numbers()),
     exponents: factors.filter_map(factor => factor.exponent),

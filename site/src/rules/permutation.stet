@@ -97,7 +97,10 @@ fn Permutation.repeated(self, times: Size) -> Permutation {
 }
 
 pub fn Permutation.power(self, exponent: Int) -> Permutation {
+  require -Size.largest() <= exponent <= Size.largest()
   spec step = if exponent < 0 { @inverse() } else { self }
+  claim never panics
+  claim terminates
   claim every point in 1..=last_point {
     result.image(point) == after_repeats(step, point, exponent.abs())
   }

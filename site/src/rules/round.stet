@@ -54,7 +54,13 @@ pub fn Round.next(record: Progress, choices: Choices, recent: [Question], seed: 
 }
 
 // Starts a round for the shortcut that she has asked to drill, whatever else she owes.
-pub fn Round.aimed_at(slip: Slip, form: Form, choices: Choices, recent: [Question], seed: Int) -> Round {
+pub fn Round.aimed_at(
+  slip: Slip,
+  form: Form,
+  choices: Choices,
+  recent: [Question],
+  seed: Int,
+) -> Round {
   claim result.trap == slip and result.problem.form() == form
   claim result.problem.fits_its_size() and result.problem.target() != permutation.identity()
   claim slips.names_every_slip(result.problem)

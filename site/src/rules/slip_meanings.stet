@@ -164,9 +164,20 @@ spec fn is_least_common_multiple(count: Int, a: Int, b: Int) -> Bool {
 spec fn is_first_common_multiple(count: Int, orders: [Size]) -> Bool {
   require every order in orders { order >= 1 }
 
-  1 <= count <= 999 and (every order in orders { count % order == 0 }) and every fewer in 1..count {
-    any order in orders { fewer % order != 0 }
-  }
+  1 <= count <= 999
+    and is_common_multiple(count, orders)
+    and every fewer in 1..count { not is_common_multiple(fewer, orders) }
+}
+
+spec fn is_common_multiple(count: Int, orders: [Size]) -> Bool {
+  require every order in orders { order >= 1 }
+
+  every order in orders { count % order == 0 }
+}
+
+proof fn only_one_is_first(first: Int, orders: [Size]) {
+  require (every order in orders { order >= 1 }) and is_first_common_multiple(first, orders)
+  claim every count: Int { (count == first) == is_first_common_multiple(count, orders) }
 }
 
 proof fn only_one_undoes(pair: Pair, direction: Direction, inverse: Permutation) {

@@ -88,11 +88,11 @@ fn first_common_multiple(orders: [Size]) -> List<Answer> {
   }
 
   for count in 1..=999 {
-    invariant every fewer in 1..count {
-      any order in orders { fewer % order != 0 }
-    }
+    invariant every fewer in 1..count { not is_common_multiple(fewer, orders) }
 
-    if orders.all(order => count % order == 0) { return [:count(count)] }
+    if orders.any(order => count % order != 0) { continue }
+    proof only_one_is_first(count, orders)
+    return [:count(count)]
   }
 
   []

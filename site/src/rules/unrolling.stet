@@ -4,8 +4,7 @@ import ./direction { Direction }
 import ./formula { Base, Factor }
 import ./journey { Layer, combined }
 import ./notation
-import ./permutation { Permutation }
-import ./problem { Exponent }
+import ./permutation { Permutation, after_repeats, last_point }
 
 part formula_meanings
 
@@ -24,12 +23,33 @@ pub fn unroll(row: [Factor], direction: Direction) -> Unrolled {
     invariant total.sigma == product_of(row[..at], direction)
     invariant total.has_layers(layers_in(row[..at], direction))
 
-    base = unroll_base(factor.base, direction)
-    next = if factor.exponent is some(exponent) { base.raised(exponent) } else { base }
+    next = unroll_factor(factor, direction)
     [first, second] = direction.acting_order([total, next]) else never
     total = first.then(second)
   }
 
+  total
+}
+
+pub fn unroll_factor(factor: Factor, direction: Direction) -> Unrolled {
+  claim result.sigma == value_of(factor, direction)
+  claim result.has_layers(layers_in_factor(factor, direction))
+
+  base = unroll_base(factor.base, direction)
+  exponent = factor.exponent else return base
+  step = if exponent < 0 { base.undone() } else { base }
+  var total = Unrolled { sigma: permutation.identity(), layers: [] }
+  for done in 0..exponent.abs() % base.sigma.order() {
+    invariant every point in 1..=last_point {
+      total.sigma.image(point) == after_repeats(step.sigma, point, done)
+    }
+
+    invariant total.has_layers(done * layers_in_base(factor.base, direction))
+
+    total = total.then(step)
+  }
+
+  proof permutation.power_less_laps(base.sigma, exponent)
   total
 }
 
@@ -61,18 +81,6 @@ fn Unrolled.then(take self, next: Unrolled) -> Unrolled {
   Unrolled { sigma, layers: none }
 }
 
-fn Unrolled.raised(self, exponent: Exponent) -> Unrolled {
-  claim result.sigma == @sigma.power(exponent)
-
-  step = if exponent < 0 {
-    Unrolled { sigma: @sigma.inverse(), layers: @layers.map(layers => journey.undone(layers)) }
-  } else {
-    self
-  }
-
-  var total = Unrolled { sigma: permutation.identity(), layers: [] }
-  for _ in 0..exponent.abs() % @sigma.order() { total = total.then(step) }
-
-  proof permutation.power_less_laps(@sigma, exponent)
-  total
+fn Unrolled.undone(self) -> Unrolled {
+  Unrolled { sigma: @sigma.inverse(), layers: @layers.map(layers => journey.undone(layers)) }
 }
