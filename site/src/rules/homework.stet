@@ -1,10 +1,16 @@
 // A problem of her own. It's worked out once, in the course's direction, as it's posed.
+import ./cycles { Cycle }
 import ./direction { Direction }
 import ./formula { Definition, Factor, Name }
 import ./journey { Layer }
+import ./marking
+import ./notation
 import ./permutation { Permutation, Point, last_point }
 import ./problem { Exponent, Form, Problem }
+import ./slips { Slip }
 import ./unrolling { layers_in, product_of, unroll, unroll_factor, value_of }
+
+part homework_rules
 
 // She answers as she does for a dealt question of that form.
 pub table Asked | label: Str        | form: Form {

@@ -1,10 +1,8 @@
 import random
 import ../student
 import ./formula_reader { any_row, defined }
-import ./marking
 import ./unrolling { by_hand, shuffle_of }
 import ./wording
-import ./notation
 
 pub fn entered(
   typed: Str,
