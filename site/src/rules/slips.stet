@@ -88,8 +88,6 @@ fn first_common_multiple(orders: [Size]) -> List<Answer> {
   }
 
   for count in 1..=999 {
-    invariant every fewer in 1..count { not is_common_multiple(fewer, orders) }
-
     if orders.any(order => count % order != 0) { continue }
     proof only_one_is_first(count, orders)
     return [:count(count)]

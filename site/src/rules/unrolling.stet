@@ -20,6 +20,7 @@ pub fn unroll(row: [Factor], direction: Direction) -> Unrolled {
 
   var total = Unrolled { sigma: permutation.identity(), layers: [] }
   for at, factor in row {
+    // The total is that of the factors so far, as they're written, whichever of them acts first.
     invariant total.sigma == product_of(row[..at], direction)
     invariant total.has_layers(layers_in(row[..at], direction))
 
