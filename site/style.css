@@ -98,7 +98,9 @@ figcaption { min-height: 1.9rem; margin: 0; color: var(--muted-foreground); font
 
 @media (max-width: 34rem) {
   .masthead h1 { width: 100%; }
+  .masthead { column-gap: 0.3rem; }
   .masthead nav { margin-inline-end: auto; }
+  .masthead nav button, .masthead > button { gap: 0.25rem; padding-inline: 0.45rem; font-size: 0.875rem; }
   .choices [role=tablist] { justify-content: space-between; gap: 0.5rem; width: 100%; }
   .choices [role=tab] { font-size: 0.875rem; }
 }

@@ -81,7 +81,7 @@ view DirectionButton(direction: Direction) {
       on.close={@is_choosing = false}
     >
       <h2>"Which way does your course multiply?"</h2>
-      <p class="muted">"If you change it, you'll get a new problem."</p>
+      <p class="muted">"If you change it, the drill deals a new problem."</p>
       <Directions
         chosen={direction}
         on.choose={

@@ -9,7 +9,7 @@ h2 { font-size: 1.3rem; font-weight: 500; }
 .entry span { min-width: 1.7rem; text-align: end; }
 .entry input { flex: 1; min-width: 0; height: 2.6rem; }
 
-.segmented { justify-self: start; }
+.segmented { justify-self: start; max-width: 100%; }
 
 /* Its height is steady, so that the answer doesn't jump about as she types the problem. */
 .reading { display: grid; align-content: center; min-height: 5.5rem; padding-top: 0.9rem; border-top: 1px solid var(--rule); }
@@ -21,3 +21,7 @@ h2 { font-size: 1.3rem; font-weight: 500; }
 footer { display: flex; margin: 0 -0.7rem -0.5rem; }
 footer button { color: var(--muted-foreground); }
 .owed-in { font-size: 0.85rem; }
+
+@media (max-width: 34rem) {
+  .segmented button { padding-inline: 0.5rem; font-size: 0.875rem; }
+}

@@ -52,6 +52,7 @@ pub view Homework(on.drill) {
 view Fields(reading: Reading) {
   <div class="field">
     <Field
+      id="homework-problem"
       aria-label="Your problem"
       aria-describedby="reading"
       text={notebook.entered.problem}
@@ -134,19 +135,14 @@ view Marked(outcome: Outcome, on.drill) {
       }
     </Trace>
   } else {
-    <Worked outcome={outcome}/>
+    <Solution id="homework-verdict" problem={outcome.problem} is_solved={outcome.stage is :solved}>
+      <button
+        aria-describedby="homework-verdict"
+        autofocus
+        on.click={Window.focus("homework-problem")}
+      >
+        "Enter another problem"
+      </button>
+    </Solution>
   }
-}
-
-view Worked(outcome: Outcome) {
-  // On a phone, it's below the keypad.
-  task come_into_view { Window.scroll_into_view("homework-verdict") }
-
-  <div role="status">
-    <Solution
-      id="homework-verdict"
-      problem={outcome.problem}
-      is_solved={outcome.stage is :solved}
-    ></Solution>
-  </div>
 }

@@ -34,7 +34,9 @@ test "she walks a number through her own problem, and sees the solution only onc
   expect tab.is_focused("Your answer")
   expect verdict(tab, "(524)(3,1)") == "Right"
   expect text_of(tab, ".result") == "(1 2 3)(2 4)(1 4 5) = (1 3)(2 4 5)"
-  expect text_of(tab, ".indifference") == ""
+  expect text_of(tab, ".indifference") == "" and tab.is_focused("Enter another problem")
+  tab.press("enter")
+  expect tab.is_focused("Your problem")
 }
 
 test "a change of direction clears the mark and keeps her text, and a reload keeps the problem" {
@@ -190,7 +192,7 @@ test "on a phone, she can answer on the keypad and walk sixty layers" {
     expect 0.0 < tab.bounding_box(css("#homework-trace-traveler")).x < 320.0
   }
 
-  expect verdict(tab, "e") == "Right"
+  expect verdict(tab, "e") == "Right" and 0.0 < tab.bounding_box(css("#homework-verdict")).y < 700.0
 }
 
 test "the longest problems fit a phone, whatever is asked" {
