@@ -195,6 +195,22 @@ test "on a phone, she can answer on the keypad and walk sixty layers" {
   expect verdict(tab, "e") == "Right" and 0.0 < tab.bounding_box(css("#homework-verdict")).y < 700.0
 }
 
+test "on a phone, the verdict and then each next column are in sight, however wide the layers" {
+  set_time_limit(120s)
+  tab = start_homework("(1 2 3 4 5 6 7 8 9)^-4")
+  if each(false, true) { change_direction(tab, "right to left", "left to right") }
+  tab.resize(360, 740)
+  answer(tab, "e")
+  expect 0.0 < tab.bounding_box(css(".homework .verdict")).y < 700.0
+  for step in ["Go to 9", "Go to 8", "Go to 7", "Go to 6"] {
+    for shown in [step, css("#homework-trace-traveler")] {
+      expect 30.0 < tab.bounding_box(shown).x < 300.0
+    }
+
+    tab.click(step)
+  }
+}
+
 test "the longest problems fit a phone, whatever is asked" {
   set_time_limit(120s)
   problem =

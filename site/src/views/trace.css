@@ -1,4 +1,4 @@
-section { scroll-margin: 1rem; }
+section, header, .choice { scroll-margin: 1rem; }
 section:focus-visible { outline: none; }
 
 .filled { scroll-margin-inline: 6rem; }

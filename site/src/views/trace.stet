@@ -27,11 +27,16 @@ pub view Trace(id: HtmlName, problem: Problem, mistake: Mistake, onward: view(Bo
     @walked = column
     @wrong_pick = none
 
-    // On a phone, a long diagram scrolls sideways.
+    // On a phone, a long diagram scrolls sideways, and a layer may be most of the screen's width.
     Window.scroll_into_view("{id}-traveler")
+    Window.scroll_into_view("{id}-ahead")
   }
 
-  task come_into_view { Window.scroll_into_view(id) }
+  // If it's taller than the screen, the verdict is the part to show.
+  task come_into_view {
+    Window.scroll_into_view(id)
+    Window.scroll_into_view("{id}-header")
+  }
 
   <section
     id={id}
@@ -45,7 +50,7 @@ pub view Trace(id: HtmlName, problem: Problem, mistake: Mistake, onward: view(Bo
       if event.key.to_int() is some(digit) and 1 <= digit <= problem.size { pick(digit) }
     }
   >
-    <header>
+    <header id="{id}-header">
       <div>
         if mistake.slip is not none { <p class="eyebrow">"Not quite. This looks like"</p> }
         <h2 class="verdict">{mistake.slip?.title else "Not quite"}</h2>
@@ -65,7 +70,7 @@ pub view Trace(id: HtmlName, problem: Problem, mistake: Mistake, onward: view(Bo
     />
     <figure>
       <Walk
-        traveler_id="{id}-traveler"
+        id={id}
         problem={problem}
         trace={@trace}
         walked={@walked}
@@ -121,7 +126,7 @@ view Coach(problem: Problem, mistake: Mistake, trace: Journey, walked: Size, wro
 
 // The diagram, with the next column's numbers as buttons.
 view Walk(
-  traveler_id: HtmlName,
+  id: HtmlName,
   problem: Problem,
   trace: Journey,
   walked: Size,
@@ -141,6 +146,7 @@ view Walk(
     view bead(column, point) {
       if column == walked + 1 {
         <button
+          id={if point == stops[walked] { "{id}-ahead" }}
           class="plain bead choice"
           class.missed={wrong_pick == point}
           aria-label="Go to {point}"
@@ -150,7 +156,7 @@ view Walk(
         </button>
       } else if column <= walked and stops[column] == point {
         <span
-          id={if column == walked { traveler_id }}
+          id={if column == walked { "{id}-traveler" }}
           class="bead filled point-{trace.start}"
           aria-hidden="true"
         >
