@@ -192,6 +192,8 @@ test "on a phone, she can answer on the keypad and walk sixty layers" {
     expect 0.0 < tab.bounding_box(css("#homework-trace-traveler")).x < 320.0
   }
 
+  for screen in ["Drill", "Homework"] { tab.click(screen) }
+  expect 0.0 < tab.bounding_box(css("#homework-trace-traveler")).x < 320.0
   expect verdict(tab, "e") == "Right" and 0.0 < tab.bounding_box(css("#homework-verdict")).y < 700.0
 }
 
