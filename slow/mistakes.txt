@@ -174,13 +174,13 @@ rules/wording.stet
 
 wording: an inverse's layer isn't named as one
 rules/journey.stet
-- "{layer.name}⁻¹"
-+ "{layer.name}"
+- "{@name}⁻¹"
++ "{@name}"
 
 wording: a product's repeats are named σ
 rules/journey.stet
-- { "σ" } else { "στ" }
-+ { "σ" } else { "σ" }
+- name = wording.subject(problem)
++ name = wording.subject(problem).trim_suffix("τ")
 
 coaching: a dropped sign is shown with its sign
 rules/coaching.stet
@@ -253,9 +253,9 @@ views/question.stet
 + goes to {sigma.source(point)}
 
 page: the keypad lacks the highest number
-views/exercise.stet
-- <Keypad size={problem.size}
-+ <Keypad size={min(problem.size, 8)}
+views/answer_form.stet
+- <Keypad size={size}
++ <Keypad size={min(size, 8)}
 
 page: an answer may only be short
 rules/notation.stet
@@ -295,4 +295,66 @@ views/shortcuts.stet
 rule: a second slip on one problem is counted again
 rules/round.stet
 -         @caught.push(slip)
++
+
+# Homework.
+
+homework: a minus sign is dropped
+rules/formula_reader.stet
+- { -size } else { size }
++ { size } else { size }
+
+homework: an inverted group keeps its direction
+rules/unrolling.stet
+- if exponent < 0 { base.undone() }
++ if exponent < -1 { base.undone() }
+
+homework: the sixtieth layer is refused
+rules/unrolling.stet
+- first.size + second.size <= most_layers
++ first.size + second.size < most_layers
+
+homework: an exponent inside a group is overlooked
+rules/homework.stet
+- exponents: factors.filter_map
++ exponents: row.filter_map
+
+homework: swaps for the other direction's product aren't named
+rules/slips.stet
+- :permutation(own.other_way.inverse()),
++ :permutation(own.other_way),
+
+homework: composing backward is owed in Factoring
+rules/slips.stet
+- :backward => :product
++ :backward => :into_swaps
+
+homework: a shortcut counts again each time
+notebook.stet
+- slip.owed_in(problem), is_repeat)
++ slip.owed_in(problem), is_repeat and slip != :backward)
+
+homework: a shortcut is scored as a miss
+rules/progress.stet
+-   @record(if is_repeat
++   if not is_repeat { @record(:missed) }; @record(if is_repeat
+
+homework: a change of direction keeps the mark
+notebook.stet
+- restart on @entered, drill.course_direction
++ restart on @entered
+
+homework: the button drills her latest shortcut
+drill.stet
+- deal(aim: (slip, form))
++ deal(aim: (@record.habits.first()?.slip else slip, form))
+
+homework: the trace writes out an inverse
+rules/coaching.stet
+- layer.is_inverse and problem.question is :homework(_)
++ layer.is_inverse and problem.question is :power(_, 0)
+
+homework: the next column is left off a phone's screen
+views/trace.stet
+- Window.scroll_into_view("{id}-ahead")
 +
