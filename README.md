@@ -1,6 +1,6 @@
 # Composing Permutations by Hand
 
-A drill for someone learning cycle notation. It asks for products, inverses, powers, orders and factorings, names the shortcut behind a wrong answer, and has you follow one number through a string diagram to see where it went astray. It's one web page, with no server.
+A drill for someone learning cycle notation. It asks for products, inverses, powers, orders and factorings, names the shortcut behind a wrong answer, and has you follow one number through a string diagram to see where it went astray. It does the same for problems from your own textbook. It's one web page, with no server.
 
     stet run --watch    # serves it at http://127.0.0.1:8080
     stet release        # writes the site to site/dist
@@ -37,6 +37,16 @@ On the Homework screen you enter a problem from your textbook, and choose whethe
 
 Changing the problem, a definition, what's asked or the direction clears the mark, the trace and the solution, and keeps your text. The problem, the definitions and what's asked last until the tab is closed. Moving between screens loses nothing.
 
+Where the ticket was silent:
+
+- **"Once per problem" lasts as long as the tab.** A problem is the same after a reload, or if you come back to it, so long as it's read the same way, with the same definitions, question and direction. As in the drill, a repeat isn't counted but puts you back to three to go.
+- **You can go on answering** once you're right or have seen the solution. "Start over" is only in the drill.
+- **A bad definition gets advice at once,** and stops only a problem that uses that name.
+- **A comma between factors is refused,** since a textbook's [σ, τ] is a commutator. So are `e` and empty brackets, though a name may be defined as `e`.
+- **The fixed points that may be added as 1s** go by the numbers written in the problem and in the definitions that it uses.
+- **If the two directions give different products with the same order,** the solution to an order says both things.
+- **The trace never writes out an inverse's cycles,** since they may be the solution.
+
 ## Decisions
 
 The owner has settled these.
@@ -60,13 +70,15 @@ The owner has settled these.
 |-|-|-|
 | Every cycle notation for the answer is accepted. | When the question asks for disjoint cycles, any that the marker is given with the problem's numbers are marked right when they make the answer, and wrong when they make anything else. That holds whatever their order, their starting points or the fixed points that are written, and whether a cycle's numbers are spaced out by blanks and commas or all run together. Overlapping cycles are neither right nor wrong. | Pasted signs such as thin spaces and ∘, `()` and the identity's names other than `e`. That other text is refused, and with what advice. The keypad. |
 | Every problem can be answered. | A problem that's dealt uses only the numbers up to its size, and typing in the solution that's shown is marked right. Whatever you type, marking it ends in a mark or a refusal, and never in a crash. | That the keypad has those numbers, and the field hands over all of your text, up to its limit. |
-| The course's direction holds everywhere. | Products, their inverses and orders, your swaps and the sample swaps are all multiplied in the problem's direction, and a problem is dealt in the direction that was asked for. A diagram's layers make the answer, and a product's are its factors in the order in which they act. | That the page asks for the chosen direction, and follows a change, even from another tab. That the drawings, the sentences and the workbench follow it. |
-| A question that tests the direction never uses two permutations that commute. | No question can hold such a pair, or ask for the swaps of a permutation that's its own inverse. For a product, the inverse of a product or swaps, any text that would be right in the other direction is marked wrong, as composing backward. | |
+| The course's direction holds everywhere. | Products, their inverses and orders, your swaps and the sample swaps are all multiplied in the problem's direction, and a problem is dealt in the direction that was asked for. A diagram's layers make the answer, and a dealt product's are its factors in the order in which they act. | That the page asks for the chosen direction, and follows a change, even from another tab. That the drawings, the sentences and the workbench follow it. |
+| A question that tests the direction never uses two permutations that commute. | No question that's dealt can hold such a pair, or ask for the swaps of a permutation that's its own inverse. For a dealt product, inverse of a product or swaps, any text that would be right in the other direction is marked wrong, as composing backward. | |
 | The order is the fewest repeats that restore the start. | That count is marked right, and any other up to 999 is marked wrong. It's the least common multiple of the cycles' lengths. | Reading a count that has blanks round it, and refusing what isn't a count. |
 | A wrong answer is checked against the shortcuts. | Your answer is put down to a shortcut exactly when one leads to it, going by the meanings in slip_meanings.stet. On a problem that was dealt, no two shortcuts lead to the same wrong answer, which the dealer checks for each one that it draws. | That those meanings match how a shortcut is taken by hand. The sentence that explains each shortcut. |
 | A shortcut brings fresh problems on which it fails. | Whenever you take a shortcut, you owe three problems for it, and one that's dealt straight afterward in that topic or in Mixed is aimed at it. No answer but a pass at that shortcut lessens what you owe for it in any topic. On an aimed problem the shortcut can be taken, and every answer that it leads to by those meanings is wrong. No problem is one of the recent ones that the dealer was given. The dealer keeps those two rules by checking each problem that it draws. | That the dealer always finds a problem, and that copying out the question never answers it. That a tab remembers the last eleven until it's reloaded, that the level is followed, and which questions a topic has. |
 | Only the first try is scored. | A problem adds one try at its first right or wrong answer, and one pass if that's right. A pass pays off one problem of the shortcut that it was aimed at, and no other answer pays off any. Showing the solution first is reported as a miss. | That the page hands each mark to the problem that it's for, and saves the result, even with two tabs. |
-| The traced number shows the mistake. | Every wrong answer to a problem that was dealt has such a number. For a permutation, it goes through the problem's own layers, or your own swaps, and doesn't end where your answer needs it to. For a count, it ends where that many repeats leave it. That's away from home unless your count restores the start, and then it's seen to come home sooner. | The walk on the page, and what's said about it. That the page passes a mistake along with its own problem is checked on every call. |
+| The traced number shows the mistake. | Every wrong answer has such a number, in the drill and in homework, even if the problem comes to the identity. For a permutation, it goes through the problem's own layers, or your own swaps, and doesn't end where your answer needs it to. For a count, it ends where that many repeats leave it. That's away from home unless your count restores the start, and then it's seen to come home sooner. | The walk on the page, and what's said about it. That the page passes a mistake along with its own problem is checked on every call. |
+| Homework accepts every notation for the right answer, and nothing else. | Once a problem has been read, it comes to the product of its factors in the direction given, with each exponent raising its own factor. Text is marked right exactly when it's read as a cycle notation for that, as its order, or as swaps that make it, and every spelling of such cycles is read. What would be right in the other direction is either right or named as composing backward. The problem is refused exactly when it has over 60 layers, and otherwise its layers make its result. | Reading the problem and its definitions, and the advice. The layers' names and order, and finding its numbers and negative exponents, which are compared with a slow model. That a change clears the mark, which is checked after every event of the page tests. |
+| Homework never changes your score, and never lessens what you owe. | Recording one of its shortcuts keeps your score, leaves you owing three for that shortcut, and lessens no other debt. Checking an answer and showing the solution call none of the drill's other ways to score, or to start over. "Drill this shortcut" deals a problem on which the shortcut fails, whatever else you owe. | That the screen's other controls leave your record alone. Which topic a shortcut is owed in, and telling one problem from another. |
 
 It's also proved that no permutation sends two numbers to the same place, that inverses undo and powers repeat, and that a permutation which the page writes out reads back the same. No handler passes `drill.answer` a mark that the marker didn't give, or calls `drill.forget_progress` unless you've confirmed. Those two rest on Stet's experimental model of a page, and don't stop new code in drill.stet from going round those functions.
 
@@ -74,13 +86,14 @@ Marking and finding the traced number are proved to return, but most of the othe
 
     stet prove --thorough
     stet test --thorough --scripts
-    python3 slow/planted.py    # plants each mistake in slow/mistakes.txt, and sees it caught: about 15 minutes
+    python3 slow/planted.py    # plants each mistake in slow/mistakes.txt, and sees it caught: about half an hour
 
 ## The code
 
 - site/src/rules/ has the mathematics, the marking and the wording, with no state or views.
-- In that folder, spelling.stet, marking_rules.stet, slip_meanings.stet and round_to_round.stet say what the claims mean, and the two files of lemmas only help to prove them.
-- site/src/drill.stet has the state, and site/src/app.stet and site/src/views/ draw it.
+- In that folder, spelling.stet, marking_rules.stet, slip_meanings.stet, round_to_round.stet, formula_meanings.stet and homework_rules.stet say what the claims mean, and the two files of lemmas only help to prove them.
+- Homework is read by formula_reader.stet, worked out by unrolling.stet, and posed by homework.stet as one more kind of question, so it shares the drill's marking and trace.
+- site/src/drill.stet and site/src/notebook.stet have the state of the drill and of homework, and site/src/app.stet and site/src/views/ draw them.
 - site/src/student.tests is the pretend student.
 
 The page uses Stet's look, tabs, dialogs and icons. It leaves out extra/data_table, since the two-row notation and the chart of repeats are a formula and a picture, with no records to sort or select.
