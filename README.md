@@ -22,7 +22,9 @@ On the Homework screen you enter a problem from your textbook, and choose whethe
 
 **The problem** is a row of factors, such as `(1 2 3)[s t^2]^-1`. A factor is a cycle, one of the names σ, τ and ρ (typed `s`, `t` and `r`), or a row in round or square brackets. You define the names that you need, as disjoint cycles. A factor may have one exponent, from -999 to 999, written `^-1` or `⁻¹`.
 
-**The trace** for disjoint cycles has a layer for each cycle or name, or its inverse, in the order in which they act. A power is unrolled, less its whole laps, and an inverted group runs in reverse. Whatever is asked, a problem that unrolls to more than 60 layers is refused.
+**The trace** for disjoint cycles has a layer for each cycle or name, or its inverse, in the order in which they act. A power is unrolled, less its whole laps, and an inverted group runs in reverse. Whatever is asked, a problem that unrolls to more than 60 layers is refused. You're told how a power's repeats are laid out only if the problem has an exponent other than -1. The trace for an order repeats the whole problem, so its layers are headed π, and you're told above the diagram what π is. A problem that's just σ, τ or ρ keeps that name.
+
+**The rows** of the trace and the solution are the numbers that are written in the problem, or in a definition that it uses, even as a fixed point or in a cycle that cancels out. They're in rising order and evenly spaced, and each string has its own number's color. The key of a number that has no row does nothing. The drill and the Workbench skip no rows.
 
 **Shortcuts** are judged from the problem's result. If several fit, the first here is named. It's counted once per problem, you owe three drill problems for it, and "Drill this shortcut" deals one.
 
@@ -37,15 +39,12 @@ On the Homework screen you enter a problem from your textbook, and choose whethe
 
 Changing the problem, a definition, what's asked or the direction clears the mark, the trace and the solution, and keeps your text. The problem, the definitions and what's asked last until the tab is closed. Moving between screens loses nothing.
 
-Where the ticket was silent:
+Where the ticket on idle rows was silent, these were chosen, and the owner has yet to settle them:
 
-- **"Once per problem" lasts as long as the tab.** A problem is the same after a reload, or if you come back to it, so long as it's read the same way, with the same definitions, question and direction. As in the drill, a repeat isn't counted but puts you back to three to go.
-- **You can go on answering** once you're right or have seen the solution. "Start over" is only in the drill.
-- **A bad definition gets advice at once,** and stops only a problem that uses that name.
-- **A comma between factors is refused,** since a textbook's [σ, τ] is a commutator. So are `e` and empty brackets, though a name may be defined as `e`.
-- **The fixed points that may be added as 1s** go by the numbers written in the problem and in the definitions that it uses.
-- **If the two directions give different products with the same order,** the solution to an order says both things.
-- **The trace never writes out an inverse's cycles,** since they may be the solution.
+- **A trace adds the rows that your answer makes it need.** An answer may use numbers that the problem doesn't. Such a number gets a row if it's the one that's traced, if it has the dashed ring, or if one of your swaps moves it. Otherwise a string would lead nowhere, or the mistake couldn't be seen. The solution never adds a row.
+- **A wrong order for the identity follows the problem's lowest number,** so that 1 needs no idle row.
+- **A problem with no numbers,** such as σ when that's defined as `e`, has no diagram in its solution. A wrong order for it follows 1, on one row.
+- **A trace with no layers still says why,** even if every exponent is -1, as in `[(1 2)(1 2)]^-1`.
 
 ## Decisions
 
@@ -63,6 +62,16 @@ The owner has settled these.
 - **Adding the lengths** may count fixed points as 1s: all those that the question involves, or all up to its highest number.
 - **Gentle has five numbers,** or six for an order and for a power that's aimed at stopping after one cycle.
 - **A field takes 500 characters.** Longer text is refused, and never cut short.
+
+And for Homework:
+
+- **"Once per problem" lasts as long as the tab.** A problem is the same after a reload, or if you come back to it, so long as it's read the same way, with the same definitions, question and direction. As in the drill, a repeat isn't counted but puts you back to three to go.
+- **You can go on answering** once you're right or have seen the solution. "Start over" is only in the drill.
+- **A bad definition gets advice at once,** and stops only a problem that uses that name.
+- **A comma between factors is refused,** since a textbook's [σ, τ] is a commutator. So are `e` and empty brackets, though a name may be defined as `e`.
+- **The fixed points that may be added as 1s** go by the numbers written in the problem and in the definitions that it uses.
+- **If the two directions give different products with the same order,** the solution to an order says both things.
+- **The trace never writes out an inverse's cycles,** since they may be the solution.
 
 ## The rules, and how each is kept
 
