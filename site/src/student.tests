@@ -134,14 +134,20 @@ pub fn work_out(tab: BrowserTab, direction: Str = "right to left") -> Text {
   write(if is_raised { power(subject, asked) } else { subject })
 }
 
+// The numbers down a diagram's first column.
+pub fn drawn_rows(tab: BrowserTab) -> List<Int> {
+  numbers_in(text_of(tab, ".beads:first-child .bead"))
+}
+
 // Where each string of a diagram's layer leads, read from the rows at the two ends of its curve.
 pub fn drawn_layer(tab: BrowserTab, layer: Int) -> List<Int> {
+  rows = drawn_rows(tab)
   var shuffle = unshuffled
-  for string in 1..=tab.count(css(".beads:first-child .bead")) {
+  for string in 1..=rows.size {
     path = css(".layer:nth-child({2 * layer}) .strings svg:not(.lit) path:nth-child({string})")
     ["M", _, from, .., to] =
       (tab.attribute(path, "d") else "").words().list() else panic("not a curve")
-    shuffle[(from.to_int() else -1) / 10] = (to.to_int() else -1) / 10 + 1
+    shuffle[rows[(from.to_int() else -1) / 10] - 1] = rows[(to.to_int() else -1) / 10]
   }
 
   shuffle

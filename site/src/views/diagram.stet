@@ -8,11 +8,12 @@ import ../rules/permutation { Point }
 // The string that's picked out, and how many layers it has been followed through.
 pub data Lit { start: Point, layers_walked: Size }
 
-// `bead` draws a number, given how many layers come before its column. `is_gray` takes the color
-// from all but the lit string.
+// `rows` has the numbers from top to bottom, and no layer may send one of them to a number that's
+// left out. `bead` draws a number, given how many layers come before its column. `is_gray` takes
+// the color from all but the lit string.
 pub view Diagram(
   layers: List<Layer>,
-  size: Point,
+  rows: List<Point>,
   direction: Direction,
   lit: Lit?,
   is_gray: Bool = false,
@@ -27,7 +28,7 @@ pub view Diagram(
   >
     for at in 0..=layers.size {
       <div class="beads">
-        for point in permutation.points_up_to(size) { <div class="slot">bead(at, point)</div> }
+        for point in rows { <div class="slot">bead(at, point)</div> }
       </div>
       if layers.get(at) is some(layer) {
         <div class="layer">
@@ -38,7 +39,7 @@ pub view Diagram(
               if layers.size > 1 { {ordinal(at + 1)} }
             </small>
           </div>
-          <Strings layers={layers} at={at} size={size} direction={direction} lit={lit}/>
+          <Strings layers={layers} at={at} rows={rows} direction={direction} lit={lit}/>
         </div>
       }
     }
@@ -50,24 +51,24 @@ view DirectionArrow(direction: Direction) {
 }
 
 // The strings of one layer. Each keeps the color of the number that it started from.
-view Strings(layers: List<Layer>, at: Size, size: Point, direction: Direction, lit: Lit?) {
-  <div class="strings" style.height="calc({size} * var(--row))">
-    <svg viewBox="0 0 100 {size * row_height}" preserveAspectRatio="none" aria-hidden="true">
-      for start in permutation.points_up_to(size) {
-        <path class="point-{start}" d={curve(journey.stops(layers, start), at, direction)}/>
+view Strings(layers: List<Layer>, at: Size, rows: List<Point>, direction: Direction, lit: Lit?) {
+  <div class="strings" style.height="calc({rows.size} * var(--row))">
+    <svg viewBox="0 0 100 {rows.size * row_height}" preserveAspectRatio="none" aria-hidden="true">
+      for start in rows {
+        <path class="point-{start}" d={curve(journey.stops(layers, start), at, rows, direction)}/>
       }
     </svg>
     if lit is some(followed) and at < followed.layers_walked {
       <svg
         class="lit"
         key={followed.start}
-        viewBox="0 0 100 {size * row_height}"
+        viewBox="0 0 100 {rows.size * row_height}"
         preserveAspectRatio="none"
         aria-hidden="true"
       >
         <path
           class="point-{followed.start}"
-          d={curve(journey.stops(layers, followed.start), at, direction)}
+          d={curve(journey.stops(layers, followed.start), at, rows, direction)}
         />
       </svg>
     }
@@ -76,13 +77,16 @@ view Strings(layers: List<Layer>, at: Size, size: Point, direction: Direction, l
 
 const row_height = 10
 
-fn curve(stops: [Point], at: Size, direction: Direction) -> Text {
-  (from, to) = (middle_of_row(stops[at]), middle_of_row(stops[at + 1]))
+fn curve(stops: [Point], at: Size, rows: [Point], direction: Direction) -> Text {
+  (from, to) = (middle_of_row(rows, stops[at]), middle_of_row(rows, stops[at + 1]))
   (entry, exit) = if direction == :right_to_left { (100, 0) } else { (0, 100) }
   "M {entry} {from} C 50 {from} 50 {to} {exit} {to}"
 }
 
-fn middle_of_row(point: Point) -> Int { point * row_height - row_height / 2 }
+fn middle_of_row(rows: [Point], point: Point) -> Int {
+  rows_above = rows.find(point) else panic("a string leads to a number that has no row")
+  rows_above * row_height + row_height / 2
+}
 
 fn ordinal(number: Int) -> Text {
   ending = match if number / 10 == 1 { 0 } else { number % 10 } {

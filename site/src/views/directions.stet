@@ -41,7 +41,7 @@ pub view Directions(chosen: Direction?, on.choose: Direction) {
         </div>
         <Diagram
           layers={layers}
-          size={3}
+          rows={[1, 2, 3]}
           direction={direction}
           lit={Lit { start: 1, layers_walked: layers.size }}
         >

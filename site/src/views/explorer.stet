@@ -5,12 +5,12 @@ import ../rules/permutation { Point }
 import ../rules/wording
 import ./diagram { Diagram, Lit }
 
-pub view Explorer(layers: List<Layer>, size: Point, direction: Direction) {
+pub view Explorer(layers: List<Layer>, rows: List<Point>, direction: Direction) {
   var followed: Point? = none
   live lit = @followed.map(start => Lit { start, layers_walked: layers.size })
 
   <figure>
-    <Diagram layers={layers} size={size} direction={direction} lit={@lit}>
+    <Diagram layers={layers} rows={rows} direction={direction} lit={@lit}>
       view bead(column, point) {
         start = journey.combined(layers[..column]).source(point)
         is_followed = @followed == start

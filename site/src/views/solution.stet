@@ -1,5 +1,6 @@
 // The worked solution, once she's right or has asked for it.
 import ../rules/journey
+import ../rules/permutation
 import ../rules/problem { Problem }
 import ../rules/wording
 import ./explorer { Explorer }
@@ -21,7 +22,11 @@ pub view Solution(id: HtmlName, problem: Problem, is_solved: Bool, children: vie
     if wording.indifference(problem) is some(note) { <p class="indifference">{note}</p> }
     layers = journey.layers_of_solution(problem)
     if problem.question is not :order(_) and not layers.is_empty() {
-      <Explorer layers={layers} size={problem.size} direction={problem.direction}/>
+      <Explorer
+        layers={layers}
+        rows={permutation.points_up_to(problem.size)}
+        direction={problem.direction}
+      />
     }
     if problem.solution() is :count(order) {
       <Homecomings sigma={problem.target()} repeats={order}/>

@@ -138,7 +138,7 @@ view Walk(
 
   <Diagram
     layers={trace.layers}
-    size={problem.size}
+    rows={permutation.points_up_to(problem.size)}
     direction={problem.direction}
     lit={Lit { start: trace.start, layers_walked: walked }}
     is_gray={true}

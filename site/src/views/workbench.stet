@@ -47,7 +47,7 @@ pub view Workbench(direction: Direction) {
           <Explorer
             key={@typed}
             layers={journey.layers_of_cycles(written, direction)}
-            size={highest_point(written)}
+            rows={permutation.points_up_to(highest_point(written))}
             direction={direction}
           />
         }
