@@ -36,6 +36,16 @@ pub fn answer(tab: BrowserTab, text: Str) {
   tab.click("Check")
 }
 
+pub fn verdict(tab: BrowserTab, text: Str) -> Text {
+  answer(tab, text)
+  text_of(tab, ".verdict")
+}
+
+pub fn change_direction(tab: BrowserTab, from: Str, to: Str) {
+  tab.click("Multiplying {from}")
+  tab.click("Multiply {to}")
+}
+
 pub fn text_of(tab: BrowserTab, selector: Str) -> Text { tab.texts(css(selector)).join("|") }
 
 pub fn numbers_in(text: Str) -> List<Int> {

@@ -103,7 +103,7 @@ fn first_that_fits(verdicts: [(Bool, Str)]) -> Text {
 }
 
 // Its cycles and its definitions, without its exponents.
-fn spelled_out(row: [Factor]) -> Text {
+pub fn spelled_out(row: [Factor]) -> Text {
   row
     .map(factor => match factor.base {
       :cycle(cycle) => notation.write_cycle(cycle)

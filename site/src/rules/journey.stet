@@ -237,7 +237,7 @@ const longest_name = 20
 
 // Follows a point that her count of repeats leaves away from home. If there's none, her count is a
 // multiple of the order, and this goes once round the longest cycle. The identity has only cycles
-// of one.
+// of one, so it takes the lowest number that the problem has, if there's any.
 fn for_count(problem: Problem, count: Int) -> Journey {
   proved require 1 <= count <= 999 and count != problem.target().order()
   claim result.tries_count(problem.target(), count)
@@ -260,7 +260,8 @@ fn for_count(problem: Problem, count: Int) -> Journey {
   }
 
   all = cycles.cycles_of(sigma)
-  longest = all.max_by(cycle => cycle.points.size) else cycles.orbit(sigma, 1)
+  lowest = permutation.points_up_to(last_point).first_where(point => problem.involves(point)) else 1
+  longest = all.max_by(cycle => cycle.points.size) else cycles.orbit(sigma, lowest)
   start = longest.points[0]
   proof cycles.home_at_multiples(longest, sigma, 0, longest.points.size)
   Journey { layers: repeated(layer, longest.points.size), start, expected: start }

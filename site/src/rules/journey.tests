@@ -6,7 +6,7 @@ import ./notation { parse }
 import ./permutation { from_swaps }
 import ./problem { Form, pair, posed, swaps_question }
 
-fn traced(problem: Problem, typed: Str) -> Journey {
+pub fn traced(problem: Problem, typed: Str) -> Journey {
   :wrong(mistake) = marking.mark(problem, typed) else panic("that isn't a wrong answer")
   for_mistake(problem, mistake)
 }

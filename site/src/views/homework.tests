@@ -1,20 +1,12 @@
 import test_tabs { BrowserTab, css, open_tab }
-import ../student { answer, drawn_direction, drawn_layer, start_homework, text_of }
+import ../student {
+  answer, change_direction, drawn_direction, drawn_layer, start_homework, text_of, verdict,
+}
 
 with test_tabs
 
 fn conjugate() -> BrowserTab {
   start_homework("sts^-1", sigma: "(1 2 3)", tau: "(1 4)(2 5)")
-}
-
-fn verdict(tab: BrowserTab, text: Str) -> Text {
-  answer(tab, text)
-  text_of(tab, ".verdict")
-}
-
-fn change_direction(tab: BrowserTab, from: Str, to: Str) {
-  tab.click("Multiplying {from}")
-  tab.click("Multiply {to}")
 }
 
 test "she walks a number through her own problem, and sees the solution only once she's right" {

@@ -1,7 +1,7 @@
 // The worked solution, once she's right or has asked for it.
 import ../rules/journey
-import ../rules/permutation
 import ../rules/problem { Problem }
+import ../rules/rows { rows_of_problem }
 import ../rules/wording
 import ./explorer { Explorer }
 import ./homecomings { Homecomings }
@@ -21,12 +21,9 @@ pub view Solution(id: HtmlName, problem: Problem, is_solved: Bool, children: vie
     <p class="method">{wording.method(problem)}</p>
     if wording.indifference(problem) is some(note) { <p class="indifference">{note}</p> }
     layers = journey.layers_of_solution(problem)
-    if problem.question is not :order(_) and not layers.is_empty() {
-      <Explorer
-        layers={layers}
-        rows={permutation.points_up_to(problem.size)}
-        direction={problem.direction}
-      />
+    rows = rows_of_problem(problem)
+    if problem.question is not :order(_) and not layers.is_empty() and not rows.is_empty() {
+      <Explorer layers={layers} rows={rows} direction={problem.direction}/>
     }
     if problem.solution() is :count(order) {
       <Homecomings sigma={problem.target()} repeats={order}/>

@@ -4,6 +4,7 @@ import ../rules/journey { Journey }
 import ../rules/marking { Mistake }
 import ../rules/permutation { Point }
 import ../rules/problem { Problem }
+import ../rules/rows { rows_of_trace }
 import ../rules/wording
 import ./diagram { Diagram, Lit }
 import ./homecomings { Homecomings }
@@ -17,6 +18,7 @@ pub view Trace(id: HtmlName, problem: Problem, mistake: Mistake, onward: view(Bo
   var wrong_pick: Point? = none
   live trace = journey.for_mistake(problem, mistake)
   live stops = @trace.stops()
+  live rows = rows_of_trace(problem, @trace)
 
   fn pick(point: Point) {
     next = @stops.get(@walked + 1) else return
@@ -47,7 +49,9 @@ pub view Trace(id: HtmlName, problem: Problem, mistake: Mistake, onward: view(Bo
     on.keydown={
       // Shift is allowed, since some keyboards need it for their numbers.
       if event.ctrl or event.alt or event.meta { return }
-      if event.key.to_int() is some(digit) and 1 <= digit <= problem.size { pick(digit) }
+      if event.key.to_int() is some(digit) and Point.of(digit) is some(point) and @rows.has(point) {
+        pick(point)
+      }
     }
   >
     <header id="{id}-header">
@@ -73,6 +77,7 @@ pub view Trace(id: HtmlName, problem: Problem, mistake: Mistake, onward: view(Bo
         id={id}
         problem={problem}
         trace={@trace}
+        rows={@rows}
         walked={@walked}
         wrong_pick={@wrong_pick}
         on.pick={pick(value)}
@@ -129,6 +134,7 @@ view Walk(
   id: HtmlName,
   problem: Problem,
   trace: Journey,
+  rows: List<Point>,
   walked: Size,
   wrong_pick: Point?,
   on.pick: Point,
@@ -138,7 +144,7 @@ view Walk(
 
   <Diagram
     layers={trace.layers}
-    rows={permutation.points_up_to(problem.size)}
+    rows={rows}
     direction={problem.direction}
     lit={Lit { start: trace.start, layers_walked: walked }}
     is_gray={true}
