@@ -88,14 +88,24 @@ pub fn setup(problem: Problem, mistake: Mistake, trace: Journey) -> Text? {
       "If your answer is the inverse, it will bring {trace.start} back."
     :power(sigma, exponent) => wording.cancelled_repeats(sigma, exponent)
     :homework(own) if own.asked == :cycles => wording.unrolled_powers(own)
-    _
-        if mistake.answer is :count(count)
-          and count > trace.layers.size
-          and trace.end() != trace.start => {
-      "Whole laps of its cycle change nothing, so your {count} repeats come to {trace.layers.size}."
-    }
+    _ if mistake.answer is :count(count) => repeats_setup(problem, count, trace)
     else => none
   }
+}
+
+fn repeats_setup(problem: Problem, count: Int, trace: Journey) -> Text? {
+  var said = List<Text>()
+  if wording.stand_in(problem) is some(letter) {
+    said.push("Here {letter} is {wording.subject(problem)}.")
+  }
+
+  if count > trace.layers.size and trace.end() != trace.start {
+    said.push(
+      "Whole laps of its cycle change nothing, so your {count} repeats come to {trace.layers.size}."
+    )
+  }
+
+  if said.is_empty() { none } else { said.join(" ") }
 }
 
 // A layer's name, with its cycles where they'd help her to take the next step.
@@ -105,10 +115,7 @@ pub fn layer_in_full(problem: Problem, layer: Layer) -> Text {
   }
 
   written = notation.write(layer.sigma)
-
-  // The layer that's repeated for an order may be a whole row of cycles, not yet multiplied.
-  is_cycle = layer.name.starts_with("(") and not problem.form().asks_for_count()
-  is_named_by_cycles = is_cycle or layer.name == written
+  is_named_by_cycles = layer.name.starts_with("(") or layer.name == written
 
   // Writing out σ's cycles would answer the question that asks for them.
   if is_named_by_cycles or problem.form() == :into_cycles { return layer.name }

@@ -151,7 +151,15 @@ test "the trace of her own inverse doesn't write out the solution" {
 test "the repeats of her own product are given multiplied out, as in the drill" {
   problem = entered("(1 2)(2 3)", asked: :order)
   trace = journey.for_mistake(problem, mistake_in(problem, "2"))
-  expect layer_in_full(problem, trace.layers[0]) == "(1 2)(2 3) = (1 2 3)"
+  expect layer_in_full(problem, trace.layers[0]) == "π = (1 2 3)"
+}
+
+test "she's told what π is, as well as why there are fewer layers than repeats" {
+  (typed, meaning) = each(("(1 2)(2 3)", "Here π is (1 2)(2 3). "), ("s", ""))
+  problem = entered(typed, asked: :order)
+  mistake = mistake_in(problem, "20")
+  expect setup(problem, mistake, journey.for_mistake(problem, mistake))
+    == "{meaning}Whole laps of its cycle change nothing, so your 20 repeats come to 2."
 }
 
 test "the trace of her homework says what it has shown" {
@@ -175,7 +183,7 @@ test "the trace of her homework says what it has shown" {
       "s^3",
       :order,
       "3",
-      "",
+      "Here π is σ³.",
       "1 is home every repeat. Your 3 does bring every number home, but a smaller count does too.",
     ),
     ("t", :swaps, "(1 2)", "", "Your product sends 1 to 2, but τ sends 1 to 4."),

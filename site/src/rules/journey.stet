@@ -232,9 +232,6 @@ fn parting(take layers: List<Layer>, expected: Permutation) -> Journey {
 // Every sum of cycle lengths is this short, so that mistake is always walked in full.
 const longest_walk = last_point
 
-// A layer is as wide as its name, and has to fit on a phone with a column on each side.
-const longest_name = 20
-
 // Follows a point that her count of repeats leaves away from home. If there's none, her count is a
 // multiple of the order, and this goes once round the longest cycle. The identity has only cycles
 // of one, so it takes the lowest number that the problem has, if there's any.
@@ -245,8 +242,7 @@ fn for_count(problem: Problem, count: Int) -> Journey {
   claim terminates
 
   sigma = problem.target()
-  name = wording.subject(problem)
-  layer = Layer { name: if name.char_count() <= longest_name { name } else { "the result" }, sigma }
+  layer = Layer { name: wording.stand_in(problem) else wording.subject(problem), sigma }
   if sigma.power(count).first_difference(permutation.identity()) is some(stray) {
     orbit = cycles.orbit(sigma, stray)
     lap = orbit.points.size

@@ -87,9 +87,19 @@ test "every wrong answer has a journey" (
 
 test "her own problem is traced through its layers, its result's repeats or her swaps" {
   expect traced(entered("(st)^-1"), "e").names() == ["σ⁻¹", "τ⁻¹"]
-  expect traced(entered("sts^-1", asked: :order), "3").names() == ["στσ⁻¹", "στσ⁻¹", "στσ⁻¹"]
-  expect traced(entered("(1 2)(2 3)(3 4)(4 5)(5 6)", asked: :order), "1").names() == ["the result"]
+  expect traced(entered("sts^-1", asked: :order), "3").names() == ["π", "π", "π"]
+  expect traced(entered("(1 2)(2 3)(3 4)(4 5)(5 6)", asked: :order), "1").names() == ["π"]
   expect traced(entered("st", asked: :swaps), "(1 2)(8 9)").names() == ["(8 9)", "(1 2)"]
+}
+
+test "the repeats of her problem are headed π, unless it's just one name" {
+  for (typed, heading) in [
+    ("s", "σ"), (" τ ", "τ"), ("r", "ρ"), ("st", "π"), ("s^-1", "π"), ("[s]", "π"), ("(1 2)", "π"),
+  ] {
+    row = formula_reader.read(typed, defined(rho: "(8 9)"))
+    problem = homework.pose(row, :order, :right_to_left) else panic("too many layers")
+    expect traced(problem, "1").names() == [heading]
+  }
 }
 
 test "the identity has a number to trace, even when it has no layers" {

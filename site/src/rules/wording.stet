@@ -1,6 +1,7 @@
 // How a problem is put into words.
 import ./cycles
 import ./direction { Direction }
+import ./formula { Name }
 import ./homework { Homework }
 import ./marking { Mark }
 import ./notation
@@ -31,6 +32,13 @@ pub fn subject(problem: Problem) -> Text {
     :homework(own) => own.text
     else => if problem.pair() is none { "σ" } else { "στ" }
   }
+}
+
+// A letter to head each repeat of her homework, unless it's just one name. Whole problems side by
+// side would read as one long product.
+pub fn stand_in(problem: Problem) -> Text? {
+  :homework(own) = problem.question else return none
+  if Name.all.any(name => own.text == name.symbol) { none } else { "π" }
 }
 
 // The names that her homework uses, as they were read.

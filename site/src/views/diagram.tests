@@ -90,6 +90,17 @@ test "a fixed point and a cycle that cancels out keep their rows" {
   expect text_of(tab, ".filled") == "6|6|6"
 }
 
+test "an order is traced through layers that are headed π, or by the problem's one name" {
+  tab = start_homework("(1 2 3)(3 4 5)(6 7)", asked: "The order", sigma: "(1 2)(3 4 5)")
+  expect verdict(tab, "7") == "Adding the lengths" and drawn_rows(tab) == [1, 2, 3, 4, 5, 6, 7]
+  expect text_of(tab, ".layer-name") == "π|π|π|π|π|π|π"
+  expect text_of(tab, ".setup") == "Follow 1 along its string. Here π is (1 2 3)(3 4 5)(6 7)."
+
+  tab.type("Your problem", "s")
+  expect verdict(tab, "5") == "Adding the lengths" and drawn_rows(tab) == [1, 2, 3, 4, 5]
+  expect text_of(tab, ".layer-name") == "σ|σ|σ|σ|σ" and not tab.screen().contains("π")
+}
+
 test "her swaps and the solution's are drawn on her problem's rows" {
   tab = start_homework("(3 4 6)", asked: "Swaps")
   expect verdict(tab, "(3 4)(3 6)") == "Composing backward" and drawn_rows(tab) == [3, 4, 6]
