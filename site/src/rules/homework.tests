@@ -191,3 +191,21 @@ test "the solution speaks of her problem, and of the identity" {
     expect wording.solution(problem) == solution and wording.method(problem).ends_with(ending)
   }
 }
+
+test "a power's repeats are explained only if some exponent isn't -1" {
+  repeats = "A power's repeats are laid out in turn, less any whole laps."
+  inverse = "An inverse runs in reverse."
+  for (typed, said) in [
+    ("sts^-1", inverse),
+    ("[st]^-1 t^-1", inverse),
+    ("[s^-1]^-1", ""),
+    ("s^1", repeats),
+    ("s t^0", repeats),
+    ("s^-2", "{repeats} {inverse}"),
+    ("[s^2 t]^-1", "{repeats} {inverse}"),
+    ("[tt]^-1", "Whole laps of a power change nothing, and that leaves no layers."),
+  ] {
+    :homework(own) = entered(typed).question else panic("that isn't homework")
+    expect (typed, wording.unrolled_powers(own) else "") == (typed, said)
+  }
+}

@@ -184,12 +184,13 @@ pub fn unrolled_powers(own: Homework) -> Text? {
     return "Whole laps of a power change nothing, and that leaves no layers."
   }
 
-  laps = "A power's repeats are laid out in turn, less any whole laps."
-  if own.layers.any(layer => layer.is_inverse) {
-    "{laps} An inverse runs in reverse."
-  } else {
-    laps
+  var said = List<Text>()
+  if own.exponents.any(exponent => exponent != -1) {
+    said.push("A power's repeats are laid out in turn, less any whole laps.")
   }
+
+  if own.layers.any(layer => layer.is_inverse) { said.push("An inverse runs in reverse.") }
+  if said.is_empty() { none } else { said.join(" ") }
 }
 
 fn order_method(sigma: Permutation) -> Text {

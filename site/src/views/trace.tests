@@ -133,3 +133,18 @@ test "a number that's pressed to change the browser's tab takes no step" {
     expect text_of(tab, ".coach") == before
   }
 }
+
+test "her homework's trace speaks of a power's repeats only if it has a power" {
+  (problem, typed, said) = each(
+    ("sts^-1", "(2 4)", "Follow 3 along its string. An inverse runs in reverse."),
+    (
+      "(1 2)(4)(6 7)^2",
+      "(1 2)(6 7)",
+      "Follow 6 along its string. A power's repeats are laid out in turn, less any whole laps.",
+    ),
+  )
+
+  tab = student.start_homework(problem, sigma: "(1 2 3)", tau: "(1 4)(2 5)")
+  answer(tab, typed)
+  expect text_of(tab, ".setup") == said
+}
