@@ -33,6 +33,20 @@ test "the trace and the solution of her homework have only its own rows" {
   expect text_of(tab, ".number-key") == "1|2|3|4|5|6|7|8|9"
 }
 
+test "on a small phone, the verdict, the whole diagram and its button are in sight together" {
+  tab = start_homework("(1 2)(1 3)")
+  tab.resize(360, 667)
+  answer(tab, "(1 2 3)")
+  diagram = css(".homework .diagram")
+  for shown in [css(".homework .verdict"), diagram, "Walk it for me"] {
+    box = tab.bounding_box(shown)
+    expect box.y >= 0.0 and box.y + box.height <= 667.0
+    expect box.x >= 0.0 and box.x + box.width <= 360.0
+  }
+
+  expect not tab.overflows_horizontally(diagram)
+}
+
 test "a definition that the problem doesn't use adds no rows" {
   tab = start_homework("sts^-1", sigma: "(1 2 3)", tau: "(1 4)(2 5)")
   tab.type("Define ρ", "(8 9)")
