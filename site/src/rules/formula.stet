@@ -1,8 +1,9 @@
 // A problem as a textbook prints it, such as (1 2 3)[στ²]⁻¹.
 import ./cycles { Cycle }
 import ./notation
-import ./permutation { Point }
+import ./permutation { Point, last_point }
 import ./problem { Exponent }
+import ./unrolling { is_written_in, is_written_in_base }
 
 pub table Name | symbol: Str | letter: Str {
   sigma        | "σ"         | "s"
@@ -38,8 +39,14 @@ pub fn write(row: [Factor]) -> Text {
 
 // Each factor, and those that are inside it.
 pub fn at_any_depth(row: [Factor]) -> List<Factor> {
+  claim every point in 1..=last_point { has_number(result, point) == is_written_in(row, point) }
+
   var all = List<Factor>()
-  for factor in row {
+  for at, factor in row {
+    invariant every point in 1..=last_point {
+      has_number(all, point) == is_written_in(row[..at], point)
+    }
+
     all.push(factor)
     if factor.base is :group(_, inside) { all.append(at_any_depth(inside)) }
   }
@@ -47,8 +54,34 @@ pub fn at_any_depth(row: [Factor]) -> List<Factor> {
   all
 }
 
+// The number is written in one of these cycles or definitions. Groups aren't looked into.
+spec fn has_number(factors: [Factor], point: Point) -> Bool {
+  any factor in factors {
+    factor.base is not :group(_, _) and is_written_in_base(factor.base, point)
+  }
+}
+
+pub fn numbers_in(factors: [Factor]) -> List<Point> {
+  claim every point in 1..=last_point { result.has(point) == has_number(factors, point) }
+
+  var numbers = List<Point>()
+  for at, factor in factors {
+    invariant every point in 1..=last_point {
+      numbers.has(point) == has_number(factors[..at], point)
+    }
+
+    numbers.append(factor.base.numbers())
+  }
+
+  numbers
+}
+
 // The numbers that are written in a cycle or a definition. A group has none of its own.
-pub fn Base.numbers(self) -> List<Point> {
+fn Base.numbers(self) -> List<Point> {
+  claim every point in 1..=last_point {
+    result.has(point) == (self is not :group(_, _) and is_written_in_base(self, point))
+  }
+
   match self {
     :cycle(cycle) => cycle.points
     :named(definition) => definition.written.flat_map(cycle => cycle.points)

@@ -47,3 +47,21 @@ spec fn layers_in_base(base: Base, direction: Direction) -> Int {
 pub spec fn Unrolled.has_layers(self, count: Int) -> Bool {
   if @layers is some(layers) { layers.size == count } else { count > 60 }
 }
+
+// The number is written in the row, or in a definition that it uses, whatever the exponents are.
+pub spec fn is_written_in(row: [Factor], point: Point) -> Bool {
+  rightmost = row.last() else return false
+  is_written_in(row[..row.size - 1], point) or is_written_in_base(rightmost.base, point)
+}
+
+pub spec fn is_written_in_base(base: Base, point: Point) -> Bool {
+  match base {
+    :cycle(cycle) => cycle.points.has(point)
+    :named(given) => cycles.mentions(given.written, point)
+    :group(_, inside) => is_written_in(inside, point)
+  }
+}
+
+pub spec fn Unrolled.leaves_idle(self, point: Point) -> Bool {
+  if @layers is some(layers) { journey.is_idle(layers, point) }
+}

@@ -7,8 +7,9 @@ import ./marking
 import ./notation
 import ./permutation { Permutation, Point, last_point }
 import ./problem { Exponent, Form, Problem }
+import ./rows { rows_of_problem }
 import ./slips { Slip }
-import ./unrolling { layers_in, product_of, unroll, unroll_factor, value_of }
+import ./unrolling { is_written_in, layers_in, product_of, unroll, unroll_factor, value_of }
 
 part homework_rules
 
@@ -34,6 +35,7 @@ pub type Homework {
 }
   claim journey.combined(@layers) == @sigma and @layers.size <= 60
   claim every order in @factor_orders { order >= 1 }
+  claim every point in 1..=last_point { @numbers.has(point) or journey.is_idle(@layers, point) }
 
 // This is none if the problem unrolls to too many layers.
 pub fn pose(row: [Factor], asked: Asked, direction: Direction) -> Problem? {
@@ -46,6 +48,7 @@ pub fn pose(row: [Factor], asked: Asked, direction: Direction) -> Problem? {
       and own.sigma == product_of(row, direction)
       and own.other_way == product_of(row, direction.opposite())
       and own.layers.size == layers_in(row, direction)
+      and (every point in 1..=last_point { own.numbers.has(point) == is_written_in(row, point) })
       and own.factor_orders.size == row.size
       and every at in 0..row.size {
         own.factor_orders[at] == value_of(row[at], direction).order()
@@ -63,7 +66,7 @@ pub fn pose(row: [Factor], asked: Asked, direction: Direction) -> Problem? {
     layers,
     factor_orders: row.map(factor => unroll_factor(factor, direction).sigma.order()),
     definitions: Name.all.filter_map(name => definition_of(name, factors)),
-    numbers: factors.flat_map(factor => factor.base.numbers()),
+    numbers: formula.numbers_in(factors),
     exponents: factors.filter_map(factor => factor.exponent),
   }
 

@@ -64,3 +64,15 @@ pub proof fn backward_is_never_missed(
     }
   }
 }
+
+// Her problem has a row for each number that's written in it, and for no other.
+pub proof fn rows_are_the_written_numbers(
+  row: List<Factor>,
+  asked: Asked,
+  direction: Direction,
+  point: Point,
+) {
+  claim if pose(row, asked, direction) returns some(problem) {
+    rows_of_problem(problem).has(point) == is_written_in(row, point)
+  }
+}

@@ -23,6 +23,11 @@ spec fn destination(layers: [Layer], start: Point) -> Point {
   last.sigma.image(destination(layers[..layers.size - 1], start))
 }
 
+// No layer moves the point, so its string is a straight line.
+pub spec fn is_idle(layers: [Layer], point: Point) -> Bool {
+  every layer in layers { layer.sigma.image(point) == point }
+}
+
 // Where a point is before the first layer, and after each one.
 pub fn stops(layers: [Layer], start: Point) -> List<Point> {
   claim result.size == layers.size + 1
@@ -46,6 +51,7 @@ pub fn combined(layers: [Layer]) -> Permutation {
 pub fn layers_of_cycles(written: [Cycle], direction: Direction) -> List<Layer> {
   claim combined(result) == cycles.product(written, direction)
   claim if not written.is_empty() { are_layers_of(result, written, direction) }
+  claim every point in 1..=last_point { cycles.mentions(written, point) or is_idle(result, point) }
   claim never panics
   claim terminates
 

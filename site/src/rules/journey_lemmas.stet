@@ -58,3 +58,11 @@ pub proof fn act_in_turn(first: [Layer], second: [Layer]) {
 
   if second.size > 0 { act_in_turn(first, second[..second.size - 1]) }
 }
+
+pub proof fn idle_points_stay(layers: [Layer]) {
+  claim every point in 1..=last_point {
+    if is_idle(layers, point) { destination(layers, point) == point }
+  }
+
+  if layers.size > 0 { idle_points_stay(layers[..layers.size - 1]) }
+}

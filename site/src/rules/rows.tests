@@ -1,6 +1,5 @@
 import random
 import ../student
-import ./cycles
 import ./dealer { Level, Request }
 import ./direction { Direction }
 import ./formula_reader { any_row, defined }

@@ -4,7 +4,7 @@ import ./direction { Direction }
 import ./formula { Base, Factor }
 import ./journey { Layer, combined }
 import ./notation
-import ./permutation { Permutation, after_repeats, last_point }
+import ./permutation { Permutation, Point, after_repeats, last_point }
 
 part formula_meanings
 
@@ -17,12 +17,16 @@ pub type Unrolled { pub readonly sigma: Permutation, pub readonly layers: List<L
 
 pub fn unroll(row: [Factor], direction: Direction) -> Unrolled {
   claim result.sigma == product_of(row, direction) and result.has_layers(layers_in(row, direction))
+  claim every point in 1..=last_point { is_written_in(row, point) or result.leaves_idle(point) }
 
   var total = Unrolled { sigma: permutation.identity(), layers: [] }
   for at, factor in row {
     // The total is that of the factors so far, as they're written, whichever of them acts first.
     invariant total.sigma == product_of(row[..at], direction)
     invariant total.has_layers(layers_in(row[..at], direction))
+    invariant every point in 1..=last_point {
+      is_written_in(row[..at], point) or total.leaves_idle(point)
+    }
 
     next = unroll_factor(factor, direction)
     [first, second] = direction.acting_order([total, next]) else never
@@ -35,6 +39,9 @@ pub fn unroll(row: [Factor], direction: Direction) -> Unrolled {
 pub fn unroll_factor(factor: Factor, direction: Direction) -> Unrolled {
   claim result.sigma == value_of(factor, direction)
   claim result.has_layers(layers_in_factor(factor, direction))
+  claim every point in 1..=last_point {
+    is_written_in_base(factor.base, point) or result.leaves_idle(point)
+  }
 
   base = unroll_base(factor.base, direction)
   exponent = factor.exponent else return base
@@ -46,6 +53,9 @@ pub fn unroll_factor(factor: Factor, direction: Direction) -> Unrolled {
     }
 
     invariant total.has_layers(done * layers_in_base(factor.base, direction))
+    invariant every point in 1..=last_point {
+      is_written_in_base(factor.base, point) or total.leaves_idle(point)
+    }
 
     total = total.then(step)
   }
@@ -57,6 +67,9 @@ pub fn unroll_factor(factor: Factor, direction: Direction) -> Unrolled {
 fn unroll_base(base: Base, direction: Direction) -> Unrolled {
   claim result.sigma == value_of_base(base, direction)
   claim result.has_layers(layers_in_base(base, direction))
+  claim every point in 1..=last_point {
+    is_written_in_base(base, point) or result.leaves_idle(point)
+  }
 
   layer = match base {
     :cycle(cycle) => Layer { name: notation.write_cycle(cycle), sigma: cycle.permutation() }
