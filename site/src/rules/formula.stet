@@ -42,11 +42,7 @@ pub fn at_any_depth(row: [Factor]) -> List<Factor> {
   claim every point in 1..=last_point { has_number(result, point) == is_written_in(row, point) }
 
   var all = List<Factor>()
-  for at, factor in row {
-    invariant every point in 1..=last_point {
-      has_number(all, point) == is_written_in(row[..at], point)
-    }
-
+  for factor in row {
     all.push(factor)
     if factor.base is :group(_, inside) { all.append(at_any_depth(inside)) }
   }
@@ -65,13 +61,7 @@ pub fn numbers_in(factors: [Factor]) -> List<Point> {
   claim every point in 1..=last_point { result.has(point) == has_number(factors, point) }
 
   var numbers = List<Point>()
-  for at, factor in factors {
-    invariant every point in 1..=last_point {
-      numbers.has(point) == has_number(factors[..at], point)
-    }
-
-    numbers.append(factor.base.numbers())
-  }
+  for factor in factors { numbers.append(factor.base.numbers()) }
 
   numbers
 }

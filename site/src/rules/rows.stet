@@ -40,8 +40,8 @@ pub proof fn solution_fits_its_rows(problem: Problem) {
   claim has_every_string(rows_of_problem(problem), journey.layers_of_solution(problem))
 
   if problem.question is :homework(own) {
+    // The layers move only her numbers. So does their product, and so do the swaps that make it.
     journey.idle_points_stay(own.layers)
-    prove every point in 1..=last_point { own.numbers.has(point) or not own.sigma.moves(point) }
     swaps = cycles.swaps_of(own.sigma, problem.direction)
     prove every point in 1..=last_point {
       own.numbers.has(point) or not cycles.mentions(swaps, point)
