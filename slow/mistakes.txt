@@ -179,8 +179,8 @@ rules/journey.stet
 
 wording: a product's repeats are named σ
 rules/journey.stet
-- name = wording.subject(problem)
-+ name = wording.subject(problem).trim_suffix("τ")
+- else wording.subject(problem)
++ else wording.subject(problem).trim_suffix("τ")
 
 coaching: a dropped sign is shown with its sign
 rules/coaching.stet
@@ -358,3 +358,35 @@ homework: the next column is left off a phone's screen
 views/trace.stet
 - Window.scroll_into_view("{id}-ahead")
 +
+
+# The rows of homework's diagrams, and what's said above them.
+
+rows: a number inside a group has none
+rules/homework.stet
+- formula.numbers_in(factors)
++ formula.numbers_in(row)
+
+rows: her swaps get rows only along the walk
+rules/rows.stet
+- layer.sigma.moves(point)
++ layer.sigma.moves(point) and trace.stops().has(point)
+
+rows: a key with no row is a wrong step
+views/trace.stet
+- and @rows.has(point)
++ and point <= problem.size
+
+rows: a string is drawn as if no number were skipped
+views/diagram.stet
+- rows_above * row_height
++ max(rows_above, point - 1) * row_height
+
+wording: the repeats of σ⁻¹ aren't headed π
+rules/wording.stet
+- own.text == name.symbol
++ own.text.starts_with(name.symbol)
+
+wording: a negative power's repeats aren't explained
+rules/wording.stet
+- exponent != -1
++ exponent > -1
