@@ -86,7 +86,8 @@ And for Homework:
 | A shortcut brings fresh problems on which it fails. | Whenever you take a shortcut, you owe three problems for it, and one that's dealt straight afterward in that topic or in Mixed is aimed at it. No answer but a pass at that shortcut lessens what you owe for it in any topic. On an aimed problem the shortcut can be taken, and every answer that it leads to by those meanings is wrong. No problem is one of the recent ones that the dealer was given. The dealer keeps those two rules by checking each problem that it draws. | That the dealer always finds a problem, and that copying out the question never answers it. That a tab remembers the last eleven until it's reloaded, that the level is followed, and which questions a topic has. |
 | Only the first try is scored. | A problem adds one try at its first right or wrong answer, and one pass if that's right. A pass pays off one problem of the shortcut that it was aimed at, and no other answer pays off any. Showing the solution first is reported as a miss. | That the page hands each mark to the problem that it's for, and saves the result, even with two tabs. |
 | The traced number shows the mistake. | Every wrong answer has such a number, in the drill and in homework, even if the problem comes to the identity. For a permutation, it goes through the problem's own layers, or your own swaps, and doesn't end where your answer needs it to. For a count, it ends where that many repeats leave it. That's away from home unless your count restores the start, and then it's seen to come home sooner. | The walk on the page, and what's said about it. That the page passes a mistake along with its own problem is checked on every call. |
-| Homework accepts every notation for the right answer, and nothing else. | Once a problem has been read, it comes to the product of its factors in the direction given, with each exponent raising its own factor. Text is marked right exactly when it's read as a cycle notation for that, as its order, or as swaps that make it, and every spelling of such cycles is read. What would be right in the other direction is either right or named as composing backward. The problem is refused exactly when it has over 60 layers, and otherwise its layers make its result. | Reading the problem and its definitions, and the advice. The layers' names and order, and finding its numbers and negative exponents, which are compared with a slow model. That a change clears the mark, which is checked after every event of the page tests. |
+| Homework accepts every notation for the right answer, and nothing else. | Once a problem has been read, it comes to the product of its factors in the direction given, with each exponent raising its own factor. Text is marked right exactly when it's read as a cycle notation for that, as its order, or as swaps that make it, and every spelling of such cycles is read. What would be right in the other direction is either right or named as composing backward. The problem is refused exactly when it has over 60 layers, and otherwise its layers make its result. | Reading the problem and its definitions, and the advice. The layers' names and order, and finding its negative exponents, which are compared with a slow model. That a change clears the mark, which is checked after every event of the page tests. |
+| Every number that your problem uses has a row, and each string leads to the row that its layer sends it to. | Once a problem has been read, its rows are just the numbers that are written in it or in a definition that it uses, in rising order. A trace has those rows, and adds just the traced number, the dashed ring and what its layers move. In a trace, and in homework's solution, every layer sends each number that has a row to one that has a row, and moves no other. | That the page draws those rows, evenly spaced, with each string in its color and ending on the right one. That a key with no row does nothing. That a trace adds only numbers from your answer, and none in the drill. The heading π, and what's said about it and about powers. |
 | Homework never changes your score, and never lessens what you owe. | Recording one of its shortcuts keeps your score, leaves you owing three for that shortcut, and lessens no other debt. Checking an answer and showing the solution call none of the drill's other ways to score, or to start over. "Drill this shortcut" deals a problem on which the shortcut fails, whatever else you owe. | That the screen's other controls leave your record alone. Which topic a shortcut is owed in, and telling one problem from another. |
 
 It's also proved that no permutation sends two numbers to the same place, that inverses undo and powers repeat, and that a permutation which the page writes out reads back the same. No handler passes `drill.answer` a mark that the marker didn't give, or calls `drill.forget_progress` unless you've confirmed. Those two rest on Stet's experimental model of a page, and don't stop new code in drill.stet from going round those functions.
@@ -95,13 +96,13 @@ Marking and finding the traced number are proved to return, but most of the othe
 
     stet prove --thorough
     stet test --thorough --scripts
-    python3 slow/planted.py    # plants each mistake in slow/mistakes.txt, and sees it caught: about 45 minutes
+    python3 slow/planted.py    # plants each mistake in slow/mistakes.txt, and sees it caught: about 50 minutes
 
 ## The code
 
 - site/src/rules/ has the mathematics, the marking and the wording, with no state or views.
 - In that folder, spelling.stet, marking_rules.stet, slip_meanings.stet, round_to_round.stet, formula_meanings.stet and homework_rules.stet say what the claims mean, and the two files of lemmas only help to prove them.
-- Homework is read by formula_reader.stet, worked out by unrolling.stet, and posed by homework.stet as one more kind of question, so it shares the drill's marking and trace.
+- Homework is read by formula_reader.stet, worked out by unrolling.stet, and posed by homework.stet as one more kind of question, so it shares the drill's marking and trace. rows.stet says which numbers a problem's diagrams have.
 - site/src/drill.stet and site/src/notebook.stet have the state of the drill and of homework, and site/src/app.stet and site/src/views/ draw them.
 - site/src/student.tests is the pretend student.
 
