@@ -96,7 +96,7 @@ Marking and finding the traced number are proved to return, but most of the othe
 
     stet prove --thorough
     stet test --thorough --scripts
-    python3 slow/planted.py    # plants each mistake in slow/mistakes.txt, and sees it caught: about 50 minutes
+    python3 slow/planted.py    # plants each mistake in slow/mistakes.txt, and sees it caught: about 35 minutes
 
 ## The code
 
