@@ -75,24 +75,28 @@ And for Homework:
 
 ## The rules, and how each is kept
 
+The proofs are about the functions that deal, mark, score and trace. **How the page uses them is only tested:** that each button calls the right one with your text, your direction and the problem that's showing, that the result is saved, and all that's drawn or said. Marking and finding the traced number are proved to finish. Most other proofs say only that a result is right if there is one.
+
 | Rule | Proved | Only tested |
 |-|-|-|
-| Every cycle notation for the answer is accepted. | When the question asks for disjoint cycles, any that the marker is given with the problem's numbers are marked right when they make the answer, and wrong when they make anything else. That holds whatever their order, their starting points or the fixed points that are written, and whether a cycle's numbers are spaced out by blanks and commas or all run together. Overlapping cycles are neither right nor wrong. | Pasted signs such as thin spaces and ∘, `()` and the identity's names other than `e`. That other text is refused, and with what advice. The keypad. |
-| Every problem can be answered. | A problem that's dealt uses only the numbers up to its size, and typing in the solution that's shown is marked right. Whatever you type, marking it ends in a mark or a refusal, and never in a crash. | That the keypad has those numbers, and the field hands over all of your text, up to its limit. |
-| The course's direction holds everywhere. | Products, their inverses and orders, your swaps and the sample swaps are all multiplied in the problem's direction, and a problem is dealt in the direction that was asked for. A diagram's layers make the answer, and a dealt product's are its factors in the order in which they act. | That the page asks for the chosen direction, and follows a change, even from another tab. That the drawings, the sentences and the workbench follow it. |
-| A question that tests the direction never uses two permutations that commute. | No question that's dealt can hold such a pair, or ask for the swaps of a permutation that's its own inverse. For a dealt product, inverse of a product or swaps, any text that would be right in the other direction is marked wrong, as composing backward. | |
-| The order is the fewest repeats that restore the start. | That count is marked right, and any other up to 999 is marked wrong. It's the least common multiple of the cycles' lengths. | Reading a count that has blanks round it, and refusing what isn't a count. |
-| A wrong answer is checked against the shortcuts. | Your answer is put down to a shortcut exactly when one leads to it, going by the meanings in slip_meanings.stet. On a problem that was dealt, no two shortcuts lead to the same wrong answer, which the dealer checks for each one that it draws. | That those meanings match how a shortcut is taken by hand. The sentence that explains each shortcut. |
-| A shortcut brings fresh problems on which it fails. | Whenever you take a shortcut, you owe three problems for it, and one that's dealt straight afterward in that topic or in Mixed is aimed at it. No answer but a pass at that shortcut lessens what you owe for it in any topic. On an aimed problem the shortcut can be taken, and every answer that it leads to by those meanings is wrong. No problem is one of the recent ones that the dealer was given. The dealer keeps those two rules by checking each problem that it draws. | That the dealer always finds a problem, and that copying out the question never answers it. That a tab remembers the last eleven until it's reloaded, that the level is followed, and which questions a topic has. |
-| Only the first try is scored. | A problem adds one try at its first right or wrong answer, and one pass if that's right. A pass pays off one problem of the shortcut that it was aimed at, and no other answer pays off any. Showing the solution first is reported as a miss. | That the page hands each mark to the problem that it's for, and saves the result, even with two tabs. |
-| The traced number shows the mistake. | Every wrong answer has such a number, in the drill and in homework, even if the problem comes to the identity. For a permutation, it goes through the problem's own layers, or your own swaps, and doesn't end where your answer needs it to. For a count, it ends where that many repeats leave it. That's away from home unless your count restores the start, and then it's seen to come home sooner. | The walk on the page, and what's said about it. That the page passes a mistake along with its own problem is checked on every call. |
-| Homework accepts every notation for the right answer, and nothing else. | Once a problem has been read, it comes to the product of its factors in the direction given, with each exponent raising its own factor. Text is marked right exactly when it's read as a cycle notation for that, as its order, or as swaps that make it, and every spelling of such cycles is read. What would be right in the other direction is either right or named as composing backward. The problem is refused exactly when it has over 60 layers, and otherwise its layers make its result. | Reading the problem and its definitions, and the advice. The layers' names and order, and finding its negative exponents, which are compared with a slow model. That a change clears the mark, which is checked after every event of the page tests. |
-| Every number that your problem uses has a row, and each string leads to the row that its layer sends it to. | Once a problem has been read, its rows are just the numbers that are written in it or in a definition that it uses, in rising order. A trace has those rows, and adds just the traced number, the dashed ring and what its layers move. In a trace, and in homework's solution, every layer sends each number that has a row to one that has a row, and moves no other. | That the page draws those rows, evenly spaced, with each string in its color and ending on the right one. That a key with no row does nothing. That a trace adds only numbers from your answer, and none in the drill. The heading π, and what's said about it and about powers. |
-| Homework never changes your score, and never lessens what you owe. | Recording one of its shortcuts keeps your score, leaves you owing three for that shortcut, and lessens no other debt. Checking an answer and showing the solution call none of the drill's other ways to score, or to start over. "Drill this shortcut" deals a problem on which the shortcut fails, whatever else you owe. | That the screen's other controls leave your record alone. Which topic a shortcut is owed in, and telling one problem from another. |
+| Every cycle notation for the answer is accepted. | When disjoint cycles are asked for, they're marked right if they make the answer, and wrong if they don't. Their order, their starting points and any written fixed points make no difference. A cycle's numbers may be spaced out by blanks and commas, or all run together. Overlapping cycles are neither right nor wrong. | Pasted signs such as thin spaces and ∘, `()`, and names for the identity other than `e`. Refusing other text, and the advice. The keypad. |
+| Every problem can be answered. | A dealt problem uses only the numbers that an answer to it may use. Typing in the solution is marked right. Marking never crashes, whatever you type. | That the keypad has those numbers. The limit of 500 characters. |
+| The course's direction holds everywhere. | A problem is dealt in the direction that's asked for. Its products, your swaps and the solution's swaps are all multiplied that way. The solution's layers make the permutation in question, and a dealt product's are in the order in which they act. | Following a change of direction, even from another tab. The Workbench. |
+| A question that tests the direction never uses two permutations that commute. | No dealt question has such a pair, or asks for the swaps of a permutation that's its own inverse. On a dealt product, inverse of a product or swaps, an answer that would be right in the other direction is marked wrong, as composing backward. | |
+| The order is the fewest repeats that restore the start. | That count is marked right, and any other from 1 to 999 is marked wrong. It's the least common multiple of the cycles' lengths. | Reading a count that has blanks round it, and refusing what isn't a count. |
+| A wrong answer is checked against the shortcuts. | A shortcut is named exactly when one leads to your answer, as slip_meanings.stet defines them. The dealer checks each problem, so that no two shortcuts lead to the same wrong answer. | That those definitions match how a shortcut is taken by hand. |
+| A shortcut brings fresh problems on which it fails. | When you take a shortcut in the drill, you owe three problems for it, and the next one dealt in that topic or in Mixed is aimed at it. The dealer checks each problem: an aimed one lets you take the shortcut but never get it right that way, and none is on the list of recent questions. | That the dealer always finds a problem, and that copying out the question never answers it. That the list has the tab's last eleven. That the level is followed, and which questions a topic has. |
+| Only the first try is scored. | A problem counts as one try, at your first right or wrong answer, and as a pass if that's right. Showing the solution first is a miss. A pass on an aimed problem pays off one problem for its shortcut, in every topic where you owe for it. No other answer pays off any. | Keeping the score across two tabs. |
+| The traced number shows the mistake. | Every wrong answer has such a number, in the drill and in Homework, even if the problem comes to the identity. For cycles or swaps, it doesn't end where your answer needs it to. For an order, your count leaves it away from home. If your count is a multiple of the order, it comes home sooner instead. | The walk on the page. That a mistake is traced on its own problem is checked on every call. |
+| Homework accepts every notation for the right answer, and nothing else. | Once a problem has been read, its result is the product of its factors in your direction, with each exponent raising its own factor. An answer is right exactly when it's a cycle notation for that result, its order, or swaps that make it, whichever was asked. One that would be right in the other direction is either right or named as composing backward. The problem is refused exactly when it has over 60 layers, and otherwise its layers make its result. | Reading the problem and its definitions, and the advice. The layers' names and order, and finding the negative exponents. That a change clears the mark. |
+| Every number that your problem uses has a row, and each string leads to the row that its layer sends it to. | Once a Homework problem has been read, its rows are just the numbers written in it or in a definition that it uses, in rising order. A trace adds only the traced number, the number with the dashed ring, and any that its layers move. In a trace and in Homework's solution, no layer moves a number to or from a missing row. | Drawing the rows evenly spaced, with each string in its color and ending on the right row. That a key with no row does nothing. That the added rows come from your answer, and that the drill adds none. The heading π. |
+| Homework never changes your score, and never lessens what you owe. | Recording a shortcut keeps your score, leaves you owing three for it, and lessens no other debt. Checking an answer and showing the solution use none of the drill's other ways to score. A problem that's dealt for a chosen shortcut is one on which it fails, whatever else you owe. | That a named shortcut does get recorded, once per problem and in the right topic. That "Drill this shortcut" asks for that shortcut's problem. That the screen's other controls leave your record alone. |
 
-It's also proved that no permutation sends two numbers to the same place, that inverses undo and powers repeat, and that a permutation which the page writes out reads back the same. No handler passes `drill.answer` a mark that the marker didn't give, or calls `drill.forget_progress` unless you've confirmed. Those two rest on Stet's experimental model of a page, and don't stop new code in drill.stet from going round those functions.
+It's also proved that no permutation sends two numbers to the same place, that inverses undo and powers repeat, and that a permutation which the page writes out reads back the same.
 
-Marking and finding the traced number are proved to return, but most of the other proofs cover only calls that do. None says anything about what's drawn. For that, page tests read back the diagrams, rings, charts and scores, and compare them with a pretend student who does her own arithmetic. After each of their events, they also check that the problem is in the course's direction and in the chosen topic.
+Two things are proved of the page itself: the drill's answers are scored only by marks that the marker gave, and "Start over" forgets nothing until you've confirmed. Both rest on Stet's experimental model of a page, and new code in drill.stet could go round them.
+
+The page tests read back the diagrams, rings, charts and scores, and compare them with a pretend student who does her own arithmetic. After each event, they check that the problem is in the course's direction and the chosen topic, and that Homework's mark is for the problem that's showing.
 
     stet prove --thorough
     stet test --thorough --scripts
