@@ -36,3 +36,47 @@ Each of these was seen, and looks deliberate or follows from a settled rule.
 - **The likelier shortcut can lose to "Adding the lengths".** For the order of `(1 2 3 4)(1 2)`, 4 is lcm(4, 2), but she's told "That's 3 + 1", and is drilled on adding.
 - **Some shortcuts that are taken by hand go unnamed,** and so bring no problems: adding the lengths as they're written (4 for the order of `(1 2)(2 3)`), multiplying backward and then factoring correctly (`(1 3)(1 4)(1 2)` for `(1 2 3)(3 4)` as swaps), and stopping after two of four cycles.
 - **A guess can be tested for free.** With a number repeated as a fixed point, as in `(1 3 2)(1)`, she's told whether it equals the answer, and no try is scored.
+
+## 2027-01-09, at f7c3220
+
+The code is the same as in the review above, so this one looked elsewhere. Two bugs on a phone were found, and two slight ones. No wrong mark, wrong arithmetic or crash was.
+
+### What was tried
+
+Everything was tried on the built page in Chromium. The phones were its emulation, with touch, from 320 to 412 pixels wide.
+
+- Where each button and key is from one tap to the next, and what's in sight after each way of getting a new problem.
+- 500 random products on the Workbench, in both directions, against separate arithmetic: the cycles, inverse, order, swaps, parity, power, other direction and route. Also its longest inputs.
+- What's said, on about 35 odd Homework answers and on Hard's negative powers.
+- A walk that mixes clicks, number keys and Enter. Typing in the middle of a problem, an input method, emoji, full-width brackets, a paste of 200,000 characters, and 50 nested powers.
+- A change of direction while the tab is frozen, or before Back returns to it. Canceling "Start over". Dark mode and forced colors.
+
+### Bugs
+
+**1. On a phone, tapping Erase twice to mend an answer can show the solution, and is scored as a miss.**
+
+- **Input.** At 390 by 844, on Products at Gentle, write `(1 2 1)` with the keypad, and tap Check. She's told "1 is in the same cycle twice." Tap Erase, and 0.6 seconds later tap the same spot.
+- **Right.** The field has `(1 2`, the problem is still open, and nothing is scored. README.md says that text which can't be read costs nothing, and she never chose to give up.
+- **Seen.** After the first tap the advice goes, and the keypad jumps up 60 pixels, which leaves "Show the solution" under her finger. The second tap ends the problem, and her score is "0 of 1 right first time". That happened in 18 of 18 tries, at 360, 390 and 412 pixels wide. At Standard, at 360 by 667, the second tap lands on Skip, and her problem and answer are gone. A quick second tap is dropped, but a third one lands. The keypad jumps after other advice too, and by 37 pixels on a desktop.
+
+**2. On a phone, a fresh problem is dealt above the top of the screen.**
+
+- **Input.** At 360 by 667, on Products, compose backward, and tap "Walk it for me" and then "Try a fresh problem". Or on Homework, answer `(1 2 3)` for `(1 2)(1 3)`, and tap "Drill this shortcut".
+- **Right.** She sees the new problem, as she does on a desktop. This is the spec's step from the trace to "fresh problems", and Homework's ticket says that the button "takes her to a fresh problem", and that it "must all be usable on a phone".
+- **Seen.** The screen starts at the empty answer field, with the keypad and her shortcuts below it. The question, σ, τ and "On this one, composing backward won't work" are all out of sight until she scrolls up. That happened in 11 of 11 tries. At 390 by 844, the question was out of sight in 11 of 11 too. "Next problem" does the same if she has scrolled down through the solution.
+
+**3. With forced colors, as in Windows' contrast themes, the chart of repeats is blank.**
+
+- **Input.** With `forced-colors: active`, answer 5 for the order of `(1 2 3)(4 5)` on Homework, and walk the trace. The drill's solution to an order does the same.
+- **Right.** Each cycle has its dots, since the caption says "A big dot means that the cycle is home."
+- **Seen.** The labels and the caption are there, with no dots or lines. The string diagram is still readable.
+
+**4. The Workbench heads three layers "111st", "112nd" and "113rd".**
+
+- **Input.** `(12)` written 125 times, which is within the 500 characters.
+- **Right.** "111th", "112th" and "113th". Hardly anyone will get that far.
+
+### For the owner to decide
+
+- **A hint respells the cycle that she was asked about.** On Homework, answer `(1 2)` for `(1 2)(3 4 1)`. She's asked "Where does (3 4 1) send 1?", and after a wrong pick is told "In (1 3 4), 1 is followed by 3." That's true, but in the cycle before her 1 is last, and wrapping round is the step that she missed.
+- **On a phone, a long chart of repeats starts with its point out of sight.** At 360 pixels, the solution for the order of `(1 2 3 4 5)(6 7 8)` hides column 15, the only one where both cycles are home. The chart does scroll sideways.
