@@ -39,13 +39,6 @@ On the Homework screen you enter a problem from your textbook, and choose whethe
 
 Changing the problem, a definition, what's asked or the direction clears the mark, the trace and the solution, and keeps your text. The problem, the definitions and what's asked last until the tab is closed. Moving between screens loses nothing.
 
-Where the ticket on idle rows was silent, these were chosen, and the owner has yet to settle them:
-
-- **A trace adds the rows that your answer makes it need.** An answer may use numbers that the problem doesn't. Such a number gets a row if it's the one that's traced, if it has the dashed ring, or if one of your swaps moves it. Otherwise a string would lead nowhere, or the mistake couldn't be seen. The solution never adds a row.
-- **A wrong order for the identity follows the problem's lowest number,** so that 1 needs no idle row.
-- **A problem with no numbers,** such as σ when that's defined as `e`, has no diagram in its solution. A wrong order for it follows 1, on one row.
-- **A trace with no layers still says why,** even if every exponent is -1, as in `[(1 2)(1 2)]^-1`.
-
 ## Decisions
 
 The owner has settled these.
@@ -58,10 +51,13 @@ The owner has settled these.
 - **Factoring is of two kinds:** from two rows into disjoint cycles, and from cycles into swaps. Any swaps that make the permutation are right.
 - **The numbers go up to 9,** so that `(132)` has one reading.
 - **Only the first try is scored.** Showing the solution before you've tried is a miss, and skipping isn't. A shortcut that you repeat on one problem is counted once.
+- **A pass pays off its shortcut in every topic** where you owe for it.
+- **The six shortcuts are all that are recognized,** and the order in which they're named stays, even where a later one is likelier.
 - **Stopping after one cycle** means giving one of the answer's cycles, or all but one. On a dealt power, it also means raising just one of σ's.
 - **Adding the lengths** may count fixed points as 1s: all those that the question involves, or all up to its highest number.
 - **Gentle has five numbers,** or six for an order and for a power that's aimed at stopping after one cycle.
 - **A field takes 500 characters.** Longer text is refused, and never cut short.
+- **A long chart of repeats may scroll sideways.**
 
 And for Homework:
 
@@ -71,7 +67,13 @@ And for Homework:
 - **A comma between factors is refused,** since a textbook's [σ, τ] is a commutator. So are `e` and empty brackets, though a name may be defined as `e`.
 - **The fixed points that may be added as 1s** go by the numbers written in the problem and in the definitions that it uses.
 - **If the two directions give different products with the same order,** the solution to an order says both things.
-- **The trace never writes out an inverse's cycles,** since they may be the solution.
+- **The trace for disjoint cycles or swaps never writes out an inverse's cycles,** since they may be the solution. The trace for an order may write out π's, even if π is an inverse, since they aren't what's asked.
+- **Only a bare σ, τ or ρ heads its own repeats.** `[s]` and `s^1` are headed π.
+- **A problem that was already waiting in the drill isn't aimed** at a shortcut that you then take on Homework.
+- **A trace adds the rows that your answer makes it need.** An answer may use numbers that the problem doesn't. Such a number gets a row if it's the one that's traced, if it has the dashed ring, or if one of your swaps moves it. Otherwise a string would lead nowhere, or the mistake couldn't be seen. The solution never adds a row.
+- **A wrong order for the identity follows the problem's lowest number,** so that 1 needs no idle row.
+- **A problem with no numbers,** such as σ when that's defined as `e`, has no diagram in its solution. A wrong order for it follows 1, on one row.
+- **A trace with no layers still says why,** even if every exponent is -1, as in `[(1 2)(1 2)]^-1`.
 
 ## The rules, and how each is kept
 
