@@ -1,0 +1,30 @@
+// What she can see and touch without scrolling, for the page tests.
+import test_tabs { BoundingBox, BrowserTab, css }
+
+// The target is wholly inside a window of that height.
+pub fn is_in_sight(tab: BrowserTab, target: Str, height: Int) -> Bool {
+  tab.bounding_boxes(target).all(box => box.y >= 0.0 and box.y + box.height <= F64(height))
+}
+
+// Taps whatever is now in the middle of the box.
+pub fn tap_spot(tab: BrowserTab, spot: BoundingBox) {
+  page = tab.bounding_box(css("html"))
+  tab.finger_down(css("html"), spot.x + spot.width / 2.0, spot.y + spot.height / 2.0 - page.y)
+  tab.finger_up()
+}
+
+// The keypad's key for a character. Any but a number or a parenthesis stands for Erase.
+pub fn key_for(character: Char) -> Text {
+  match character {
+    '1'..='9' => css(".number-key", text: "{character}")
+    '(' => "Open a cycle"
+    ')' => "Close the cycle"
+    else => "Erase"
+  }
+}
+
+pub fn tap_keys(tab: BrowserTab, text: Str) {
+  for character in text.chars {
+    if character != ' ' { tab.tap(key_for(character)) }
+  }
+}

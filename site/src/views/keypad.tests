@@ -1,0 +1,51 @@
+import test_tabs { BrowserTab, css, wait }
+import ../sight { is_in_sight, tap_keys, tap_spot }
+import ../student { start, start_homework, text_of }
+
+with test_tabs
+
+// `place` is Homework, or a level of the drill.
+fn start_at(place: Str, width: Int, height: Int) -> BrowserTab {
+  tab = if place == "Homework" { start_homework("(1 2)(1 3)") } else { start(level: place) }
+  tab.resize(width, height)
+  tab
+}
+
+// She finds Erase once, and doesn't look again.
+fn erase_on_one_spot(tab: BrowserTab, times: Int) {
+  tab.hover("Erase")
+  spot = tab.bounding_box("Erase")
+  for _ in 0..times {
+    tap_spot(tab, spot)
+    wait(700ms)
+  }
+}
+
+test "after advice, two taps on one spot erase twice, and give nothing up" {
+  set_time_limit(120s)
+  (place, width, height) = each(
+    ("Gentle", 390, 844),
+    ("Standard", 360, 667),
+    ("Gentle", 1280, 900),
+    ("Homework", 390, 844),
+  )
+  tab = start_at(place, width, height)
+  question = text_of(tab, ".given .math, .as-read")
+  tap_keys(tab, "(1 2 1)")
+  tab.tap("Check")
+  expect is_in_sight(tab, css(".advice", showing: "1 is in the same cycle twice."), height)
+  erase_on_one_spot(tab, 2)
+  expect tab.value("Your answer") == "(1 2" and text_of(tab, ".score, .verdict") == ""
+  expect text_of(tab, ".given .math, .as-read") == question
+}
+
+test "when she's asked to multiply out, three taps on one spot erase a cycle" {
+  tab = start_at("Homework", 360, 667)
+  tap_keys(tab, "(1 3 2)(1)")
+  tab.tap("Check")
+  expect is_in_sight(tab, css(".advice", showing: "Multiply them out"), 667)
+  erase_on_one_spot(tab, 3)
+  expect tab.value("Your answer") == "(1 3 2)" and text_of(tab, ".verdict") == ""
+  tab.tap("Check")
+  expect text_of(tab, ".verdict") == "Right"
+}
