@@ -6,6 +6,12 @@ pub fn is_in_sight(tab: BrowserTab, target: Str, height: Int) -> Bool {
   tab.bounding_boxes(target).all(box => box.y >= 0.0 and box.y + box.height <= F64(height))
 }
 
+// Scrolls until the target is `top` pixels down the window, or as near as the page allows.
+pub fn scroll_until(tab: BrowserTab, target: Str, top: Int) {
+  tab.hover(target)
+  tab.scroll_by(target, 0.0, tab.bounding_box(target).y - F64(top))
+}
+
 // Taps whatever is now in the middle of the box.
 pub fn tap_spot(tab: BrowserTab, spot: BoundingBox) {
   page = tab.bounding_box(css("html"))

@@ -49,3 +49,25 @@ test "when she's asked to multiply out, three taps on one spot erase a cycle" {
   tab.tap("Check")
   expect text_of(tab, ".verdict") == "Right"
 }
+
+// With the keypad near the top, these windows reach the end of the page. The page then slides down
+// if it gets any shorter.
+test "no key moves the keys, whatever was said or drawn before, and wherever the page is scrolled" {
+  set_time_limit(120s)
+  (width, height) = each((320, 900), (412, 915), (1280, 500))
+  place = each("Gentle", "Homework")
+  tab = start_at(place, width, height)
+  var answers: List<Text> = ["", "(1 2 1)", "(1 2)".repeat(8) + "(1)", "(1 2 3 4 5)"]
+  if place == "Homework" { answers.push("(1 3 2)") }
+  for typed in answers {
+    for keypad_top in [height - 200, 100] {
+      student.answer(tab, typed)
+      sight.scroll_until(tab, css(".keypad"), keypad_top)
+      keys = tab.bounding_boxes(css(".keypad button"))
+      for character in "⌫⌫⌫(11)".chars {
+        tab.tap(sight.key_for(character))
+        expect tab.bounding_boxes(css(".keypad button")) == keys
+      }
+    }
+  }
+}
