@@ -15,6 +15,10 @@
 }
 
 html, body { background: var(--desk); }
+
+/* A scroll bar that came with her next ring would otherwise move the keys sideways. */
+html { overflow-y: scroll; }
+
 h1, h2, h3, p { margin: 0; }
 h1, h2, h3 { font-family: var(--font-math); letter-spacing: 0; }
 

@@ -1,15 +1,19 @@
-.answer:not([hidden]) { margin-top: 0.3rem; display: flex; flex-direction: row; flex-wrap: wrap; align-items: center; gap: 0.6rem; max-width: none; }
+.answer { margin-top: 0.3rem; display: flex; flex-direction: row; flex-wrap: wrap; align-items: center; gap: 0.6rem; max-width: none; }
 .answer .math { font-size: clamp(1.25rem, 4vw, 1.6rem); }
 .answer input { flex: 1; width: 8rem; height: 3.1rem; }
 .answer input:disabled { opacity: 1; }
 .answer button { height: 3.1rem; padding-inline: 1.3rem; }
 
-.advice { color: var(--wrong); font-weight: 500; }
-.advice:empty { position: absolute; }
+.writing { display: flex; flex-wrap: wrap; align-items: start; align-content: start; gap: 0.6rem 1.5rem; }
+.keys { flex: auto; }
+.writing:has(.draft) { padding-top: 0.9rem; }
 
-.writing { display: flex; flex-wrap: wrap; align-items: start; justify-content: space-between; gap: 0.6rem 1.5rem; }
+/* It wraps to the keypad's column, and doesn't push the rings aside. */
+.advice { contain: inline-size; margin-top: 0.9rem; scroll-margin: 0.5rem; color: var(--wrong); font-weight: 500; }
+.advice:empty { position: absolute; }
 
 @media (max-width: 34rem) {
   .answer { gap: 0.4rem; }
+  .keys { width: 100%; }
   .answer input, .answer button { padding-inline: 0.6rem; }
 }

@@ -17,8 +17,14 @@ pub view AnswerForm(
   on.rewrite,
 ) {
   var typed = ""
+  var checks = 0
+
+  // A key may take away the advice or some rings. Their room is kept until her next Check, since a
+  // page that's scrolled to its end would slide under her finger if it got shorter.
+  var kept_height = 0.0
 
   fn press(key: typing.Key) {
+    @kept_height = document.element("div#{id}-writing").get_bounding_client_rect().height
     selection = selection_in(id)
     (before, after) = (selection else Selection { before: @typed }).press(key)
     @typed = before + after
@@ -26,31 +32,55 @@ pub view AnswerForm(
     on.rewrite()
   }
 
-  <form class="answer" hidden={is_over and @typed.is_blank()} on.submit={on.check(@typed)}>
-    <span class="math" aria-hidden="true">"{unknown} ="</span>
-    <input
-      id={id}
-      class="math"
-      aria-label="Your answer"
-      aria-describedby="{id}-advice"
-      inputmode={if is_count { "numeric" } else { "none" }}
-      autocomplete="off"
-      spellcheck="false"
-      disabled={is_over}
-      value={edit @typed}
-      on.input={on.rewrite()}
-    />
-    if not is_over { <button class="primary">"Check"</button> }
-  </form>
-  <p id="{id}-advice" class="advice" role="status">
-    if not is_over { {advice else ""} }
-  </p>
-  if not is_count and not is_over {
-    <div class="writing">
-      <Keypad size={size} on.press={press(value)}/>
-      <div class="draft"><Rings written={typing.cycles_so_far(@typed, size)}/></div>
-    </div>
+  fn check() {
+    @kept_height = 0.0
+    @checks += 1
+    on.check(@typed)
   }
+
+  task show_advice {
+    run while advice is not none
+    restart on @checks
+
+    Window.scroll_into_view("{id}-advice")
+  }
+
+  has_keypad = not is_count and not is_over
+
+  <div hidden={is_over and @typed.is_blank()}>
+    <form class="answer" on.submit={check()}>
+      <span class="math" aria-hidden="true">"{unknown} ="</span>
+      <input
+        id={id}
+        class="math"
+        aria-label="Your answer"
+        aria-describedby="{id}-advice"
+        inputmode={if is_count { "numeric" } else { "none" }}
+        autocomplete="off"
+        spellcheck="false"
+        disabled={is_over}
+        value={edit @typed}
+        on.input={on.rewrite()}
+      />
+      if not is_over { <button class="primary">"Check"</button> }
+    </form>
+    // Whatever a key can change comes after the keypad, so that it can't move the keys.
+    <div
+      id="{id}-writing"
+      class="writing"
+      style.min-height="{if has_keypad { @kept_height } else { 0.0 }}px"
+    >
+      <div class="keys">
+        if has_keypad { <Keypad size={size} on.press={press(value)}/> }
+        <p id="{id}-advice" class="advice" role="status">
+          if not is_over { {advice else ""} }
+        </p>
+      </div>
+      if has_keypad {
+        <div class="draft"><Rings written={typing.cycles_so_far(@typed, size)}/></div>
+      }
+    </div>
+  </div>
 }
 
 // This is none unless the field has the focus, since she can't see its caret otherwise.

@@ -65,7 +65,7 @@ test "no key moves the keys, whatever was said or drawn before, and wherever the
       sight.scroll_until(tab, css(".keypad"), keypad_top)
       keys = tab.bounding_boxes(css(".keypad button"))
       for character in "⌫⌫⌫(11)".chars {
-        tab.tap(sight.key_for(character))
+        tab.click(sight.key_for(character))
         expect tab.bounding_boxes(css(".keypad button")) == keys
       }
     }
