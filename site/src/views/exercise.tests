@@ -1,4 +1,5 @@
 import test_tabs { css }
+import ../sight
 import ../student { start, text_of }
 
 with test_tabs
@@ -118,4 +119,30 @@ test "wherever the caret or the selection is, the keypad changes the numbers the
   for _ in 0..2 { tab.press("shift+left") }
   tab.click("Erase")
   expect tab.value("Your answer") == erased
+}
+
+test "on a phone, the fresh problem after a trace, a shortcut or a solution is in sight" {
+  set_time_limit(120s)
+  (width, height) = each((360, 667), (390, 844))
+  tab = start()
+  tab.resize(width, height)
+  match each("trace", "shortcut", "solution") {
+    "trace" => {
+      student.answer(tab, student.work_out(tab, direction: "left to right"))
+      for step in ["Walk it for me", "Try a fresh problem"] { tab.tap(step) }
+    }
+    "shortcut" => {
+      tab.tap("Homework")
+      tab.type("Your problem", "(1 2)(1 3)")
+      student.answer(tab, "(1 2 3)")
+      tab.tap("Drill this shortcut")
+    }
+    else => {
+      student.answer(tab, student.work_out(tab))
+      sight.scroll_until(tab, "Next problem", 0)
+      tab.tap("Next problem")
+    }
+  }
+
+  expect sight.is_in_sight(tab, css(".instruction, .given, #answer"), height)
 }
