@@ -1,4 +1,4 @@
-import test_tabs { css }
+import test_tabs { BrowserTab, css, open_tab }
 import ../sight
 import ../student { start, text_of }
 
@@ -145,4 +145,65 @@ test "on a phone, the fresh problem after a trace, a shortcut or a solution is i
   }
 
   expect sight.is_in_sight(tab, css(".instruction, .given, #answer"), height)
+}
+
+// The question and its permutations are in sight, and so is the field if they'd all fit.
+fn shows_question(tab: BrowserTab, height: Int) -> Bool {
+  field = tab.bounding_box("Your answer")
+  is_room = field.y + field.height - tab.bounding_box(css(".instruction")).y <= F64(height - 2)
+  sight.is_in_sight(tab, css(".instruction, .given"), height)
+    and (not is_room or sight.is_in_sight(tab, "Your answer", height))
+}
+
+// She presses the button when it's `top` pixels down the window.
+fn deals_in_sight(tab: BrowserTab, button: Str, top: Int, height: Int) -> Bool {
+  sight.scroll_until(tab, button, top)
+  tab.click(button)
+  shows_question(tab, height)
+}
+
+test "however a problem is dealt, and wherever the page was scrolled, its question is in sight" {
+  set_time_limit(120s)
+  (width, height) = each((320, 568), (412, 667), (1280, 400))
+  top = each(0, height - 60)
+  tab = open_tab("/")
+  tab.resize(width, height)
+  other = open_tab("/")
+
+  for step in ["Multiply right to left", "Hard", "Skip"] {
+    expect deals_in_sight(tab, step, top, height)
+  }
+
+  student.answer(tab, student.work_out(tab))
+  expect deals_in_sight(tab, "Next problem", top, height)
+
+  student.answer(tab, student.work_out(tab, direction: "left to right"))
+  tab.click("Walk it for me")
+  for step in ["Try a fresh problem", "Order", "Practice in Products"] {
+    expect deals_in_sight(tab, step, top, height)
+  }
+
+  tab.click("Homework")
+  tab.type("Your problem", "(1 2)(1 3)")
+  student.answer(tab, "(1 2 3)")
+  expect deals_in_sight(tab, "Drill this shortcut", top, height)
+
+  tab.click("Start over")
+  expect deals_in_sight(tab, "Forget them", top, height)
+
+  tab.click(css(".masthead > button"))
+  expect deals_in_sight(tab, "Multiply left to right", top, height)
+
+  // A problem that's dealt while she's on another screen is in sight when she comes back.
+  tab.click("Homework")
+  student.change_direction(other, "left to right", "right to left")
+  expect deals_in_sight(tab, "Drill", top, height)
+
+  sight.scroll_until(tab, css(".drill aside h2"), top)
+  student.change_direction(other, "right to left", "left to right")
+  expect shows_question(tab, height)
+
+  sight.scroll_until(tab, css(".drill aside h2"), top)
+  tab.reload()
+  expect shows_question(tab, height)
 }
