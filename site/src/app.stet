@@ -51,7 +51,7 @@ view Page() {
     if drill.course_direction is some(direction) {
       // A screen that she leaves is only hidden, so that it keeps a half-written answer or a
       // half-walked trace.
-      <div class="drill" hidden={@screen != :drill}><Drill/></div>
+      <div class="drill" hidden={@screen != :drill}><Drill is_showing={@screen == :drill}/></div>
       if @opened.has(:workbench) {
         <div hidden={@screen != :workbench}><Workbench direction={direction}/></div>
       }
@@ -93,7 +93,7 @@ view DirectionButton(direction: Direction) {
   }
 }
 
-view Drill() {
+view Drill(is_showing: Bool) {
   <div class="choices">
     <tabs.Tabs
       id="topics"
@@ -114,7 +114,7 @@ view Drill() {
   </div>
   <tabs.Panel id="topics" class="desk">
     <div class="work">
-      if drill.current is some(round) { <Exercise key={drill.rounds_dealt} round={round}/> }
+      if drill.current is some(round) { <Exercise key={drill.rounds_dealt} round={round} is_showing={is_showing}/> }
     </div>
     <Shortcuts record={drill.record}/>
   </tabs.Panel>

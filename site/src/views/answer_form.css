@@ -1,6 +1,6 @@
 .answer { margin-top: 0.3rem; display: flex; flex-direction: row; flex-wrap: wrap; align-items: center; gap: 0.6rem; max-width: none; }
 .answer .math { font-size: clamp(1.25rem, 4vw, 1.6rem); }
-.answer input { flex: 1; width: 8rem; height: 3.1rem; }
+.answer input { flex: 1; width: 8rem; height: 3.1rem; scroll-margin: 0.5rem; }
 .answer input:disabled { opacity: 1; }
 .answer button { height: 3.1rem; padding-inline: 1.3rem; }
 

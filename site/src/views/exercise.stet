@@ -10,7 +10,8 @@ import ./shortcuts { TrapBanner }
 import ./solution { Solution }
 import ./trace { Trace }
 
-pub view Exercise(round: Round) {
+// `is_showing` is false while she's on another screen.
+pub view Exercise(round: Round, is_showing: Bool) {
   var advice: Text? = none
 
   fn check(typed: Str) {
@@ -26,11 +27,20 @@ pub view Exercise(round: Round) {
     drill.answer(mark)
   }
 
+  // Each problem has an Exercise of its own, however it was dealt. Where these don't all fit on the
+  // screen, the later ones win.
+  task come_into_view {
+    await until is_showing
+    for id in ["posed", "answer", "givens", "instruction"] { Window.scroll_into_view(id) }
+  }
+
   problem = round.problem
 
   <section class="sheet" aria-label="Problem">
-    <TrapBanner round={round} record={drill.record}/>
-    <Question problem={problem}/>
+    <div id="posed" class="posed">
+      <TrapBanner round={round} record={drill.record}/>
+      <Question problem={problem}/>
+    </div>
     <AnswerForm
       id="answer"
       unknown={wording.unknown(problem)}

@@ -191,19 +191,29 @@ test "however a problem is dealt, and wherever the page was scrolled, its questi
   tab.click("Start over")
   expect deals_in_sight(tab, "Forget them", top, height)
 
-  tab.click(css(".masthead > button"))
+  direction_button = css(".masthead > button")
+  tab.click(direction_button)
   expect deals_in_sight(tab, "Multiply left to right", top, height)
 
   // A problem that's dealt while she's on another screen is in sight when she comes back.
   tab.click("Homework")
-  student.change_direction(other, "left to right", "right to left")
+  for step in [direction_button, "Multiply right to left"] { other.click(step) }
   expect deals_in_sight(tab, "Drill", top, height)
 
   sight.scroll_until(tab, css(".drill aside h2"), top)
-  student.change_direction(other, "right to left", "left to right")
+  for step in [direction_button, "Multiply left to right"] { other.click(step) }
   expect shows_question(tab, height)
 
   sight.scroll_until(tab, css(".drill aside h2"), top)
   tab.reload()
   expect shows_question(tab, height)
+}
+
+test "a fresh problem shows its banner if there's room, and its instruction even if there's none" {
+  (height, shown) = each((667, ".trap, .instruction, .given, #answer"), (250, ".instruction"))
+  tab = start()
+  tab.resize(360, height)
+  student.answer(tab, student.work_out(tab, direction: "left to right"))
+  for step in ["Walk it for me", "Try a fresh problem"] { tab.click(step) }
+  expect tab.count(css(".trap")) == 1 and sight.is_in_sight(tab, css(shown), height)
 }

@@ -1,3 +1,6 @@
+/* A page scrolls by whole pixels, which could otherwise leave a sliver out of sight. */
+.instruction, .givens { scroll-margin: 1px; }
+
 .instruction { font-size: 1.3rem; font-weight: 500; }
 
 .givens { display: flex; flex-wrap: wrap; gap: 1rem 3.5rem; }

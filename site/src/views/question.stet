@@ -7,8 +7,8 @@ import ../rules/wording
 import ./rings { Rings }
 
 pub view Question(problem: Problem) {
-  <h2 class="instruction">{wording.instruction(problem)}</h2>
-  <div class="givens">
+  <h2 id="instruction" class="instruction">{wording.instruction(problem)}</h2>
+  <div id="givens" class="givens">
     if problem.pair() is some(pair) {
       <Given name="σ" sigma={pair.left}/>
       <Given name="τ" sigma={pair.right}/>
