@@ -34,3 +34,25 @@ pub fn tap_keys(tab: BrowserTab, text: Str) {
     if character != ' ' { tab.tap(key_for(character)) }
   }
 }
+
+// Her answer, as the text before the part that the field shows on a phone, that part, and the rest.
+// It's found by selecting from one edge of the field to the other, and then typing over that. The
+// answer is typed in again afterward, which leaves the caret at its end.
+pub fn answer_in_sight(tab: BrowserTab) -> (Text, Text, Text) {
+  (whole, field, padding) = (tab.value("Your answer"), tab.bounding_box("Your answer"), 11.0)
+  click_field(tab, padding)
+  tab.key_down("shift")
+  click_field(tab, field.width - padding)
+  tab.key_up("shift")
+  tab.press("x")
+  marked = tab.value("Your answer")
+  (before, some(after)) = marked.cut('x') else panic("the field didn't take the key")
+  tab.type("Your answer", whole)
+  (before, whole[before.size..whole.size - after.size], after)
+}
+
+fn click_field(tab: BrowserTab, x: F64) {
+  tab.point_at("Your answer", x, 25.0)
+  tab.pointer_down()
+  tab.pointer_up()
+}

@@ -71,3 +71,24 @@ test "no key moves the keys, whatever was said or drawn before, and wherever the
     }
   }
 }
+
+test "on a phone, the end of a long answer is in sight as she writes and erases it" {
+  set_time_limit(120s)
+  tab = start_at(each("Homework", "Hard"), 360, 667)
+  is_homework = tab.is_visible("Your problem")
+  if is_homework {
+    tab.type("Your problem", "(1 2 3 4 5 6 7)")
+    tab.click("Swaps")
+  }
+
+  tap_keys(tab, "(1 7)(1 6)(1 5)(1 4)(1 3)(1 2)")
+  expect sight.answer_in_sight(tab).1.ends_with("(1 3)(1 2)")
+  tab.tap("Erase")
+  expect sight.answer_in_sight(tab).1.ends_with("(1 3)(1 2")
+  tab.tap("Close the cycle")
+  expect tab.value("Your answer") == "(1 7)(1 6)(1 5)(1 4)(1 3)(1 2)"
+  if is_homework {
+    tab.tap("Check")
+    expect text_of(tab, ".verdict") == "Right"
+  }
+}
