@@ -92,3 +92,38 @@ test "on a phone, the end of a long answer is in sight as she writes and erases 
     expect text_of(tab, ".verdict") == "Right"
   }
 }
+
+test "after any key, the place where she's writing is in sight, wherever the field was scrolled" {
+  set_time_limit(120s)
+  tab = start_at(each("Homework", "Hard"), 320, 667)
+  text = "(1 2)(1 3)(1 4)(1 5)(1 6)(1 7)(1 8)(1 9)(2 3)(2 4)"
+
+  // The caret has this much after it. If it's none, the field hasn't got the focus.
+  tail: Int? = each(none, some(0), some(25), some(45))
+  for (character, scrolled) in [
+    ('9', -999.0), ('9', 999.0), ('⌫', -999.0), ('⌫', 999.0), ('(', 0.0),
+  ] {
+    tab.type("Your answer", text)
+    if tail is some(steps) {
+      for _ in 0..steps { tab.press("left") }
+    } else {
+      tab.focus("Check")
+    }
+
+    tab.scroll_by("Your answer", scrolled, 0.0)
+    tab.click(sight.key_for(character))
+
+    // The part that shows has the character before the caret, and reaches the caret.
+    (_, shown, after) = sight.answer_in_sight(tab)
+    expect after.size <= (tail else 0) < after.size + shown.size
+  }
+}
+
+test "if she can reach a key, she can see the field, and the key doesn't have to move for that" {
+  tab = start_at(each("Homework", "Hard"), 360, 500)
+  sight.scroll_until(tab, css(".keypad"), 10)
+  spot = tab.bounding_box("Open a cycle")
+  tap_spot(tab, spot)
+  expect tab.value("Your answer") == "(" and is_in_sight(tab, "Your answer", 500)
+  expect tab.bounding_box("Open a cycle") == spot
+}
