@@ -4,7 +4,7 @@ import ../rules/marking
 import ../rules/notation
 import ../rules/round { Round }
 import ../rules/wording
-import ./answer_form { AnswerForm }
+import ./answer_form { AnswerForm, return_to_answer }
 import ./question { Question }
 import ./shortcuts { TrapBanner }
 import ./solution { Solution }
@@ -64,7 +64,7 @@ pub view Exercise(round: Round, is_showing: Bool) {
       <Trace key={round.wrong_tries} id="trace" problem={problem} mistake={mistake}>
         view onward(is_walked) {
           if is_walked {
-            <button on.click={Window.focus("answer")}>"Correct my answer"</button>
+            <button on.click={return_to_answer("answer")}>"Correct my answer"</button>
             <button class="primary" autofocus on.click={drill.next_problem()}>
               "Try a fresh problem"
             </button>

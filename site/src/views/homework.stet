@@ -6,7 +6,7 @@ import ../rules/formula { Name }
 import ../rules/homework { Asked }
 import ../rules/permutation { last_point }
 import ../rules/wording
-import ./answer_form { AnswerForm }
+import ./answer_form { AnswerForm, return_to_answer }
 import ./shortcuts { Tally }
 import ./solution { Solution }
 import ./trace { Trace }
@@ -119,7 +119,7 @@ view Marked(outcome: Outcome, on.drill) {
     <Trace id="homework-trace" problem={outcome.problem} mistake={mistake}>
       view onward(is_walked) {
         if is_walked {
-          <button on.click={Window.focus("homework-answer")}>"Correct my answer"</button>
+          <button on.click={return_to_answer("homework-answer")}>"Correct my answer"</button>
         }
         if mistake.slip is some(slip) {
           <button

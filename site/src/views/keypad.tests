@@ -127,3 +127,12 @@ test "if she can reach a key, she can see the field, and the key doesn't have to
   expect tab.value("Your answer") == "(" and is_in_sight(tab, "Your answer", 500)
   expect tab.bounding_box("Open a cycle") == spot
 }
+
+test "when she goes back to correct her answer, the field and all its keys are in sight" {
+  tab = start_at(each("Homework", "Hard"), 360, 500)
+  student.answer(tab, "(1 9)(2 8)")
+  for step in ["Walk it for me", "Correct my answer"] { tab.click(step) }
+  field = tab.bounding_box("Your answer")
+  expect tab.is_focused("Your answer") and is_in_sight(tab, css(".answer, .keypad"), 500)
+  expect tab.bounding_box(css(".keypad")).y > field.y + field.height
+}
