@@ -96,6 +96,10 @@ main { padding: 0 0 4rem; }
 button.bead { cursor: pointer; }
 button.bead:hover { scale: 1.12; }
 
+@media (forced-colors: active) {
+  .bead.filled { forced-color-adjust: none; --point: CanvasText; --paper: Canvas; }
+}
+
 figure { display: grid; grid-template-columns: minmax(0, 1fr); gap: 0.4rem; margin: 0; }
 figcaption { min-height: 1.9rem; margin: 0; color: var(--muted-foreground); font-size: 0.875rem; text-align: center; }
 .route { color: var(--foreground); font-size: 1.25rem; }

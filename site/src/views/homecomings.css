@@ -13,3 +13,13 @@ small { color: var(--muted-foreground); font-size: 0.75rem; }
 .lane .picked { background-color: color-mix(in srgb, var(--tone) 14%, transparent); color: var(--tone); font-weight: 700; }
 .lane:first-child .picked { border-radius: 8px 8px 0 0; }
 .lane:last-child .picked { border-radius: 0 0 8px 8px; }
+
+/* A contrast theme paints over backgrounds, so the cells take its colors for themselves. */
+@media (forced-colors: active) {
+  .cycle .cell, .picked {
+    forced-color-adjust: none;
+    --point: CanvasText;
+    --tone: CanvasText;
+    --rule: color-mix(in srgb, CanvasText 60%, Canvas);
+  }
+}

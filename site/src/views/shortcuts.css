@@ -31,3 +31,7 @@ footer:empty { display: none; }
 .pips { display: flex; gap: 0.3rem; }
 .pips i { width: 0.8rem; height: 0.8rem; border: 2px solid; border-radius: 50%; transition: background-color 0.4s; }
 .pips .earned { background: currentColor; }
+
+@media (forced-colors: active) {
+  .pips .earned { background: CanvasText; }
+}
