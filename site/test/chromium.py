@@ -96,8 +96,8 @@ class QuietHandler(http.server.SimpleHTTPRequestHandler):
 
 
 @contextlib.contextmanager
-def open_tab(width):
-    """A first visit, in a window that's tall enough for the whole page."""
+def open_tab(width, height=2000):
+    """A first visit. The window is tall enough for the whole page, unless a height is given."""
     program = os.environ.get("CHROME_PATH") or shutil.which("chromium") or shutil.which("google-chrome")
     if not program:
         Path(os.environ["SKIP_FILE"]).write_text("Chromium wasn't found.")
@@ -113,7 +113,7 @@ def open_tab(width):
         command += ["--no-sandbox", "--remote-debugging-pipe", f"--user-data-dir={profile}"]
         with subprocess.Popen(command, stdin=subprocess.PIPE, stdout=subprocess.PIPE) as browser:
             tab = Tab(browser)
-            tab.call("Emulation.setDeviceMetricsOverride", width=width, height=2000, deviceScaleFactor=1, mobile=False)
+            tab.call("Emulation.setDeviceMetricsOverride", width=width, height=height, deviceScaleFactor=1, mobile=False)
             tab.call("Emulation.setFocusEmulationEnabled", enabled=True)
             tab.call("Page.navigate", url=f"http://127.0.0.1:{server.server_port}/")
             while not tab.run('location.protocol == "http:" && document.readyState == "complete"'):
