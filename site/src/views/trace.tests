@@ -148,3 +148,45 @@ test "her homework's trace speaks of a power's repeats only if it has a power" {
   answer(tab, typed)
   expect text_of(tab, ".setup") == said
 }
+
+test "a hint spells the cycle as its question does" {
+  (problem, asked, typed, question, picked, hint) = each(
+    (
+      "(1 2)(3 4 1)",
+      "Disjoint cycles",
+      "(1 2)",
+      "Where does (3 4 1) send 1?",
+      "2",
+      "Not 2. 1 is last in (3 4 1), so it wraps round to 3.",
+    ),
+    (
+      "(1 2 3)",
+      "Swaps",
+      "(2 1)",
+      "Where does (2 1) send 2?",
+      "3",
+      "Not 3. In (2 1), 2 is followed by 1.",
+    ),
+    (
+      "(3 4 1)^-1",
+      "Disjoint cycles",
+      "(1 3 4)",
+      "Where does the inverse of (3 4 1) send 1?",
+      "3",
+      "Not 3. (3 4 1) sends 4 to 1, so its inverse takes 1 back to 4.",
+    ),
+    (
+      "(1 2 3)^-1",
+      "The order",
+      "2",
+      "Where does π = (1 3 2) send 1?",
+      "2",
+      "Not 2. In (1 3 2), 1 is followed by 3.",
+    ),
+  )
+
+  tab = student.start_homework(problem, asked: asked)
+  answer(tab, typed)
+  tab.click("Go to {picked}")
+  expect text_of(tab, ".step") == question and text_of(tab, ".hint") == hint
+}
