@@ -1,4 +1,8 @@
+import random
+import ../student
 import ./dealer
+import ./direction { Direction }
+import ./formula_reader { any_row, defined }
 import ./homework { Asked, entered }
 import ./notation { parse }
 import ./problem { pair, posed, swaps_question }
@@ -194,4 +198,65 @@ test "the trace of her homework says what it has shown" {
     expect (setup(problem, mistake, trace) else "", conclusion(problem, mistake, trace))
       == (before, after)
   }
+}
+
+// The hint that a tutor would give, who could see nothing but the words of the question.
+fn hint_from_words(asked: Str, from: Int) -> Text {
+  written = asked.split(')').list().map(student.numbers_in)
+  cycle = written.first_where(numbers => numbers.size > 1 and numbers.has(from))
+    else return "Nothing here moves {from}, so it stays where it is."
+  (spelled, at) = (student.spell([cycle]), cycle.find(from) else panic("it was just found"))
+  if asked.starts_with("the inverse of ") {
+    back = cycle[(at + cycle.size - 1) % cycle.size]
+    "{spelled} sends {back} to {from}, so its inverse takes {from} back to {back}."
+  } else if at == cycle.size - 1 {
+    "{from} is last in {spelled}, so it wraps round to {cycle[0]}."
+  } else {
+    "In {spelled}, {from} is followed by {cycle[at + 1]}."
+  }
+}
+
+// Her answer is a count or some swaps, which are spelled either way round.
+fn expect_hints_follow_words(problem: Problem, swaps: [(Point, Point)], count: notation.Count) {
+  hers = swaps.filter(((a, b)) => a != b and max(a, b) <= problem.size)
+  typed = if problem.form().asks_for_count() {
+    "{count}"
+  } else if problem.form() == :into_swaps {
+    "()" + hers.map(((a, b)) => "({a} {b})").join("")
+  } else {
+    notation.write(permutation.from_swaps(hers))
+  }
+
+  :wrong(mistake) = marking.mark(problem, typed) else return
+  for layer in journey.for_mistake(problem, mistake).layers {
+    for from in permutation.points_up_to(problem.size) {
+      expect step_hint(problem, layer, from) == hint_from_words(layer_in_full(problem, layer), from)
+    }
+  }
+}
+
+test "every hint on her own problem is true of the cycle as its question spells it" (
+  request: (Asked, Direction),
+  seed: Int,
+  swaps: List<(Point, Point)>,
+  count: notation.Count,
+) {
+  (asked, direction) = request
+  var rng = random.new(seed)
+  row = any_row(edit rng, defined(sigma: "(3 1 2)", tau: "(5 2)(9)(4 1)"))
+  expect_hints_follow_words(homework.pose(row, asked, direction) else return, swaps, count)
+}
+
+test "every hint in the drill is true of the cycle as its question spells it" (
+  request: (Form, dealer.Level, Direction),
+  seed: Int,
+  swaps: List<(Point, Point)>,
+  count: notation.Count,
+) {
+  (form, level, direction) = request
+
+  // That question shows two rows, and no cycles.
+  if form == :into_cycles { return }
+  problem = dealer.deal(dealer.Request { form, level, direction }, [], seed)
+  expect_hints_follow_words(problem, swaps, count)
 }
