@@ -1,5 +1,5 @@
 // What the page says about a wrong answer, before, during and after the trace.
-import ./cycles
+import ./cycles { Cycle }
 import ./homework { Homework }
 import ./journey { Journey, Layer }
 import ./marking { Mistake }
@@ -114,12 +114,19 @@ pub fn layer_in_full(problem: Problem, layer: Layer) -> Text {
     return "the inverse of {layer_in_full(problem, layer.undone())}"
   }
 
-  written = notation.write(layer.sigma)
-  is_named_by_cycles = layer.name.starts_with("(") or layer.name == written
+  written = notation.write_cycles(cycles_shown(layer))
 
   // Writing out σ's cycles would answer the question that asks for them.
-  if is_named_by_cycles or problem.form() == :into_cycles { return layer.name }
+  if layer.name == written or problem.form() == :into_cycles { return layer.name }
   "{layer.name} = {written}"
+}
+
+// A step's question and its hint both take their cycles from here, so that they're spelled alike.
+fn cycles_shown(layer: Layer) -> List<Cycle> {
+  claim cycles.is_notation_for(result, layer.sigma)
+
+  if layer.cycle is some(cycle) and not layer.is_inverse { return [cycle] }
+  cycles.cycles_of(layer.sigma)
 }
 
 // Her homework may be no more than one inverse, and then its cycles would be the solution.
@@ -131,8 +138,8 @@ pub fn step_hint(problem: Problem, layer: Layer, from: Point) -> Text {
   to = layer.sigma.image(from)
   if problem.form() == :into_cycles { return "Find {from} in the top row: {to} is below it." }
   is_backward = is_read_backward(problem, layer)
-  all = cycles.cycles_of(if is_backward { layer.sigma.inverse() } else { layer.sigma })
-  cycle = all.first_where(each => each.points.has(from))
+  all = cycles_shown(if is_backward { layer.undone() } else { layer })
+  cycle = all.first_where(each => each.points.size > 1 and each.points.has(from))
     else return "Nothing here moves {from}, so it stays where it is."
   if is_backward {
     "{notation.write_cycle(cycle)} sends {to} to {from}, so its inverse takes {from} back to {to}."

@@ -9,12 +9,27 @@ import ./wording
 
 part journey_lemmas
 
-// One factor of a product. Lists of layers are always in the order in which they act.
-pub data Layer { name: Text, sigma: Permutation, is_inverse: Bool = false }
+// One factor of a product. Lists of layers are always in the order in which they act. If the factor
+// is written as a cycle, or as the inverse of one, `cycle` has it as it was spelled.
+pub type Layer {
+  pub readonly name: Text,
+  pub readonly sigma: Permutation,
+  pub readonly is_inverse: Bool = false,
+  pub readonly cycle: Cycle? = none,
+}
+  claim if @cycle is some(written) {
+    cycles.is_notation_for([written], if @is_inverse { @sigma.inverse() } else { @sigma })
+  }
+
+pub fn layer_named(name: Str, sigma: Permutation) -> Layer { Layer { name, sigma } }
+
+pub fn layer_of_cycle(cycle: Cycle) -> Layer {
+  Layer { name: notation.write_cycle(cycle), sigma: cycle.permutation(), cycle }
+}
 
 pub fn Layer.undone(self) -> Layer {
   name = if @is_inverse { @name.trim_suffix("⁻¹") } else { "{@name}⁻¹" }
-  Layer { name, sigma: @sigma.inverse(), is_inverse: not @is_inverse }
+  Layer { name, sigma: @sigma.inverse(), is_inverse: not @is_inverse, cycle: @cycle }
 }
 
 // Where a point is once it has been through all the layers.
@@ -56,9 +71,7 @@ pub fn layers_of_cycles(written: [Cycle], direction: Direction) -> List<Layer> {
   claim terminates
 
   if written.is_empty() { return [Layer { name: "e", sigma: permutation.identity() }] }
-  as_written =
-    written.map(cycle => Layer { name: notation.write_cycle(cycle), sigma: cycle.permutation() })
-  layers = direction.acting_order(as_written)
+  layers = direction.acting_order(written.map(layer_of_cycle))
   proof layers_multiply(layers, written, direction)
   layers
 }

@@ -3,7 +3,6 @@ import ./cycles
 import ./direction { Direction }
 import ./formula { Base, Factor }
 import ./journey { Layer, combined }
-import ./notation
 import ./permutation { Permutation, Point, after_repeats, last_point }
 
 part formula_meanings
@@ -72,11 +71,9 @@ fn unroll_base(base: Base, direction: Direction) -> Unrolled {
   }
 
   layer = match base {
-    :cycle(cycle) => Layer { name: notation.write_cycle(cycle), sigma: cycle.permutation() }
-    :named(given) => Layer {
-      name: given.name.symbol,
-      sigma: cycles.product(given.written, direction),
-    }
+    :cycle(cycle) => journey.layer_of_cycle(cycle)
+    :named(given) =>
+      journey.layer_named(given.name.symbol, cycles.product(given.written, direction))
     :group(_, inside) => return unroll(inside, direction)
   }
 

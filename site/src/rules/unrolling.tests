@@ -2,6 +2,7 @@ import random
 import ../student
 import ./formula { Definition }
 import ./formula_reader { any_row, defined }
+import ./notation
 
 fn unrolled(typed: Str, direction: Direction = :right_to_left, sigma: Str = "(1 2 3)") -> Unrolled {
   unroll(formula_reader.read(typed, defined(sigma: sigma)), direction)
