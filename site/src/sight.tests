@@ -37,7 +37,7 @@ pub fn tap_keys(tab: BrowserTab, text: Str) {
 
 // Her answer, as the text before the part that the field shows on a phone, that part, and the rest.
 // It's found by selecting from one edge of the field to the other, and then typing over that. The
-// answer is typed in again afterward, which leaves the caret at its end.
+// answer is put back afterward, which leaves the caret at its end.
 pub fn answer_in_sight(tab: BrowserTab) -> (Text, Text, Text) {
   (whole, field, padding) = (tab.value("Your answer"), tab.bounding_box("Your answer"), 11.0)
   click_field(tab, padding)
@@ -47,8 +47,14 @@ pub fn answer_in_sight(tab: BrowserTab) -> (Text, Text, Text) {
   tab.press("x")
   marked = tab.value("Your answer")
   (before, some(after)) = marked.cut('x') else panic("the field didn't take the key")
-  tab.type("Your answer", whole)
+  paste_answer(tab, whole)
   (before, whole[before.size..whole.size - after.size], after)
+}
+
+// In Chromium, this is much quicker than typing a long answer.
+pub fn paste_answer(tab: BrowserTab, text: Str) {
+  tab.type("Your answer", "")
+  tab.paste("Your answer", text)
 }
 
 fn click_field(tab: BrowserTab, x: F64) {

@@ -61,7 +61,8 @@ test "no key moves the keys, whatever was said or drawn before, and wherever the
   if place == "Homework" { answers.push("(1 3 2)") }
   for typed in answers {
     for keypad_top in [height - 200, 100] {
-      student.answer(tab, typed)
+      sight.paste_answer(tab, typed)
+      tab.click("Check")
       sight.scroll_until(tab, css(".keypad"), keypad_top)
       keys = tab.bounding_boxes(css(".keypad button"))
       for character in "⌫⌫⌫(11)".chars {
@@ -103,7 +104,7 @@ test "after any key, the place where she's writing is in sight, wherever the fie
   for (character, scrolled) in [
     ('9', -999.0), ('9', 999.0), ('⌫', -999.0), ('⌫', 999.0), ('(', 0.0),
   ] {
-    tab.type("Your answer", text)
+    sight.paste_answer(tab, text)
     if tail is some(steps) {
       for _ in 0..steps { tab.press("left") }
     } else {
