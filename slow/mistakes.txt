@@ -390,3 +390,40 @@ wording: a negative power's repeats aren't explained
 rules/wording.stet
 - exponent != -1
 + exponent > -1
+
+# What she can see and touch.
+
+sight: the page gets shorter when a key takes away the advice
+views/answer_form.stet
+- { @kept_height } else { 0.0 }
++ { @kept_height / 2.0 } else { 0.0 }
+
+sight: the advice is left below the screen
+views/answer_form.stet
+- Window.scroll_into_view("{id}-advice")
++ Window.scroll_into_view(id)
+
+sight: a fresh problem shows only its field
+views/exercise.stet
+- ["posed", "answer", "givens", "instruction"]
++ ["answer", "answer"]
+
+sight: the field scrolls to its end, and not to its caret
+views/answer_form.stet
+- @before_caret = before
++ @before_caret = @typed
+
+sight: the field is left over its keypad
+views/answer_form.stet
+- Window.scroll_into_view("{id}-keys")
++
+
+sight: a contrast theme paints over the chart
+views/homecomings.css
+- forced-color-adjust: none;
++
+
+sight: an inverse's hint forgets how its cycle was spelled
+rules/journey.stet
+- , cycle: @cycle }
++  }

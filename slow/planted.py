@@ -31,7 +31,7 @@ def verdict(copy, file):
         return "DOESN'T COMPILE"
     if file.endswith(".stet") and not passes(copy, "prove"):
         return "a proof"
-    return "SURVIVED" if passes(copy, "test") else "a test"
+    return "SURVIVED" if passes(copy, "test", "--scripts") else "a test"
 
 
 def plant(copy, file, right, wrong):
