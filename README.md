@@ -16,6 +16,14 @@ It's written in Stet, whose pages are experimental. It needs Node 22.15 or later
 
 The page knows six shortcuts: composing backward, stopping after one cycle, adding lengths, multiplying lengths, going round a cycle the wrong way, and taking the least common multiple of cycles that overlap. The Workbench multiplies the cycles that you give it, and keeps them until its tab is closed. Your choices, score and shortcuts are saved in the browser, and a reload deals a new problem.
 
+## What stays in sight
+
+- **The keys stay still.** Advice appears below the keypad, and Check scrolls to it. A key clears the advice, but its room, and that of any rings that you erase, is kept until the next Check.
+- **A new problem is scrolled into sight,** however it was dealt. On a short screen the instruction and the permutations come first, then the field, and then the shortcut's banner. One that's dealt while you're on another screen is scrolled to when you come back.
+- **The place where you're writing shows after every key.** The field scrolls to its caret, and stays at the top of the screen for as long as any key is showing.
+- **With forced colors,** the chart's dots and lines, the beads of the number that you follow, and the pips for problems solved take the theme's colors.
+- **A hint spells a cycle as its question does.** A cycle that you wrote in a problem, or as a swap, keeps your spelling in both. A name's cycles start from their lowest numbers in both, however you defined it.
+
 ## Homework
 
 On the Homework screen you enter a problem from your textbook, and choose whether it asks for disjoint cycles, the order or swaps. Your answer is marked and traced as in the drill, and may use any of 1 to 9. The solution appears only when you're right or ask for it, and says when the direction made no difference. Homework never changes your score, and never lessens what you owe.
@@ -92,6 +100,8 @@ The proofs are about the functions that deal, mark, score and trace. **How the p
 | The traced number shows the mistake. | Every wrong answer has such a number, in the drill and in Homework, even if the problem comes to the identity. For cycles or swaps, it doesn't end where your answer needs it to. For an order, your count leaves it away from home. If your count is a multiple of the order, it comes home sooner instead. | The walk on the page. That a mistake is traced on its own problem is checked on every call. |
 | Homework accepts every notation for the right answer, and nothing else. | Once a problem has been read, its result is the product of its factors in your direction, with each exponent raising its own factor. An answer is right exactly when it's a cycle notation for that result, its order, or swaps that make it, whichever was asked. One that would be right in the other direction is either right or named as composing backward. The problem is refused exactly when it has over 60 layers, and otherwise its layers make its result. | Reading the problem and its definitions, and the advice. The layers' names and order, and finding the negative exponents. That a change clears the mark. |
 | Every number that your problem uses has a row, and each string leads to the row that its layer sends it to. | Once a Homework problem has been read, its rows are just the numbers written in it or in a definition that it uses, in rising order. A trace adds only the traced number, the number with the dashed ring, and any that its layers move. In a trace and in Homework's solution, no layer moves a number to or from a missing row. | Drawing the rows evenly spaced, with each string in its color and ending on the right row. That a key with no row does nothing. That the added rows come from your answer, and that the drill adds none. The heading π. |
+| A hint is true of the cycle as you were just shown it. | The cycles that a step's question and its hint are given are a cycle notation for that layer. | That they keep your spelling, that both use them, and the hint's words. |
+| The keys stay still, and you can see a new question, the place where you're writing, and the chart in a contrast theme. | | All of it, in Chromium, in windows from 320 to 1280 pixels wide. No real phone or contrast theme was tried. |
 | Homework never changes your score, and never lessens what you owe. | Recording a shortcut keeps your score, leaves you owing three for it, and lessens no other debt. Checking an answer and showing the solution use none of the drill's other ways to score. A problem that's dealt for a chosen shortcut is one on which it fails, whatever else you owe. | That a named shortcut does get recorded, once per problem and in the right topic. That "Drill this shortcut" asks for that shortcut's problem. That the screen's other controls leave your record alone. |
 
 It's also proved that no permutation sends two numbers to the same place, that inverses undo and powers repeat, and that a permutation which the page writes out reads back the same.
@@ -110,6 +120,7 @@ The page tests read back the diagrams, rings, charts and scores, and compare the
 - In that folder, spelling.stet, marking_rules.stet, slip_meanings.stet, round_to_round.stet, formula_meanings.stet and homework_rules.stet say what the claims mean, and the two files of lemmas only help to prove them.
 - Homework is read by formula_reader.stet, worked out by unrolling.stet, and posed by homework.stet as one more kind of question, so it shares the drill's marking and trace. rows.stet says which numbers a problem's diagrams have.
 - site/src/drill.stet and site/src/notebook.stet have the state of the drill and of homework, and site/src/app.stet and site/src/views/ draw them.
-- site/src/student.tests is the pretend student.
+- site/src/student.tests is the pretend student, and sight.tests finds what she can see and touch.
+- site/test/ has scripts for what a page test can't see: forced colors, pixels and scroll bars. They drive Chromium from Python 3.
 
 The page uses Stet's look, tabs, dialogs and icons. It leaves out extra/data_table, since the two-row notation and the chart of repeats are a formula and a picture, with no records to sort or select.
