@@ -114,7 +114,9 @@ view Drill(is_showing: Bool) {
   </div>
   <tabs.Panel id="topics" class="desk">
     <div class="work">
-      if drill.current is some(round) { <Exercise key={drill.rounds_dealt} round={round} is_showing={is_showing}/> }
+      if drill.current is some(round) {
+        <Exercise key={drill.rounds_dealt} round={round} is_showing={is_showing}/>
+      }
     </div>
     <Shortcuts record={drill.record}/>
   </tabs.Panel>

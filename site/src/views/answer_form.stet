@@ -26,7 +26,7 @@ pub view AnswerForm(
   // page that's scrolled to its end would slide under her finger if it got shorter.
   var kept_height = 0.0
 
-  // The text before the caret, as of the last key. It's laid out unseen, to find where the caret is.
+  // The text before the caret, as of the last key. It's laid out unseen, to be measured.
   var before_caret = ""
 
   fn press(key: typing.Key) {
