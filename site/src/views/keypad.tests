@@ -131,7 +131,9 @@ test "if she can reach a key, she can see the field, and the key doesn't have to
 
 test "when she goes back to correct her answer, the field and all its keys are in sight" {
   tab = start_at(each("Homework", "Hard"), 360, 500)
-  student.answer(tab, "(1 9)(2 8)")
+
+  // The more rings there are, the further the field can follow her down the page.
+  student.answer(tab, each("(1 9)(2 8)", "(1 9)(2 8)(3)(4)(5)(6)(7)"))
   for step in ["Walk it for me", "Correct my answer"] { tab.click(step) }
   field = tab.bounding_box("Your answer")
   expect tab.is_focused("Your answer") and is_in_sight(tab, css(".answer, .keypad"), 500)
