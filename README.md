@@ -112,7 +112,7 @@ The page tests read back the diagrams, rings, charts and scores, and compare the
 
     stet prove --thorough
     stet test --thorough --scripts
-    python3 slow/planted.py    # plants each mistake in slow/mistakes.txt, and sees it caught: about 35 minutes
+    python3 slow/planted.py    # plants each mistake in slow/mistakes.txt, and sees it caught: about 80 minutes
 
 ## The code
 
