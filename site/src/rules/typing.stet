@@ -69,3 +69,8 @@ test "a cycle that's still open is counted" {
   expect cycles_so_far("(1 2)(3 5", 5) == [Cycle([1, 2]), Cycle([3, 5])]
   expect cycles_so_far("(1 2)(3 x", 5).is_empty()
 }
+
+test "the limit is on what she has typed, and not on the text once its cycle is closed" {
+  expect cycles_so_far("(1 2".pad_start(500), 5) == [Cycle([1, 2])]
+  expect cycles_so_far("(1 2)".pad_end(501), 5).is_empty()
+}

@@ -259,6 +259,21 @@ test "another definition, question or direction is another problem, and is count
   expect owing(tab) == "Stopping after one cycle|Caught 4 times · 3 to go|Owed in Factoring"
 }
 
+test "text that can't be marked leaves her trace and her shortcut as they were" {
+  tab = start_homework("(1 2)(1 3)")
+  answer(tab, "(1 2 3)")
+  tab.click("Go to 3")
+  for (typed, advice) in [
+    ("(1 2", "A cycle is missing its closing parenthesis."),
+    ("(1 2)(2 3)", "2 is in two cycles. In the answer, a number appears only once."),
+  ] {
+    answer(tab, typed)
+    expect text_of(tab, ".advice") == advice
+    expect text_of(tab, ".hers") == "(1 2 3)" and text_of(tab, ".route") == "1 → 3"
+    expect owing(tab) == "Composing backward|Caught 1 time · 3 to go|Owed in Products"
+  }
+}
+
 data Slipped { problem: Text, asked: Text, answer: Text, title: Text, topic: Text }
 
 fn each_way_to_slip() -> List<Slipped> {
@@ -347,6 +362,25 @@ test "progress that was saved before there was homework still opens" {
   tab.click("Homework")
   expect owing(tab) == "Composing backward|Caught 4 times · 1 to go|Owed in Factoring"
   expect text_of(tab, ".score") == "5 of 9 right first time"
+}
+
+test "a shortcut that an earlier page saved for a problem is a repeat on that problem" {
+  tab = open_tab("/")
+  tab.store(
+    :session,
+    "permutation-homework",
+    `{"entry":{"problem":"s(3 4)","sigma":"(1 2 3)","tau":"","rho":"","asked":"cycles"},"catches":{"all":[{"problem":"product σ(3 4) where σ = (1 2 3) right_to_left","slip":"backward"}]}}`,
+  )
+  tab.store(
+    :local,
+    "permutation-drill",
+    `{"direction":"right_to_left","topic":"products","level":"gentle","progress":{"habits":[{"slip":"backward","form":"product","times_caught":1,"owed":3}],"tried":0,"right":0}}`,
+  )
+  tab.reload()
+  tab.click("Homework")
+  expect tab.value("Your problem") == "s(3 4)" and tab.value("Define σ") == "(1 2 3)"
+  expect verdict(tab, "(1 2 4 3)") == "Composing backward"
+  expect owing(tab) == "Composing backward|Caught 1 time · 3 to go|Owed in Products"
 }
 
 test "random clicking and typing on her homework breaks nothing" {

@@ -190,3 +190,74 @@ test "a hint spells the cycle as its question does" {
   tab.click("Go to {picked}")
   expect text_of(tab, ".step") == question and text_of(tab, ".hint") == hint
 }
+
+test "each kind of layer is headed, asked about and hinted at in its own words" {
+  (problem, typed, heading, question, hint) = each(
+    (
+      "[(3 4 1)^-1]^-1",
+      "(1 4 3)",
+      "(3 4 1)",
+      "Where does (3 4 1) send 1?",
+      "Not 4. 1 is last in (3 4 1), so it wraps round to 3.",
+    ),
+    (
+      "s^-1",
+      "(1 3)",
+      "σ⁻¹",
+      "Where does the inverse of σ = (1 3 4) send 1?",
+      "Not 3. (1 3 4) sends 4 to 1, so its inverse takes 1 back to 4.",
+    ),
+    (
+      "(1 2)(3)",
+      "e",
+      "(3)|(1 2)",
+      "Where does (3) send 1?",
+      "Not 3. Nothing here moves 1, so it stays where it is.",
+    ),
+  )
+
+  tab = student.start_homework(problem, sigma: "(3 4 1)")
+  expect text_of(tab, ".where") == if problem == "s^-1" { "where σ = (3 4 1)" } else { "" }
+  answer(tab, typed)
+  expect text_of(tab, ".layer-name") == heading and text_of(tab, ".step") == question
+  tab.click("Go to {student.numbers_in(hint)[0]}")
+  expect text_of(tab, ".hint") == hint
+}
+
+test "an answer with no swaps is traced through one layer, which is headed e" {
+  tab = student.start_homework("(1 2 3)", asked: "Swaps")
+  answer(tab, "e")
+  expect text_of(tab, ".layer-name") == "e" and text_of(tab, ".step") == "Where does e send 1?"
+  tab.click("Go to 1")
+  expect text_of(tab, ".conclusion")
+    == "Your product leaves 1 where it is, but (1 2 3) sends 1 to 2."
+}
+
+test "a count is walked in full up to 9, and charted up to 24" {
+  laps = " Whole laps of its cycle change nothing, so your"
+  (count, route, note, charted) = each(
+    ("9", "4 → 5 → 4 → 5 → 4 → 5 → 4 → 5 → 4 → 5", "", "9"),
+    ("10", "1 → 2", "{laps} 10 repeats come to 1.", "10"),
+    ("24", "1 → 2 → 3 → 1", "", "24"),
+    ("25", "1 → 2", "{laps} 25 repeats come to 1.", ""),
+  )
+
+  tab = student.start_homework("(1 2 3)(4 5)", asked: "The order")
+  answer(tab, count)
+  tab.click("Walk it for me")
+  expect text_of(tab, ".route") == route and tab.count(css(".layer")) == route.count("→")
+  expect text_of(tab, ".setup")
+    == "Follow {route.first_chars(1)} along its string. Here π is (1 2 3)(4 5).{note}"
+  expect text_of(tab, "small.picked") == charted
+}
+
+test "in the drill, text that can't be marked leaves a walked trace and the score as they were" {
+  tab = start()
+  answer(tab, "e")
+  tab.click("Walk it for me")
+  walked = text_of(tab, "#trace")
+  answer(tab, "(1 2")
+  expect text_of(tab, ".advice") == "A cycle is missing its closing parenthesis."
+  expect text_of(tab, "#trace") == walked and tab.is_visible("Try a fresh problem")
+  expect text_of(tab, ".score") == "0 of 1 right first time"
+}

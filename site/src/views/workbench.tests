@@ -34,6 +34,18 @@ test "the identity, nothing and nonsense each get something sensible" {
   expect tab.is_visible("A cycle is missing its closing parenthesis.") and tab.count(css("dd")) == 0
 }
 
+test "a power is taken with the slider, and can't be typed" {
+  tab = start()
+  tab.click("Workbench")
+  tab.type("Cycles to multiply", "(1 2)^2")
+  expect tab.is_visible("“^” doesn't belong there. Cycles look like (1 3 2)(4 5).")
+  tab.type("Cycles to multiply", "(1 2 3)(4 5)")
+  for (exponent, shown) in [("-20", "σ⁻²⁰ = (1 2 3)"), ("0", "σ⁰ = e")] {
+    tab.type("Power", exponent)
+    expect text_of(tab, ".power") == shown
+  }
+}
+
 test "a visit to the workbench keeps a half-written answer" {
   tab = start()
   tab.type("Your answer", "(1 2")
