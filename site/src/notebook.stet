@@ -34,7 +34,9 @@ pub var answers_marked = 0
 pub var advice: Text? = none
 
 // After every event, any mark, trace or solution is for the problem that's showing.
-tested claim if @outcome is some(shown) { @reading == some(:posed(shown.problem)) }
+tested claim if @outcome is some(shown) {
+  @reading is some(:posed(own)) and own.problem() == shown.problem
+}
 
 // The direction may change in another tab.
 task clear_on_change {
@@ -55,11 +57,12 @@ pub fn check(typed: Str) {
   claim never uses Progress.record except [Progress.owe]
   claim never uses drill.forget_progress
 
-  some(:posed(problem)) = @reading else {
+  some(:posed(own)) = @reading else {
     @advice = "Finish the problem first."
     return
   }
 
+  problem = own.problem()
   mark = {
     notation.check_length(typed)
     marking.mark(problem, typed)
@@ -78,7 +81,7 @@ pub fn check(typed: Str) {
   @outcome = Outcome { problem, stage }
   @answers_marked += 1
   if mark is :wrong(mistake) and mistake.slip is some(slip) {
-    is_repeat = @kept.change(saved => saved.catches.note(problem, slip))
+    is_repeat = @kept.change(saved => saved.catches.note(own, slip))
     drill.owe(slip, slip.owed_in(problem), is_repeat)
   }
 }
@@ -92,5 +95,5 @@ pub fn rewrite_answer() {
 pub fn show_solution() {
   claim never uses Progress.record
 
-  if @reading is some(:posed(problem)) { @outcome = Outcome { problem, stage: :shown } }
+  if @reading is some(:posed(own)) { @outcome = Outcome { problem: own.problem(), stage: :shown } }
 }

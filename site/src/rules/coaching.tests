@@ -244,7 +244,11 @@ test "every hint on her own problem is true of the cycle as its question spells 
   (asked, direction) = request
   var rng = random.new(seed)
   row = any_row(edit rng, defined(sigma: "(3 1 2)", tau: "(5 2)(9)(4 1)"))
-  expect_hints_follow_words(homework.pose(row, asked, direction) else return, swaps, count)
+  expect_hints_follow_words(
+    homework.pose(row, asked, direction)?.problem() else return,
+    swaps,
+    count,
+  )
 }
 
 test "every hint in the drill is true of the cycle as its question spells it" (

@@ -2,8 +2,7 @@
 import ./direction { Direction }
 import ./formula { Name }
 import ./formula_reader { Refusal, read_definition }
-import ./homework { Asked }
-import ./problem { Problem }
+import ./homework { Asked, Homework }
 
 pub data Entry {
   problem: Text = "",
@@ -26,13 +25,11 @@ pub fn Entry.refusal_of(self, name: Name) -> Refusal? {
   none
 }
 
-pub type Reading = posed(Problem) | refused(Refusal)
+pub type Reading = posed(Homework) | refused(Refusal)
 
 // A definition that's refused leaves its name undefined, so it stops only a problem that uses it.
 pub fn Entry.read(self, direction: Direction) -> Reading {
-  claim if result is :posed(problem) {
-    problem.direction == direction and problem.question is :homework(own) and own.asked == @asked
-  }
+  claim if result is :posed(own) { own.direction == direction and own.asked == @asked }
 
   definitions =
     Name.all.filter_map(name => read_definition(name, @definition(name)) catch _ { none })

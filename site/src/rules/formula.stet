@@ -22,6 +22,7 @@ pub type Base = cycle(Cycle) | named(Definition) | group(Brackets, List<Factor>)
 
 pub data Factor { base: Base, exponent: Exponent? = none }
 
+// This is saved as well as shown, since it's part of the key by which catches.stet knows a problem.
 pub fn write(row: [Factor]) -> Text {
   var text = ""
   for factor in row {

@@ -24,6 +24,7 @@ pub table Asked | label: Str        | form: Form {
 // `exponents` are those that the problem uses, at any depth.
 pub type Homework {
   pub readonly asked: Asked,
+  pub readonly direction: Direction,
   pub readonly text: Text,
   pub readonly sigma: Permutation,
   pub readonly other_way: Permutation,
@@ -37,13 +38,19 @@ pub type Homework {
   claim every order in @factor_orders { order >= 1 }
   claim every point in 1..=last_point { @numbers.has(point) or journey.is_idle(@layers, point) }
 
+// It's marked and traced as one more kind of question.
+pub fn Homework.problem(self) -> Problem {
+  claim result.question == :homework(self)
+  claim result.size == last_point and result.direction == @direction
+
+  Problem { question: :homework(self), size: last_point, direction: @direction }
+}
+
 // This is none if the problem unrolls to too many layers.
-pub fn pose(row: [Factor], asked: Asked, direction: Direction) -> Problem? {
+pub fn pose(row: [Factor], asked: Asked, direction: Direction) -> Homework? {
   claim (result is none) == (layers_in(row, direction) > 60)
-  claim if result is some(problem) {
-    problem.size == last_point
-      and problem.direction == direction
-      and problem.question is :homework(own)
+  claim if result is some(own) {
+    own.direction == direction
       and own.asked == asked
       and own.sigma == product_of(row, direction)
       and own.other_way == product_of(row, direction.opposite())
@@ -58,8 +65,9 @@ pub fn pose(row: [Factor], asked: Asked, direction: Direction) -> Problem? {
   unrolled = unroll(row, direction)
   layers = try unrolled.layers
   factors = formula.at_any_depth(row)
-  own = Homework {
+  Homework {
     asked,
+    direction,
     text: formula.write(row),
     sigma: unrolled.sigma,
     other_way: unroll(row, direction.opposite()).sigma,
@@ -69,8 +77,6 @@ pub fn pose(row: [Factor], asked: Asked, direction: Direction) -> Problem? {
     numbers: formula.numbers_in(factors),
     exponents: factors.filter_map(factor => factor.exponent),
   }
-
-  Problem { question: :homework(own), size: last_point, direction }
 }
 
 fn definition_of(name: Name, factors: [Factor]) -> Definition? {

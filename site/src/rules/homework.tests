@@ -4,13 +4,13 @@ import ./formula_reader { any_row, defined }
 import ./unrolling { by_hand, shuffle_of }
 import ./wording
 
-pub fn entered(
-  typed: Str,
-  asked: Asked = :cycles,
-  direction: Direction = :right_to_left,
-) -> Problem {
+pub fn own_problem(typed: Str, asked: Asked = :cycles) -> Homework {
   row = formula_reader.read(typed, defined()) catch why { panic("{why.advice()}") }
-  pose(row, asked, direction) else panic("too many layers")
+  pose(row, asked, :right_to_left) else panic("too many layers")
+}
+
+pub fn entered(typed: Str, asked: Asked = :cycles) -> Problem {
+  own_problem(typed, asked: asked).problem()
 }
 
 fn verdict(problem: Problem, answer: Str) -> Text {
@@ -116,7 +116,7 @@ pub fn spelled_out(row: [Factor]) -> Text {
 test "any count is marked as it would be by hand" (seed: Int, direction: Direction) {
   var rng = random.new(seed)
   row = any_row(edit rng, defined())
-  problem = pose(row, :order, direction) else return
+  problem = pose(row, :order, direction)?.problem() else return
   for count in 1..=60 {
     expect (count, verdict(problem, "{count}")) == (count, count_by_hand(row, direction, count))
   }
@@ -128,8 +128,8 @@ test "any likely cycles or swaps are marked as they would be by hand" (
 ) {
   var rng = random.new(seed)
   row = any_row(edit rng, defined())
-  as_cycles = pose(row, :cycles, direction) else return
-  as_swaps = pose(row, :swaps, direction) else panic("what's asked changed the layers")
+  as_cycles = pose(row, :cycles, direction)?.problem() else return
+  as_swaps = pose(row, :swaps, direction)?.problem() else panic("what's asked changed the layers")
   sigma = shuffle_of(by_hand(row, direction))
   other_way = shuffle_of(by_hand(row, direction.opposite()))
   all = student.cycles_in(sigma)
@@ -205,7 +205,6 @@ test "a power's repeats are explained only if some exponent isn't -1" {
     ("[s^2 t]^-1", "{repeats} {inverse}"),
     ("[tt]^-1", "Whole laps of a power change nothing, and that leaves no layers."),
   ] {
-    :homework(own) = entered(typed).question else panic("that isn't homework")
-    expect (typed, wording.unrolled_powers(own) else "") == (typed, said)
+    expect (typed, wording.unrolled_powers(own_problem(typed)) else "") == (typed, said)
   }
 }

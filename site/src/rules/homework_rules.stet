@@ -10,8 +10,8 @@ pub proof fn every_notation_for_it_is_accepted(
 ) {
   require notation.is_spelling_of(typed, written)
   require cycles.is_notation_for(written, product_of(row, direction))
-  claim if pose(row, :cycles, direction) returns some(problem) {
-    marking.mark(problem, typed) is :right
+  claim if pose(row, :cycles, direction) returns some(own) {
+    marking.mark(own.problem(), typed) is :right
   }
 }
 
@@ -23,8 +23,8 @@ pub proof fn nothing_else_is_accepted(
   typed: Str,
 ) {
   spec sigma = product_of(row, direction)
-  claim if pose(row, asked, direction) returns some(problem)
-      and marking.mark(problem, typed) returns mark {
+  claim if pose(row, asked, direction) returns some(own)
+      and marking.mark(own.problem(), typed) returns mark {
     (mark is :right) == match asked {
       :cycles => cycles.is_notation_for(notation.read_cycles(typed, last_point), sigma)
       :order => notation.read_count(typed) == sigma.order()
@@ -45,10 +45,10 @@ pub proof fn backward_is_never_missed(
   direction: Direction,
   typed: Str,
 ) {
-  claim if pose(row, asked, direction) returns some(problem)
+  claim if pose(row, asked, direction) returns some(own)
       and pose(row, asked, direction.opposite()) returns some(mirrored)
-      and marking.mark(mirrored, typed) returns :right {
-    mark = marking.mark(problem, typed)
+      and marking.mark(mirrored.problem(), typed) returns :right {
+    mark = marking.mark(own.problem(), typed)
     mark is :right or (mark is :wrong(mistake) and mistake.slip == Slip.backward)
   }
 
@@ -72,7 +72,7 @@ pub proof fn rows_are_the_written_numbers(
   direction: Direction,
   point: Point,
 ) {
-  claim if pose(row, asked, direction) returns some(problem) {
-    rows_of_problem(problem).has(point) == is_written_in(row, point)
+  claim if pose(row, asked, direction) returns some(own) {
+    rows_of_problem(own.problem()).has(point) == is_written_in(row, point)
   }
 }

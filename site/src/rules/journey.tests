@@ -97,7 +97,7 @@ test "the repeats of her problem are headed π, unless it's just one name" {
     ("s", "σ"), (" τ ", "τ"), ("r", "ρ"), ("st", "π"), ("s^-1", "π"), ("[s]", "π"), ("(1 2)", "π"),
   ] {
     row = formula_reader.read(typed, defined(rho: "(8 9)"))
-    problem = homework.pose(row, :order, :right_to_left) else panic("too many layers")
+    problem = homework.pose(row, :order, :right_to_left)?.problem() else panic("too many layers")
     expect traced(problem, "1").names() == [heading]
   }
 }
@@ -118,7 +118,7 @@ test "every wrong answer to her own problem has a journey" (
 ) {
   (asked, direction) = request
   var rng = random.new(seed)
-  problem = homework.pose(any_row(edit rng, defined()), asked, direction) else return
+  problem = homework.pose(any_row(edit rng, defined()), asked, direction)?.problem() else return
   typed = match asked {
     :order => "{count}"
     :swaps => notation.write_cycles(cycles.swaps_of(from_swaps(swaps), direction))

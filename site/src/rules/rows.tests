@@ -48,7 +48,7 @@ test "her problem has the rows that are written in it, and a trace adds only num
   (asked, direction) = request
   var rng = random.new(seed)
   factors = any_row(edit rng, defined(rho: "(6)(8 9)"))
-  problem = homework.pose(factors, asked, direction) else return
+  problem = homework.pose(factors, asked, direction)?.problem() else return
   written = Set.of(student.numbers_in(spelled_out(factors))).keys().sorted()
   expect rows_of_problem(problem).map(point => Int(point)) == written
 

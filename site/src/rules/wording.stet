@@ -42,8 +42,7 @@ pub fn stand_in(problem: Problem) -> Text? {
 }
 
 // The names that her homework uses, as they were read.
-pub fn definitions(problem: Problem) -> Text {
-  :homework(own) = problem.question else return ""
+pub fn definitions(own: Homework) -> Text {
   each =
     own.definitions.map(given => "{given.name.symbol} = {notation.write_cycles(given.written)}")
   if each.is_empty() { "" } else { "where {each.join(", ")}" }

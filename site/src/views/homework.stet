@@ -89,9 +89,9 @@ view Fields(reading: Reading) {
   </div>
   <div id="reading" class="reading" role="status">
     match reading {
-      :posed(problem) => {
-        <p class="math as-read">{wording.subject(problem)}</p>
-        <p class="math where">{wording.definitions(problem)}</p>
+      :posed(own) => {
+        <p class="math as-read">{own.text}</p>
+        <p class="math where">{wording.definitions(own)}</p>
       }
       :refused(why) => <p class={if why == :blank { "muted" } else { "refusal" }}>
         {why.advice()}
