@@ -35,8 +35,8 @@ rules/wording.stet
 
 built: the sample swaps start from the wrong side
 rules/wording.stet
-- {problem.direction.first_factor}
-+ {problem.direction.opposite().first_factor}
+- {direction.first_factor}
++ {direction.opposite().first_factor}
 
 # The rules.
 
@@ -154,7 +154,7 @@ rules/wording.stet
 
 wording: the order of a product is labeled as that of σ
 rules/wording.stet
-- => "order of στ"
+- => "order of {subject(problem)}"
 + => "order of σ"
 
 wording: the inverse of a product keeps its factors' order
@@ -178,9 +178,9 @@ rules/journey.stet
 + "{@name}"
 
 wording: a product's repeats are named σ
-rules/journey.stet
-- else wording.subject(problem)
-+ else wording.subject(problem).trim_suffix("τ")
+rules/coaching.stet
+-   wording.subject(problem)
++   wording.subject(problem).trim_suffix("τ")
 
 coaching: a dropped sign is shown with its sign
 rules/coaching.stet
@@ -354,6 +354,11 @@ rules/coaching.stet
 - layer.is_inverse and problem.question is :homework(_)
 + layer.is_inverse and problem.question is :power(_, 0)
 
+homework: the wrong factor is said to act first
+rules/homework_wording.stet
+- {direction.first_factor}
++ {direction.opposite().first_factor}
+
 homework: the next column is left off a phone's screen
 views/trace.stet
 - Window.scroll_into_view("{id}-ahead")
@@ -382,12 +387,12 @@ views/diagram.stet
 + max(rows_above, point - 1) * row_height
 
 wording: the repeats of σ⁻¹ aren't headed π
-rules/wording.stet
+rules/homework_wording.stet
 - own.text == name.symbol
 + own.text.starts_with(name.symbol)
 
 wording: a negative power's repeats aren't explained
-rules/wording.stet
+rules/homework_wording.stet
 - exponent != -1
 + exponent > -1
 

@@ -1,11 +1,12 @@
-// What the page says about a wrong answer, before, during and after the trace.
+// What the page says about a wrong answer, before, during and after the trace. Where her own
+// problem needs other words, they come from homework_wording.stet.
 import ./cycles { Cycle }
-import ./homework { Homework }
+import ./homework_wording
 import ./journey { Journey, Layer }
 import ./marking { Mistake }
 import ./notation
 import ./permutation { Point }
-import ./problem { Answer, Form, Problem }
+import ./problem { Form, Problem }
 import ./wording
 
 pub fn her_answer(mistake: Mistake) -> Text {
@@ -15,10 +16,13 @@ pub fn her_answer(mistake: Mistake) -> Text {
 pub fn diagnosis(problem: Problem, mistake: Mistake) -> Text {
   slip = mistake.slip
     else return "That isn't a shortcut that this page knows, but one number will show where it goes astray."
+  if problem.question is :homework(own)
+      and homework_wording.diagnosis(own, slip, mistake.answer) is some(said) {
+    return said
+  }
+
   lengths = cycles.lengths_of(problem.target()).map(length => "{length}")
   match slip {
-    :backward if problem.question is :homework(own) =>
-      backward_on_homework(problem, own, mistake.answer)
     :backward => backward(problem)
     :one_cycle => stopped_early(problem.form(), wording.subject(problem))
     :added_lengths => {
@@ -30,10 +34,6 @@ pub fn diagnosis(problem: Problem, mistake: Mistake) -> Text {
       "That's {lengths.join(" × ")}. But some of the lengths share a factor, so the cycles meet at home sooner."
     }
     :wrong_way_round => wrong_way_round(problem)
-    :not_multiplied_out if problem.question is :homework(own) => {
-      orders = Set.of(own.factor_orders).keys().map(order => "{order}")
-      "That's the least common multiple of the factors' orders, lcm({orders.join(", ")}). The rule is only for disjoint cycles, and the factors of {wording.subject(problem)} overlap, so multiply them first."
-    }
     :not_multiplied_out => {
       "That's the least common multiple of the lengths in σ and τ. The rule is only for disjoint cycles, and these overlap, so multiply them first."
     }
@@ -45,17 +45,8 @@ fn backward(problem: Problem) -> Text {
     :into_swaps => {
       "Those swaps make {wording.subject(problem)} if they're read {problem.direction.opposite().label}, but your course multiplies {problem.direction.label}."
     }
-    :inverse_of_product => "That's the inverse of τσ. {wording.which_acts_first(problem)}"
-    else => "That's τσ. {wording.which_acts_first(problem)}"
-  }
-}
-
-fn backward_on_homework(problem: Problem, own: Homework, hers: Answer) -> Text {
-  (name, other_way) = (wording.subject(problem), problem.direction.opposite().label)
-  match own.asked {
-    :cycles | :order => "That's {if own.asked == :order { "the order of " } else { "" }}{name} if it's multiplied {other_way}. {wording.which_acts_first(problem)}"
-    :swaps if hers == :permutation(own.sigma.inverse()) => backward(problem)
-    :swaps => "Those swaps make {name} only if both are read {other_way}. {wording.which_acts_first(problem)}"
+    :inverse_of_product => "That's the inverse of τσ. {wording.which_acts_first(problem.direction)}"
+    else => "That's τσ. {wording.which_acts_first(problem.direction)}"
   }
 }
 
@@ -76,42 +67,45 @@ fn wrong_way_round(problem: Problem) -> Text {
       "That's σ{notation.superscript(-exponent)}. A negative power goes round each cycle the other way."
     }
     :into_cycles(_) => "That reads from the bottom row up. Each number goes to the one below it."
-    :homework(_) => "That's the inverse of {wording.subject(problem)}. A negative exponent goes round each cycle the other way."
     else => "That's the shuffle itself. Its inverse goes round each cycle the other way."
   }
 }
 
 // Says why the diagram has the layers that it has, where that isn't plain.
 pub fn setup(problem: Problem, mistake: Mistake, trace: Journey) -> Text? {
+  said = [about_layers(problem, trace), laps_left_out(mistake, trace)].filter_map(part => part)
+  if said.is_empty() { none } else { said.join(" ") }
+}
+
+fn about_layers(problem: Problem, trace: Journey) -> Text? {
   match problem.question {
     :inverse(_) | :inverse_of_product(_) =>
       "If your answer is the inverse, it will bring {trace.start} back."
     :power(sigma, exponent) => wording.cancelled_repeats(sigma, exponent)
-    :homework(own) if own.asked == :cycles => wording.unrolled_powers(own)
-    _ if mistake.answer is :count(count) => repeats_setup(problem, count, trace)
+    :homework(own) => homework_wording.about_layers(own)
     else => none
   }
 }
 
-fn repeats_setup(problem: Problem, count: Int, trace: Journey) -> Text? {
-  var said = List<Text>()
-  if wording.stand_in(problem) is some(letter) {
-    said.push("Here {letter} is {wording.subject(problem)}.")
+fn laps_left_out(mistake: Mistake, trace: Journey) -> Text? {
+  :count(count) = mistake.answer else return none
+  if count <= trace.layers.size or trace.end() == trace.start { return none }
+  "Whole laps of its cycle change nothing, so your {count} repeats come to {trace.layers.size}."
+}
+
+// What heads each layer in the trace for an order.
+pub fn name_of_repeat(problem: Problem) -> Text {
+  if problem.question is :homework(own) and homework_wording.stand_in(own) is some(letter) {
+    return letter
   }
 
-  if count > trace.layers.size and trace.end() != trace.start {
-    said.push(
-      "Whole laps of its cycle change nothing, so your {count} repeats come to {trace.layers.size}."
-    )
-  }
-
-  if said.is_empty() { none } else { said.join(" ") }
+  wording.subject(problem)
 }
 
 // A layer's name, with its cycles where they'd help her to take the next step.
 pub fn layer_in_full(problem: Problem, layer: Layer) -> Text {
-  if is_read_backward(problem, layer) {
-    return "the inverse of {layer_in_full(problem, layer.undone())}"
+  if hides_its_cycles(problem, layer) {
+    return homework_wording.inverse_of(layer_in_full(problem, layer.undone()))
   }
 
   written = notation.write_cycles(cycles_shown(layer))
@@ -130,19 +124,19 @@ fn cycles_shown(layer: Layer) -> List<Cycle> {
 }
 
 // Her homework may be no more than one inverse, and then its cycles would be the solution.
-fn is_read_backward(problem: Problem, layer: Layer) -> Bool {
+fn hides_its_cycles(problem: Problem, layer: Layer) -> Bool {
   layer.is_inverse and problem.question is :homework(_)
 }
 
 pub fn step_hint(problem: Problem, layer: Layer, from: Point) -> Text {
   to = layer.sigma.image(from)
   if problem.form() == :into_cycles { return "Find {from} in the top row: {to} is below it." }
-  is_backward = is_read_backward(problem, layer)
-  all = cycles_shown(if is_backward { layer.undone() } else { layer })
+  is_hidden = hides_its_cycles(problem, layer)
+  all = cycles_shown(if is_hidden { layer.undone() } else { layer })
   cycle = all.first_where(each => each.points.size > 1 and each.points.has(from))
     else return "Nothing here moves {from}, so it stays where it is."
-  if is_backward {
-    "{notation.write_cycle(cycle)} sends {to} to {from}, so its inverse takes {from} back to {to}."
+  if is_hidden {
+    homework_wording.inverse_hint(cycle, from, to)
   } else if cycle.points.last() == from {
     "{from} is last in {notation.write_cycle(cycle)}, so it wraps round to {to}."
   } else {

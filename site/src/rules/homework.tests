@@ -2,7 +2,6 @@ import random
 import ../student
 import ./formula_reader { any_row, defined }
 import ./unrolling { by_hand, shuffle_of }
-import ./wording
 
 pub fn own_problem(typed: Str, asked: Asked = :cycles) -> Homework {
   row = formula_reader.read(typed, defined()) catch why { panic("{why.advice()}") }
@@ -154,57 +153,5 @@ test "any likely cycles or swaps are marked as they would be by hand" (
         ([sigma, other_way].has(student.undo(hers)), "backward"),
         (parts.has(hers), "one_cycle"),
       ])
-  }
-}
-
-test "the solution says when the direction made no difference, and only then" {
-  same = "The direction made no difference: it comes to"
-  for (typed, asked, said) in [
-    ("(1 2)(3 4 5)^2", Asked.cycles, "{same} (1 2)(3 5 4) either way."),
-    ("[(1 2)(3 4 5)]^2", :order, "{same} (3 5 4) either way."),
-    ("(1 2)(3 4)", :swaps, "{same} (1 2)(3 4) either way."),
-    ("s", :swaps, "{same} (1 2 3) either way. Your swaps still have to be read right to left."),
-    (
-      "(1 2)(2 3)",
-      :order,
-      "The direction made no difference to the order, though left to right the product would be (1 3 2).",
-    ),
-    ("(1 2)(2 3)", :cycles, ""),
-    ("(1 2)(2 3)", :swaps, ""),
-    ("(1 2)(2 3)(1 2 3)", :order, ""),
-  ] {
-    expect (wording.indifference(entered(typed, asked: asked)) else "") == said
-  }
-}
-
-test "the solution speaks of her problem, and of the identity" {
-  expect wording.unknown(entered("sts^-1", asked: :order)) == "order of στσ⁻¹"
-  expect wording.method(entered("ts", asked: :order))
-    .starts_with("Multiply first: τσ = (1 5 2 3 4). ")
-  expect wording.method(entered("(1 2 3)", asked: :swaps)).starts_with("That's one way of many.")
-  for (asked, solution, ending) in [
-    (Asked.cycles, "e", "no cycles to write."),
-    (:order, "1", "One repeat restores the start."),
-    (:swaps, "e", "It needs no swaps."),
-  ] {
-    problem = entered("s^3", asked: asked)
-    expect wording.solution(problem) == solution and wording.method(problem).ends_with(ending)
-  }
-}
-
-test "a power's repeats are explained only if some exponent isn't -1" {
-  repeats = "A power's repeats are laid out in turn, less any whole laps."
-  inverse = "An inverse runs in reverse."
-  for (typed, said) in [
-    ("sts^-1", inverse),
-    ("[st]^-1 t^-1", inverse),
-    ("[s^-1]^-1", ""),
-    ("s^1", repeats),
-    ("s t^0", repeats),
-    ("s^-2", "{repeats} {inverse}"),
-    ("[s^2 t]^-1", "{repeats} {inverse}"),
-    ("[tt]^-1", "Whole laps of a power change nothing, and that leaves no layers."),
-  ] {
-    expect (typed, wording.unrolled_powers(own_problem(typed)) else "") == (typed, said)
   }
 }

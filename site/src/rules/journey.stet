@@ -1,11 +1,11 @@
 // The layers of a string diagram, and the one element whose journey through them shows a mistake.
+import ./coaching
 import ./cycles { Cycle }
 import ./direction { Direction }
 import ./marking { Mistake }
 import ./notation
 import ./permutation { Permutation, Point, after_repeats, last_point, restores_start }
 import ./problem { Exponent, Problem }
-import ./wording
 
 part journey_lemmas
 
@@ -261,7 +261,7 @@ fn for_count(problem: Problem, count: Int) -> Journey {
   claim terminates
 
   sigma = problem.target()
-  layer = Layer { name: wording.stand_in(problem) else wording.subject(problem), sigma }
+  layer = Layer { name: coaching.name_of_repeat(problem), sigma }
   if sigma.power(count).first_difference(permutation.identity()) is some(stray) {
     orbit = cycles.orbit(sigma, stray)
     lap = orbit.points.size

@@ -1,8 +1,8 @@
-// How a problem is put into words.
+// How a problem and its solution are put into words. What's said only of her own problem is in
+// homework_wording.stet, and what's said of a wrong answer is in coaching.stet.
 import ./cycles
 import ./direction { Direction }
-import ./formula { Name }
-import ./homework { Homework }
+import ./homework_wording
 import ./marking { Mark }
 import ./notation
 import ./permutation { Permutation, Point }
@@ -11,18 +11,11 @@ import ./problem { Problem, answer_fits_too }
 // What the answer stands for, as in "στ" or "σ⁻¹".
 pub fn unknown(problem: Problem) -> Text {
   match problem.question {
-    :product(_) => "στ"
     :inverse(_) => "σ⁻¹"
     :inverse_of_product(_) => "(στ)⁻¹"
     :power(_, exponent) => "σ{notation.superscript(exponent)}"
-    :order(_) => "order of σ"
-    :order_of_product(_) => "order of στ"
-    :into_cycles(_) | :into_swaps(_) => "σ"
-    :homework(own) => if own.asked == :order {
-      "order of {subject(problem)}"
-    } else {
-      subject(problem)
-    }
+    _ if problem.form().asks_for_count() => "order of {subject(problem)}"
+    else => subject(problem)
   }
 }
 
@@ -32,20 +25,6 @@ pub fn subject(problem: Problem) -> Text {
     :homework(own) => own.text
     else => if problem.pair() is none { "σ" } else { "στ" }
   }
-}
-
-// A letter to head each repeat of her homework, unless it's just one name. Whole problems side by
-// side would read as one long product.
-pub fn stand_in(problem: Problem) -> Text? {
-  :homework(own) = problem.question else return none
-  if Name.all.any(name => own.text == name.symbol) { none } else { "π" }
-}
-
-// The names that her homework uses, as they were read.
-pub fn definitions(own: Homework) -> Text {
-  each =
-    own.definitions.map(given => "{given.name.symbol} = {notation.write_cycles(given.written)}")
-  if each.is_empty() { "" } else { "where {each.join(", ")}" }
 }
 
 pub fn instruction(problem: Problem) -> Text {
@@ -99,67 +78,34 @@ pub fn route(stops: [Point]) -> Text { stops.map(stop => "{stop}").join(" → ")
 pub fn method(problem: Problem) -> Text {
   match problem.question {
     :product(_) => {
-      "{which_acts_first(problem)} Follow a number through both, then follow the number that it lands on, until the cycle closes."
+      "{which_acts_first(problem.direction)} Follow a number through both, then follow the number that it lands on, until the cycle closes."
     }
     :inverse(_) =>
       "The inverse runs every string the other way, so each cycle is written in reverse."
     :inverse_of_product(_) => "The last thing done is the first to be undone, so (στ)⁻¹ = τ⁻¹σ⁻¹."
     :power(sigma, exponent) => power_method(sigma, exponent)
     :order(sigma) => order_method(sigma)
-    :order_of_product(_) => "{multiplied_first(problem)} {order_method(problem.target())}"
+    :order_of_product(_) =>
+      "{multiplied_first("στ", problem.target())} {order_method(problem.target())}"
     :into_cycles(_) => {
       "Follow a number until it comes home. Then start again from one that's left, until none is."
     }
     :into_swaps(_) => swaps_method(problem.direction)
-    :homework(own) => homework_method(problem, own)
+    :homework(own) => homework_wording.method(own)
   }
 }
 
-fn multiplied_first(problem: Problem) -> Text {
-  "Multiply first: {subject(problem)} = {notation.write(problem.target())}."
+pub fn multiplied_first(name: Str, product: Permutation) -> Text {
+  "Multiply first: {name} = {notation.write(product)}."
 }
 
-fn swaps_method(direction: Direction) -> Text {
+pub fn swaps_method(direction: Direction) -> Text {
   "That's one way of many. In each cycle, swap the first number with each of the others in turn, starting from the {direction.first_factor}."
 }
 
-fn homework_method(problem: Problem, own: Homework) -> Text {
-  if own.sigma == permutation.identity() {
-    return "Every number ends where it started, so that's the identity, e. " + match own.asked {
-      :cycles => "It has no cycles to write."
-      :order => "One repeat restores the start."
-      :swaps => "It needs no swaps."
-    }
-  }
-
-  first = if own.text == notation.write(own.sigma) { "" } else { "{multiplied_first(problem)} " }
-  match own.asked {
-    :cycles => "{which_acts_first(problem)} Follow a number through every layer, then follow the number that it lands on, until the cycle closes."
-    :order => first + order_method(own.sigma)
-    :swaps => first + swaps_method(problem.direction)
-  }
-}
-
-// Says that the direction made no difference to her homework, if it made none.
-pub fn indifference(problem: Problem) -> Text? {
-  :homework(own) = problem.question else return none
-  if own.sigma != own.other_way {
-    if own.asked != :order or own.sigma.order() != own.other_way.order() { return none }
-    return "The direction made no difference to the order, though {problem.direction.opposite().label} the product would be {notation.write(own.other_way)}."
-  }
-
-  said = "The direction made no difference: it comes to {notation.write(own.sigma)} either way."
-  if own.asked != :swaps or own.sigma == own.sigma.inverse() { return said }
-  "{said} Your swaps still have to be read {problem.direction.label}."
-}
-
-pub fn which_acts_first(problem: Problem) -> Text {
-  if problem.question is :homework(_) {
-    return "Your course multiplies {problem.direction.label}, so in a product, the factor on the {problem.direction.first_factor} acts first."
-  }
-
-  first = problem.direction.acting_order(["σ", "τ"])[0]
-  "Your course multiplies {problem.direction.label}, so in στ, {first} acts first."
+pub fn which_acts_first(direction: Direction) -> Text {
+  first = direction.acting_order(["σ", "τ"])[0]
+  "Your course multiplies {direction.label}, so in στ, {first} acts first."
 }
 
 fn power_method(sigma: Permutation, exponent: Int) -> Text {
@@ -176,23 +122,7 @@ pub fn cancelled_repeats(sigma: Permutation, exponent: Int) -> Text? {
   "Every {order} repeats restore the start, so σ{asked} = σ{left}."
 }
 
-// Says what has become of the exponents in her homework's diagram, if it has any.
-pub fn unrolled_powers(own: Homework) -> Text? {
-  if own.exponents.is_empty() { return none }
-  if own.layers.is_empty() {
-    return "Whole laps of a power change nothing, and that leaves no layers."
-  }
-
-  var said = List<Text>()
-  if own.exponents.any(exponent => exponent != -1) {
-    said.push("A power's repeats are laid out in turn, less any whole laps.")
-  }
-
-  if own.layers.any(layer => layer.is_inverse) { said.push("An inverse runs in reverse.") }
-  if said.is_empty() { none } else { said.join(" ") }
-}
-
-fn order_method(sigma: Permutation) -> Text {
+pub fn order_method(sigma: Permutation) -> Text {
   lengths = cycles.lengths_of(sigma).map(length => "{length}")
   if lengths is [only] {
     return "That's a single cycle of {only}, so it's first home after {only} repeats."

@@ -4,8 +4,8 @@ import ../notebook { Outcome }
 import ../rules/entry { Reading }
 import ../rules/formula { Name }
 import ../rules/homework { Asked }
+import ../rules/homework_wording
 import ../rules/permutation { last_point }
-import ../rules/wording
 import ./answer_form { AnswerForm, return_to_answer }
 import ./shortcuts { Tally }
 import ./solution { Solution }
@@ -91,7 +91,7 @@ view Fields(reading: Reading) {
     match reading {
       :posed(own) => {
         <p class="math as-read">{own.text}</p>
-        <p class="math where">{wording.definitions(own)}</p>
+        <p class="math where">{homework_wording.definitions(own)}</p>
       }
       :refused(why) => <p class={if why == :blank { "muted" } else { "refusal" }}>
         {why.advice()}

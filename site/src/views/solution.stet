@@ -1,4 +1,5 @@
 // The worked solution, once she's right or has asked for it.
+import ../rules/homework_wording
 import ../rules/journey
 import ../rules/problem { Problem }
 import ../rules/rows { rows_of_problem }
@@ -19,7 +20,9 @@ pub view Solution(id: HtmlName, problem: Problem, is_solved: Bool, children: vie
       children()
     </header>
     <p class="method">{wording.method(problem)}</p>
-    if wording.indifference(problem) is some(note) { <p class="indifference">{note}</p> }
+    if problem.question is :homework(own) and homework_wording.indifference(own) is some(note) {
+      <p class="indifference">{note}</p>
+    }
     layers = journey.layers_of_solution(problem)
     rows = rows_of_problem(problem)
     if problem.question is not :order(_) and not layers.is_empty() and not rows.is_empty() {
