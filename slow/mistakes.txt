@@ -174,8 +174,8 @@ rules/wording.stet
 
 wording: an inverse's layer isn't named as one
 rules/journey.stet
-- "{@name}⁻¹"
-+ "{@name}"
+- "{factor}⁻¹"
++ "{factor}"
 
 wording: a product's repeats are named σ
 rules/coaching.stet
@@ -430,5 +430,5 @@ views/homecomings.css
 
 sight: an inverse's hint forgets how its cycle was spelled
 rules/journey.stet
-- , cycle: @cycle }
-+  }
+- Layer { label: @label,
++ Layer { label: if @label is :cycle(cycle) { :named(notation.write_cycle(cycle)) } else { @label },

@@ -108,18 +108,18 @@ pub fn layer_in_full(problem: Problem, layer: Layer) -> Text {
     return homework_wording.inverse_of(layer_in_full(problem, layer.undone()))
   }
 
-  written = notation.write_cycles(cycles_shown(layer))
+  is_spelled_out = layer.label is not :named(_) and not layer.is_inverse
 
   // Writing out σ's cycles would answer the question that asks for them.
-  if layer.name == written or problem.form() == :into_cycles { return layer.name }
-  "{layer.name} = {written}"
+  if is_spelled_out or problem.form() == :into_cycles { return layer.name() }
+  "{layer.name()} = {notation.write_cycles(cycles_shown(layer))}"
 }
 
 // A step's question and its hint both take their cycles from here, so that they're spelled alike.
 fn cycles_shown(layer: Layer) -> List<Cycle> {
   claim cycles.is_notation_for(result, layer.sigma)
 
-  if layer.cycle is some(cycle) and not layer.is_inverse { return [cycle] }
+  if layer.label is :cycle(cycle) and not layer.is_inverse { return [cycle] }
   cycles.cycles_of(layer.sigma)
 }
 

@@ -9,27 +9,49 @@ import ./problem { Exponent, Problem }
 
 part journey_lemmas
 
-// One factor of a product. Lists of layers are always in the order in which they act. If the factor
-// is written as a cycle, or as the inverse of one, `cycle` has it as it was spelled.
+// How a layer's factor is written. A cycle keeps its spelling, and `identity` is a product of no
+// cycles.
+pub type Label = cycle(Cycle) | named(Text) | identity
+
+// One factor of a product, or its inverse. `sigma` is what the layer does. Lists of layers are
+// always in the order in which they act.
 pub type Layer {
-  pub readonly name: Text,
-  pub readonly sigma: Permutation,
+  pub readonly label: Label,
   pub readonly is_inverse: Bool = false,
-  pub readonly cycle: Cycle? = none,
+  pub readonly sigma: Permutation,
 }
-  claim if @cycle is some(written) {
+  claim if @label is :cycle(written) {
     cycles.is_notation_for([written], if @is_inverse { @sigma.inverse() } else { @sigma })
   }
+  claim if @label is :identity { cycles.is_notation_for([], @sigma) }
 
-pub fn layer_named(name: Str, sigma: Permutation) -> Layer { Layer { name, sigma } }
+pub fn layer_named(name: Str, sigma: Permutation) -> Layer {
+  claim result.is_named(name, sigma)
+
+  Layer { label: :named(name), sigma }
+}
 
 pub fn layer_of_cycle(cycle: Cycle) -> Layer {
-  Layer { name: notation.write_cycle(cycle), sigma: cycle.permutation(), cycle }
+  Layer { label: :cycle(cycle), sigma: cycle.permutation() }
 }
 
 pub fn Layer.undone(self) -> Layer {
-  name = if @is_inverse { @name.trim_suffix("⁻¹") } else { "{@name}⁻¹" }
-  Layer { name, sigma: @sigma.inverse(), is_inverse: not @is_inverse, cycle: @cycle }
+  Layer { label: @label, is_inverse: not @is_inverse, sigma: @sigma.inverse() }
+}
+
+// What heads the layer in a diagram.
+pub fn Layer.name(self) -> Text {
+  factor: Text = match @label {
+    :cycle(cycle) => notation.write_cycle(cycle)
+    :named(name) => name
+    :identity => "e"
+  }
+
+  if @is_inverse { "{factor}⁻¹" } else { factor }
+}
+
+pub spec fn Layer.is_named(self, name: Str, sigma: Permutation) -> Bool {
+  @label is :named(given) and given == name and not @is_inverse and @sigma == sigma
 }
 
 // Where a point is once it has been through all the layers.
@@ -70,7 +92,10 @@ pub fn layers_of_cycles(written: [Cycle], direction: Direction) -> List<Layer> {
   claim never panics
   claim terminates
 
-  if written.is_empty() { return [Layer { name: "e", sigma: permutation.identity() }] }
+  if written.is_empty() {
+    return [Layer { label: :identity, sigma: permutation.identity() }]
+  }
+
   layers = direction.acting_order(written.map(layer_of_cycle))
   proof layers_multiply(layers, written, direction)
   layers
@@ -80,7 +105,7 @@ pub fn layers_of_cycles(written: [Cycle], direction: Direction) -> List<Layer> {
 spec fn are_layers_of(layers: [Layer], written: [Cycle], direction: Direction) -> Bool {
   layers.size == written.size and every turn in 0..layers.size {
     cycle = written[if direction == :left_to_right { turn } else { written.size - 1 - turn }]
-    layers[turn].name == notation.write_cycle(cycle) and layers[turn].sigma == cycle.permutation()
+    layers[turn].name() == notation.write_cycle(cycle) and layers[turn].sigma == cycle.permutation()
   }
 }
 
@@ -90,8 +115,8 @@ fn layers_of_subject(problem: Problem) -> List<Layer> {
   claim never panics
   claim terminates
 
-  pair = problem.pair() else return [Layer { name: "σ", sigma: problem.subject() }]
-  written = [Layer { name: "σ", sigma: pair.left }, Layer { name: "τ", sigma: pair.right }]
+  pair = problem.pair() else return [layer_named("σ", problem.subject())]
+  written = [layer_named("σ", pair.left), layer_named("τ", pair.right)]
   problem.direction.acting_order(written)
 }
 
@@ -100,14 +125,12 @@ fn layers_of_subject(problem: Problem) -> List<Layer> {
 spec fn are_given_by(layers: [Layer], problem: Problem) -> Bool {
   match problem.question {
     :product(pair) | :inverse_of_product(pair) | :order_of_product(pair) => {
-      (sigma, tau) = (Layer { name: "σ", sigma: pair.left }, Layer { name: "τ", sigma: pair.right })
-      if problem.direction == :right_to_left {
-        layers == [tau, sigma]
-      } else {
-        layers == [sigma, tau]
-      }
+      (sigma_at, tau_at) = if problem.direction == :right_to_left { (1, 0) } else { (0, 1) }
+      layers.size == 2
+        and layers[sigma_at].is_named("σ", pair.left)
+        and layers[tau_at].is_named("τ", pair.right)
     }
-    else => layers == [Layer { name: "σ", sigma: problem.subject() }]
+    else => layers.size == 1 and layers[0].is_named("σ", problem.subject())
   }
 }
 
@@ -153,7 +176,7 @@ pub fn layers_of_solution(problem: Problem) -> List<Layer> {
 fn layers_of_power(sigma: Permutation, exponent: Exponent) -> List<Layer> {
   claim combined(result) == sigma.power(exponent)
 
-  given = Layer { name: "σ", sigma }
+  given = layer_named("σ", sigma)
   proof permutation.power_less_laps(sigma, exponent)
   repeated(if exponent < 0 { given.undone() } else { given }, exponent.abs() % sigma.order())
 }
@@ -195,7 +218,7 @@ pub fn for_mistake(problem: Problem, mistake: Mistake) -> Journey {
 
   match problem.form() {
     :inverse | :inverse_of_product => {
-      there_and_back = layers_of_subject(problem) + [Layer { name: "yours", sigma: hers }]
+      there_and_back = layers_of_subject(problem) + [layer_named("yours", hers)]
       prove every point in 1..=last_point {
         combined(there_and_back).image(problem.target().image(point)) == hers.image(point)
       }
@@ -261,7 +284,7 @@ fn for_count(problem: Problem, count: Int) -> Journey {
   claim terminates
 
   sigma = problem.target()
-  layer = Layer { name: coaching.name_of_repeat(problem), sigma }
+  layer = layer_named(coaching.name_of_repeat(problem), sigma)
   if sigma.power(count).first_difference(permutation.identity()) is some(stray) {
     orbit = cycles.orbit(sigma, stray)
     lap = orbit.points.size

@@ -11,7 +11,7 @@ pub fn traced(problem: Problem, typed: Str) -> Journey {
   for_mistake(problem, mistake)
 }
 
-fn Journey.names(self) -> List<Text> { @layers.map(layer => layer.name) }
+fn Journey.names(self) -> List<Text> { @layers.map(layer => layer.name()) }
 
 test "a product is traced through its factors in the course's direction" {
   factors = pair("(1 3 2)", "(2 4)")
@@ -35,7 +35,7 @@ test "each layer is named for what it does" {
   (direction, names) =
     each((Direction.right_to_left, "σ⁻¹ τ⁻¹"), (Direction.left_to_right, "τ⁻¹ σ⁻¹"))
   layers = layers_of_solution(posed(:inverse_of_product(factors), direction: direction))
-  expect layers.map(layer => layer.name).join(" ") == names
+  expect layers.map(layer => layer.name()).join(" ") == names
   expect traced(posed(:order_of_product(factors), direction: direction), "2").names()
     == ["στ", "στ"]
 }

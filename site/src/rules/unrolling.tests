@@ -10,7 +10,7 @@ fn unrolled(typed: Str, direction: Direction = :right_to_left, sigma: Str = "(1 
 
 fn worked(typed: Str, direction: Direction) -> (Text, Text) {
   found = unrolled(typed, direction: direction)
-  names = found.layers?.map(layer => layer.name).join(" ") else "too many"
+  names = found.layers?.map(layer => layer.name()).join(" ") else "too many"
   (notation.write(found.sigma), names)
 }
 
@@ -92,6 +92,6 @@ test "any problem unrolls as it does by hand" (seed: Int, direction: Direction) 
   row = any_row(edit rng, defined(rho: "(1 2 3 4)(5 6 7 8 9)"))
   (found, expected) = (unroll(row, direction), by_hand(row, direction))
   expect as_shuffle(found.sigma) == shuffle_of(expected)
-  expect found.layers?.map(layer => (layer.name, as_shuffle(layer.sigma)))
+  expect found.layers?.map(layer => (layer.name(), as_shuffle(layer.sigma)))
     == if expected.size <= 60 { some(expected) } else { none }
 }

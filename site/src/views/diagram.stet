@@ -33,7 +33,7 @@ pub view Diagram(
       if layers.get(at) is some(layer) {
         <div class="layer">
           <div class="layer-head">
-            <span class="math layer-name">{layer.name}</span>
+            <span class="math layer-name">{layer.name()}</span>
             <small>
               <DirectionArrow direction={direction}/>
               if layers.size > 1 { {ordinal(at + 1)} }
