@@ -111,7 +111,7 @@ rules/progress.stet
 + if (habit.slip == slip or habit.owed == 1) and habit.owed > 0 {
 
 rule: an inverse's layers aren't reversed
-rules/journey.stet
+rules/layering.stet
 - layers.reversed().map(
 + layers.map(
 
@@ -173,7 +173,7 @@ rules/wording.stet
 + if cycle.points.is_empty() { "" } else { none }
 
 wording: an inverse's layer isn't named as one
-rules/journey.stet
+rules/layering.stet
 - "{factor}⁻¹"
 + "{factor}"
 
@@ -429,6 +429,6 @@ views/homecomings.css
 +
 
 sight: an inverse's hint forgets how its cycle was spelled
-rules/journey.stet
+rules/layering.stet
 - Layer { label: @label,
 + Layer { label: if @label is :cycle(cycle) { :named(notation.write_cycle(cycle)) } else { @label },

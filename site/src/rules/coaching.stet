@@ -2,7 +2,8 @@
 // problem needs other words, they come from homework_wording.stet.
 import ./cycles { Cycle }
 import ./homework_wording
-import ./journey { Journey, Layer }
+import ./journey { Journey }
+import ./layering { Layer }
 import ./marking { Mistake }
 import ./notation
 import ./permutation { Point }

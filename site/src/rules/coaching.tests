@@ -15,7 +15,7 @@ pub fn mistake_in(problem: Problem, typed: Str) -> Mistake {
 
 test "a hint points at the place in the cycle" {
   problem = posed(:product(pair("(1 3 2)", "(2 4)")))
-  layer = journey.layer_named("σ", parse("(1 3 2)"))
+  layer = layering.layer_named("σ", parse("(1 3 2)"))
   expect layer_in_full(problem, layer) == "σ = (1 3 2)"
   expect step_hint(problem, layer, 3) == "In (1 3 2), 3 is followed by 2."
   expect step_hint(problem, layer, 2) == "2 is last in (1 3 2), so it wraps round to 1."
@@ -23,7 +23,7 @@ test "a hint points at the place in the cycle" {
 }
 
 test "the trace of a two-row table doesn't give away its cycles" {
-  layer = journey.layer_named("σ", parse("(1 3 2)"))
+  layer = layering.layer_named("σ", parse("(1 3 2)"))
   problem = posed(:into_cycles(layer.sigma))
   expect layer_in_full(problem, layer) == "σ"
   expect step_hint(problem, layer, 3) == "Find 3 in the top row: 2 is below it."

@@ -1,6 +1,6 @@
-import ./journey
 import ./marking
 import ./notation
+import ./solution_layers { layers_of_solution }
 import ./wording
 
 fn every_request() -> List<Request> {
@@ -39,7 +39,7 @@ test "copying the question never answers it, and no diagram of a power is a chor
         expect notation.write(problem.subject()).count("(") >= 2
       } else {
         expect problem.target() != problem.subject()
-        expect 1 <= journey.layers_of_solution(problem).size <= 5
+        expect 1 <= layers_of_solution(problem).size <= 5
       }
     }
   }

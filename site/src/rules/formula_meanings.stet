@@ -63,5 +63,5 @@ pub spec fn is_written_in_base(base: Base, point: Point) -> Bool {
 }
 
 pub spec fn Unrolled.leaves_idle(self, point: Point) -> Bool {
-  if @layers is some(layers) { journey.is_idle(layers, point) }
+  if @layers is some(layers) { layering.is_idle(layers, point) }
 }

@@ -2,7 +2,7 @@
 import ./cycles { Cycle }
 import ./direction { Direction }
 import ./formula { Definition, Factor, Name }
-import ./journey { Layer }
+import ./layering { Layer }
 import ./marking
 import ./notation
 import ./permutation { Permutation, Point, last_point }
@@ -34,9 +34,9 @@ pub type Homework {
   pub readonly numbers: List<Point>,
   pub readonly exponents: List<Exponent>,
 }
-  claim journey.combined(@layers) == @sigma and @layers.size <= 60
+  claim layering.combined(@layers) == @sigma and @layers.size <= 60
   claim every order in @factor_orders { order >= 1 }
-  claim every point in 1..=last_point { @numbers.has(point) or journey.is_idle(@layers, point) }
+  claim every point in 1..=last_point { @numbers.has(point) or layering.is_idle(@layers, point) }
 
 // It's marked and traced as one more kind of question.
 pub fn Homework.problem(self) -> Problem {

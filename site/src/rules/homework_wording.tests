@@ -1,6 +1,7 @@
 import ./coaching { conclusion, layer_in_full, mistake_in, setup, step_hint }
 import ./homework { Asked, entered, own_problem }
 import ./journey
+import ./solution_layers { layers_of_solution }
 
 test "the solution says when the direction made no difference, and only then" {
   same = "The direction made no difference: it comes to"
@@ -101,7 +102,7 @@ test "a diagnosis of her homework speaks of her own problem" {
 test "the trace of her own inverse doesn't write out the solution" {
   (typed, in_full) = each(("s^-1", "σ = (1 2 3)"), ("(1 2 3)^-1", "(1 2 3)"))
   problem = entered(typed)
-  layer = journey.layers_of_solution(problem)[0]
+  layer = layers_of_solution(problem)[0]
   expect layer_in_full(problem, layer) == "the inverse of {in_full}"
   expect step_hint(problem, layer, 1) == "(1 2 3) sends 3 to 1, so its inverse takes 1 back to 3."
   expect step_hint(problem, layer, 4) == "Nothing here moves 4, so it stays where it is."

@@ -1,7 +1,9 @@
 import random
 import ./dealer { Level, Request }
+import ./direction { Direction }
 import ./formula_reader { any_row, defined }
 import ./homework { Asked, entered }
+import ./marking
 import ./notation { parse }
 import ./permutation { from_swaps }
 import ./problem { Form, pair, posed, swaps_question }

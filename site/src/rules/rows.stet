@@ -1,8 +1,10 @@
 // Which numbers have a row in a problem's string diagrams.
 import ./cycles
-import ./journey { Journey, Layer, is_idle }
+import ./journey { Journey }
+import ./layering { Layer, is_idle }
 import ./permutation { Point, last_point, points_up_to }
 import ./problem { Problem }
+import ./solution_layers { layers_of_solution }
 
 spec fn is_rising(rows: [Point]) -> Bool {
   every at in 1..rows.size { rows[at - 1] < rows[at] }
@@ -37,18 +39,18 @@ pub fn rows_of_problem(problem: Problem) -> List<Point> {
 // The solution to her homework needs no other rows, whatever is asked.
 pub proof fn solution_fits_its_rows(problem: Problem) {
   require problem.question is :homework(_)
-  claim has_every_string(rows_of_problem(problem), journey.layers_of_solution(problem))
+  claim has_every_string(rows_of_problem(problem), layers_of_solution(problem))
 
   if problem.question is :homework(own) {
     // The layers move only her numbers. So does their product, and so do the swaps that make it.
-    journey.idle_points_stay(own.layers)
+    layering.idle_points_stay(own.layers)
     swaps = cycles.swaps_of(own.sigma, problem.direction)
     prove every point in 1..=last_point {
       own.numbers.has(point) or not cycles.mentions(swaps, point)
     }
 
     prove every point in 1..=last_point {
-      own.numbers.has(point) or is_idle(journey.layers_of_solution(problem), point)
+      own.numbers.has(point) or is_idle(layers_of_solution(problem), point)
     }
   }
 }

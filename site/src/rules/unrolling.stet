@@ -2,7 +2,7 @@
 import ./cycles
 import ./direction { Direction }
 import ./formula { Base, Factor }
-import ./journey { Layer, combined }
+import ./layering { Layer, combined }
 import ./permutation { Permutation, Point, after_repeats, last_point }
 
 part formula_meanings
@@ -71,9 +71,9 @@ fn unroll_base(base: Base, direction: Direction) -> Unrolled {
   }
 
   layer = match base {
-    :cycle(cycle) => journey.layer_of_cycle(cycle)
+    :cycle(cycle) => layering.layer_of_cycle(cycle)
     :named(given) =>
-      journey.layer_named(given.name.symbol, cycles.product(given.written, direction))
+      layering.layer_named(given.name.symbol, cycles.product(given.written, direction))
     :group(_, inside) => return unroll(inside, direction)
   }
 
@@ -85,7 +85,7 @@ fn Unrolled.then(take self, next: Unrolled) -> Unrolled {
   if @layers is some(first)
       and next.layers is some(second)
       and first.size + second.size <= most_layers {
-    proof journey.act_in_turn(first, second)
+    proof layering.act_in_turn(first, second)
     return Unrolled { sigma, layers: first + second }
   }
 
@@ -93,5 +93,5 @@ fn Unrolled.then(take self, next: Unrolled) -> Unrolled {
 }
 
 fn Unrolled.undone(self) -> Unrolled {
-  Unrolled { sigma: @sigma.inverse(), layers: @layers.map(layers => journey.undone(layers)) }
+  Unrolled { sigma: @sigma.inverse(), layers: @layers.map(layers => layering.undone(layers)) }
 }

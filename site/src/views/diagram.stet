@@ -2,7 +2,7 @@
 // run from right to left if the course multiplies that way.
 import icons { Icon }
 import ../rules/direction { Direction }
-import ../rules/journey { Layer }
+import ../rules/layering { Layer }
 import ../rules/permutation { Point }
 
 // The string that's picked out, and how many layers it has been followed through.
@@ -55,7 +55,7 @@ view Strings(layers: List<Layer>, at: Size, rows: List<Point>, direction: Direct
   <div class="strings" style.height="calc({rows.size} * var(--row))">
     <svg viewBox="0 0 100 {rows.size * row_height}" preserveAspectRatio="none" aria-hidden="true">
       for start in rows {
-        <path class="point-{start}" d={curve(journey.stops(layers, start), at, rows, direction)}/>
+        <path class="point-{start}" d={curve(layering.stops(layers, start), at, rows, direction)}/>
       }
     </svg>
     if lit is some(followed) and at < followed.layers_walked {
@@ -68,7 +68,7 @@ view Strings(layers: List<Layer>, at: Size, rows: List<Point>, direction: Direct
       >
         <path
           class="point-{followed.start}"
-          d={curve(journey.stops(layers, followed.start), at, rows, direction)}
+          d={curve(layering.stops(layers, followed.start), at, rows, direction)}
         />
       </svg>
     }

@@ -1,7 +1,7 @@
 // Choosing the course's direction, by seeing what each one makes of the same product.
 import ../rules/cycles { Cycle }
 import ../rules/direction { Direction }
-import ../rules/journey
+import ../rules/layering
 import ../rules/notation
 import ./diagram { Diagram, Lit }
 
@@ -30,12 +30,12 @@ pub view Welcome(on.choose: Direction) {
 pub view Directions(chosen: Direction?, on.choose: Direction) {
   <div class="directions">
     for direction in Direction.all {
-      layers = journey.layers_of_cycles(example, direction)
+      layers = layering.layers_of_cycles(example, direction)
       <section class="sheet" class.chosen={chosen == direction}>
         <div>
           <h3 class="example">
             "{notation.write_cycles(example)} = "
-            <strong>{notation.write(journey.combined(layers))}</strong>
+            <strong>{notation.write(layering.combined(layers))}</strong>
           </h3>
           <p>"The factor on the {direction.first_factor} acts first."</p>
         </div>
@@ -46,7 +46,7 @@ pub view Directions(chosen: Direction?, on.choose: Direction) {
           lit={Lit { start: 1, layers_walked: layers.size }}
         >
           view bead(column, point) {
-            start = journey.combined(layers[..column]).source(point)
+            start = layering.combined(layers[..column]).source(point)
             <span class="bead point-{start}" class.filled={start == 1} aria-hidden="true">
               "{point}"
             </span>

@@ -1,6 +1,6 @@
 // A string diagram in which any number can be picked, to follow its string.
 import ../rules/direction { Direction }
-import ../rules/journey { Layer }
+import ../rules/layering { Layer }
 import ../rules/permutation { Point }
 import ../rules/wording
 import ./diagram { Diagram, Lit }
@@ -12,7 +12,7 @@ pub view Explorer(layers: List<Layer>, rows: List<Point>, direction: Direction) 
   <figure>
     <Diagram layers={layers} rows={rows} direction={direction} lit={@lit}>
       view bead(column, point) {
-        start = journey.combined(layers[..column]).source(point)
+        start = layering.combined(layers[..column]).source(point)
         is_followed = @followed == start
         if column == 0 {
           <button
@@ -33,7 +33,7 @@ pub view Explorer(layers: List<Layer>, rows: List<Point>, direction: Direction) 
     </Diagram>
     <figcaption role="status">
       if @followed is some(start) {
-        <span class="math route">{wording.route(journey.stops(layers, start))}</span>
+        <span class="math route">{wording.route(layering.stops(layers, start))}</span>
       } else {
         "Pick a number on the {direction.first_factor} to follow its string."
       }

@@ -1,8 +1,8 @@
 // The worked solution, once she's right or has asked for it.
 import ../rules/homework_wording
-import ../rules/journey
 import ../rules/problem { Problem }
 import ../rules/rows { rows_of_problem }
+import ../rules/solution_layers { layers_of_solution }
 import ../rules/wording
 import ./explorer { Explorer }
 import ./homecomings { Homecomings }
@@ -23,7 +23,7 @@ pub view Solution(id: HtmlName, problem: Problem, is_solved: Bool, children: vie
     if problem.question is :homework(own) and homework_wording.indifference(own) is some(note) {
       <p class="indifference">{note}</p>
     }
-    layers = journey.layers_of_solution(problem)
+    layers = layers_of_solution(problem)
     rows = rows_of_problem(problem)
     if problem.question is not :order(_) and not layers.is_empty() and not rows.is_empty() {
       <Explorer layers={layers} rows={rows} direction={problem.direction}/>

@@ -2,7 +2,7 @@
 import storage
 import ../rules/cycles { Cycle }
 import ../rules/direction { Direction }
-import ../rules/journey
+import ../rules/layering
 import ../rules/notation
 import ../rules/permutation { Permutation, Point, last_point }
 import ./explorer { Explorer }
@@ -46,7 +46,7 @@ pub view Workbench(direction: Direction) {
         :cycles(written) => {
           <Explorer
             key={@typed}
-            layers={journey.layers_of_cycles(written, direction)}
+            layers={layering.layers_of_cycles(written, direction)}
             rows={permutation.points_up_to(highest_point(written))}
             direction={direction}
           />

@@ -1,5 +1,5 @@
 // Facts about layers that the claims rest on. None of this is built into the page.
-part of journey
+part of layering
 
 proof fn first_layer_acts_first(layers: [Layer]) {
   require layers.size > 0
