@@ -4,7 +4,9 @@ import widgets/tabs
 import ./drill
 import ./rules/dealer { Level }
 import ./rules/direction { Direction }
+import ./rules/fields
 import ./rules/marking
+import ./rules/notation
 import ./rules/progress { Topic }
 import ./rules/round { Round }
 import ./views/directions { Directions, Welcome }
@@ -20,6 +22,15 @@ claim before drill.answer(mark) {
 
 claim before drill.forget_progress() { dialog.confirm returned true }
 claim never uses dealer.deal except [Round.next, Round.aimed_at]
+
+// Her text is read only by way of fields.stet, which refuses it if it's too long.
+claim never uses notation.read_count except [fields.check_answer]
+
+claim never uses notation.read_cycles except [
+  fields.check_answer,
+  fields.read_cycles,
+  fields.cycles_so_far,
+]
 
 table Screen | label: Str {
   drill      | "Drill"

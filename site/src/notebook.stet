@@ -5,14 +5,12 @@ import storage
 import ./drill
 import ./rules/catches { Catches }
 import ./rules/entry { Entry }
+import ./rules/fields
 import ./rules/formula { Name }
 import ./rules/homework { Asked }
-import ./rules/marking
-import ./rules/notation
+import ./rules/marking { Mistake }
 import ./rules/problem { Problem }
 import ./rules/progress { Progress }
-import ./rules/round { Stage }
-import ./rules/wording
 
 data Kept { entry: Entry = Entry {}, catches: Catches = Catches {} }
 
@@ -24,8 +22,11 @@ live kept = storage.slot("permutation-homework", Kept {}, area: :session)
 pub live entered = @kept.value.entry
 pub live reading = drill.course_direction.map(direction => @entered.read(direction))
 
+// What she's shown below her answer. Only a right answer's solution is headed "Right".
+pub type Feedback = trace(Mistake) | right | solution
+
 // A mark is kept with the problem that it was given for.
-pub data Outcome { problem: Problem, stage: Stage }
+pub data Outcome { problem: Problem, feedback: Feedback }
 
 pub var outcome: Outcome? = none
 pub var answers_marked = 0
@@ -63,24 +64,17 @@ pub fn check(typed: Str) {
   }
 
   problem = own.problem()
-  mark = {
-    notation.check_length(typed)
-    marking.mark(problem, typed)
-  } catch unreadable {
-    @advice = unreadable.advice()
-    return
+  checked = fields.check_answer(problem, typed)
+  @advice = checked.advice
+  feedback: Feedback = match checked.mark {
+    some(:right) => :right
+    some(:wrong(mistake)) => :trace(mistake)
+    some(:overlapping(_, _) | :not_a_swap(_)) | none => return
   }
 
-  @advice = wording.unfinished(mark)
-  stage: Stage = match mark {
-    :right => :solved
-    :wrong(mistake) => :mistaken(mistake)
-    :overlapping(_, _) | :not_a_swap(_) => return
-  }
-
-  @outcome = Outcome { problem, stage }
+  @outcome = Outcome { problem, feedback }
   @answers_marked += 1
-  if mark is :wrong(mistake) and mistake.slip is some(slip) {
+  if feedback is :trace(mistake) and mistake.slip is some(slip) {
     is_repeat = @kept.change(saved => saved.catches.note(own, slip))
     drill.owe(slip, slip.owed_in(problem), is_repeat)
   }
@@ -89,11 +83,13 @@ pub fn check(typed: Str) {
 // She may go on to try another answer, and "Right" mustn't seem to be about that one.
 pub fn rewrite_answer() {
   @advice = none
-  if edit @outcome is some(shown) and shown.stage is :solved { shown.stage = :shown }
+  if edit @outcome is some(shown) and shown.feedback is :right { shown.feedback = :solution }
 }
 
 pub fn show_solution() {
   claim never uses Progress.record
 
-  if @reading is some(:posed(own)) { @outcome = Outcome { problem: own.problem(), stage: :shown } }
+  if @reading is some(:posed(own)) {
+    @outcome = Outcome { problem: own.problem(), feedback: :solution }
+  }
 }

@@ -1,6 +1,7 @@
 // Reading a problem and its definitions as she types them.
 import scan { Scanner }
 import ./cycles { Cycle }
+import ./fields
 import ./formula { Base, Brackets, Definition, Factor, Name }
 import ./notation { Unreadable, raised_digits }
 import ./permutation { Point, last_point }
@@ -49,10 +50,7 @@ pub fn read_definition(name: Name, typed: Str) -> Definition? {
     definition.name == name and cycles.are_disjoint(definition.written)
   }
 
-  written = {
-    notation.check_length(typed)
-    notation.read_cycles(typed, last_point)
-  } catch why {
+  written = fields.read_cycles(typed) catch why {
     if why == :blank { return none }
     fail Refusal.unreadable(why)
   }
@@ -62,9 +60,8 @@ pub fn read_definition(name: Name, typed: Str) -> Definition? {
 }
 
 pub fn read(typed: Str, definitions: [Definition]) -> List<Factor> fails Refusal {
-  // This also limits how deep the groups go.
-  notation.check_length(typed) catch why { fail Refusal.unreadable(why) }
-  plain = notation.with_plain_spaces(typed)
+  // The limit on its length also limits how deep the groups go.
+  plain = fields.plain_text(typed) catch why { fail Refusal.unreadable(why) }
   if plain.is_blank() { fail Refusal.blank }
 
   var input = scan.new(plain)

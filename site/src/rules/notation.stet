@@ -30,13 +30,8 @@ pub fn Unreadable.advice(self) -> Text {
 }
 
 // This is room for a hundred swaps. Each cycle gets a ring or a layer, and more would be slow to
-// draw.
-const longest_text = 500
-
-// A field calls this in place of cutting its text short, since what's left might still be read.
-pub fn check_length(typed: Str) {
-  if typed.char_count() > longest_text { fail Unreadable.too_long }
-}
+// draw. fields.stet holds her text to it.
+pub const longest_text = 500
 
 const identity_names: List<Text> = ["e", "ε", "i", "id", "identity"]
 const separators = ascii_set(" ,")

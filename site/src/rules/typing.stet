@@ -1,6 +1,4 @@
 // Helping with an answer that's only partly written.
-import ./cycles { Cycle }
-import ./notation
 import ./permutation { Point }
 
 pub type Key = open | close | number(Point) | erase
@@ -28,7 +26,7 @@ fn spaced_out(typed: Str) -> Text {
 }
 
 // The keypad adds spaces and opens cycles itself.
-fn press_at_end(typed: Str, key: Key) -> Text {
+pub fn press_at_end(typed: Str, key: Key) -> Text {
   text = typed.trim_end()
   is_open = text.count("(") > text.count(")")
   match key {
@@ -40,12 +38,6 @@ fn press_at_end(typed: Str, key: Key) -> Text {
     }
     :erase => text.first_chars(max(text.char_count() - 1, 0)).trim_end()
   }
-}
-
-// The cycles so far, counting one that hasn't been closed yet.
-pub fn cycles_so_far(typed: Str, last: Point) -> List<Cycle> {
-  notation.check_length(typed) catch _ { return [] }
-  notation.read_cycles(press_at_end(typed, :close), last) catch _ { [] }
 }
 
 fn pressed(keys: [Key]) -> Text {
@@ -63,14 +55,4 @@ test "the keypad spaces numbers, and opens and closes cycles" {
 test "erasing takes back one key" {
   expect pressed([:number(1), :number(3), :erase]) == "(1"
   expect pressed([:erase]) == "" and press_at_end("(1 σ", :erase) == "(1"
-}
-
-test "a cycle that's still open is counted" {
-  expect cycles_so_far("(1 2)(3 5", 5) == [Cycle([1, 2]), Cycle([3, 5])]
-  expect cycles_so_far("(1 2)(3 x", 5).is_empty()
-}
-
-test "the limit is on what she has typed, and not on the text once its cycle is closed" {
-  expect cycles_so_far("(1 2".pad_start(500), 5) == [Cycle([1, 2])]
-  expect cycles_so_far("(1 2)".pad_end(501), 5).is_empty()
 }

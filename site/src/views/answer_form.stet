@@ -1,5 +1,6 @@
 // The field for her answer, with its keypad.
 import browser
+import ../rules/fields
 import ../rules/permutation { Point }
 import ../rules/typing { Selection }
 import ./keypad { Keypad }
@@ -98,7 +99,7 @@ pub view AnswerForm(
         </p>
       </div>
       if has_keypad {
-        <div class="draft"><Rings written={typing.cycles_so_far(@typed, size)}/></div>
+        <div class="draft"><Rings written={fields.cycles_so_far(@typed, size)}/></div>
       }
     </div>
   </div>

@@ -1,7 +1,6 @@
 // One round of the drill: the question, her answer, and what comes of it.
 import ../drill
-import ../rules/marking
-import ../rules/notation
+import ../rules/fields
 import ../rules/round { Round }
 import ../rules/wording
 import ./answer_form { AnswerForm, return_to_answer }
@@ -15,16 +14,9 @@ pub view Exercise(round: Round, is_showing: Bool) {
   var advice: Text? = none
 
   fn check(typed: Str) {
-    mark = {
-      notation.check_length(typed)
-      marking.mark(round.problem, typed)
-    } catch unreadable {
-      @advice = unreadable.advice()
-      return
-    }
-
-    @advice = wording.unfinished(mark)
-    drill.answer(mark)
+    checked = fields.check_answer(round.problem, typed)
+    @advice = checked.advice
+    if checked.mark is some(mark) { drill.answer(mark) }
   }
 
   // Each problem has an Exercise of its own, however it was dealt. Where these don't all fit on the

@@ -30,7 +30,7 @@ pub view Homework(on.drill) {
           on.check={notebook.check(value)}
           on.rewrite={notebook.rewrite_answer()}
         />
-        if reading is :posed(_) and notebook.outcome?.stage is not some(:solved | :shown) {
+        if reading is :posed(_) and notebook.outcome?.feedback is not some(:right | :solution) {
           <footer>
             <button class="ghost small" on.click={notebook.show_solution()}>
               "Show the solution"
@@ -115,7 +115,7 @@ view Field(text: Str, on.write: Text, ...input) {
 }
 
 view Marked(outcome: Outcome, on.drill) {
-  if outcome.stage is :mistaken(mistake) {
+  if outcome.feedback is :trace(mistake) {
     <Trace id="homework-trace" problem={outcome.problem} mistake={mistake}>
       view onward(is_walked) {
         if is_walked {
@@ -135,7 +135,11 @@ view Marked(outcome: Outcome, on.drill) {
       }
     </Trace>
   } else {
-    <Solution id="homework-verdict" problem={outcome.problem} is_solved={outcome.stage is :solved}>
+    <Solution
+      id="homework-verdict"
+      problem={outcome.problem}
+      is_solved={outcome.feedback is :right}
+    >
       <button
         aria-describedby="homework-verdict"
         autofocus

@@ -2,6 +2,7 @@
 import storage
 import ../rules/cycles { Cycle }
 import ../rules/direction { Direction }
+import ../rules/fields
 import ../rules/layering
 import ../rules/notation
 import ../rules/permutation { Permutation, Point, last_point }
@@ -17,13 +18,7 @@ live reading = read_product(@typed)
 
 fn read_product(text: Str) -> Reading {
   if text.is_blank() { return :advice("Write some cycles, such as (1 2)(2 3).") }
-  written = {
-    notation.check_length(text)
-    notation.read_cycles(text, last_point)
-  } catch problem {
-    return :advice(problem.advice())
-  }
-
+  written = fields.read_cycles(text) catch unreadable { return :advice(unreadable.advice()) }
   :cycles(written)
 }
 
