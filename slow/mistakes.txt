@@ -253,7 +253,7 @@ views/question.stet
 + goes to {sigma.source(point)}
 
 page: the keypad lacks the highest number
-views/answer_form.stet
+views/writing_area.stet
 - <Keypad size={size}
 + <Keypad size={min(size, 8)}
 
@@ -399,14 +399,14 @@ rules/homework_wording.stet
 # What she can see and touch.
 
 sight: the page gets shorter when a key takes away the advice
-views/answer_form.stet
-- { @kept_height } else { 0.0 }
-+ { @kept_height / 2.0 } else { 0.0 }
+views/writing_area.stet
+- { @held.height } else { 0.0 }
++ { @held.height / 2.0 } else { 0.0 }
 
 sight: the advice is left below the screen
-views/answer_form.stet
-- Window.scroll_into_view("{id}-advice")
-+ Window.scroll_into_view(id)
+views/writing_area.stet
+- Window.scroll_into_view(id)
++ Window.scroll_into_view(id.trim_suffix("-advice"))
 
 sight: a fresh problem shows only its field
 views/exercise.stet
@@ -420,7 +420,7 @@ views/answer_form.stet
 
 sight: the field is left over its keypad
 views/answer_form.stet
-- Window.scroll_into_view("{id}-keys")
+- writing_area.scroll_to_keys(id)
 +
 
 sight: a contrast theme paints over the chart
