@@ -410,8 +410,8 @@ views/writing_area.stet
 
 sight: a fresh problem shows only its field
 views/exercise.stet
-- ["posed", "answer", "givens", "instruction"]
-+ ["answer", "answer"]
+- Window.scroll_into_view(posed_id)
++ Window.scroll_into_view(drill.answer_id); if is_showing { return }
 
 sight: the field scrolls to its end, and not to its caret
 views/answer_form.stet

@@ -19,6 +19,9 @@ data Saved {
 
 Saved is Json
 
+// The id of the field that takes the focus for a new problem.
+pub const answer_id: HtmlName = "answer"
+
 live store = storage.slot("permutation-drill", Saved {})
 
 pub live course_direction = @store.value.direction
@@ -48,13 +51,13 @@ task follow_direction {
 
 pub fn next_problem() {
   deal()
-  Window.focus("answer")
+  Window.focus(answer_id)
 }
 
 pub fn practice(slip: Slip, form: Form) {
   set_topic(progress.topic_of(form))
   deal(aim: (slip, form))
-  Window.focus("answer")
+  Window.focus(answer_id)
 }
 
 fn deal(aim: (Slip, Form)? = none) {

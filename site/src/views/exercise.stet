@@ -9,6 +9,9 @@ import ./shortcuts { TrapBanner }
 import ./solution { Solution }
 import ./trace { Trace }
 
+// It holds the shortcut's banner and the question.
+const posed_id: HtmlName = "posed"
+
 // `is_showing` is false while she's on another screen.
 pub view Exercise(round: Round, is_showing: Bool) {
   var advice: Text? = none
@@ -23,18 +26,20 @@ pub view Exercise(round: Round, is_showing: Bool) {
   // screen, the later ones win.
   task come_into_view {
     await until is_showing
-    for id in ["posed", "answer", "givens", "instruction"] { Window.scroll_into_view(id) }
+    Window.scroll_into_view(posed_id)
+    Window.scroll_into_view(drill.answer_id)
+    question.scroll_into_view()
   }
 
   problem = round.problem
 
   <section class="sheet" aria-label="Problem">
-    <div id="posed" class="posed">
+    <div id={posed_id} class="posed">
       <TrapBanner round={round} record={drill.record}/>
       <Question problem={problem}/>
     </div>
     <AnswerForm
-      id="answer"
+      id={drill.answer_id}
       unknown={wording.unknown(problem)}
       is_count={problem.form().asks_for_count()}
       size={problem.size}
@@ -56,7 +61,7 @@ pub view Exercise(round: Round, is_showing: Bool) {
       <Trace key={round.wrong_tries} id="trace" problem={problem} mistake={mistake}>
         view onward(is_walked) {
           if is_walked {
-            <button on.click={return_to_answer("answer")}>"Correct my answer"</button>
+            <button on.click={return_to_answer(drill.answer_id)}>"Correct my answer"</button>
             <button class="primary" autofocus on.click={drill.next_problem()}>
               "Try a fresh problem"
             </button>

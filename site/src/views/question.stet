@@ -6,9 +6,18 @@ import ../rules/problem { Problem }
 import ../rules/wording
 import ./rings { Rings }
 
+const instruction_id: HtmlName = "instruction"
+const givens_id: HtmlName = "givens"
+
+// If they don't both fit on the screen, it's the instruction that shows.
+pub fn scroll_into_view() {
+  Window.scroll_into_view(givens_id)
+  Window.scroll_into_view(instruction_id)
+}
+
 pub view Question(problem: Problem) {
-  <h2 id="instruction" class="instruction">{wording.instruction(problem)}</h2>
-  <div id="givens" class="givens">
+  <h2 id={instruction_id} class="instruction">{wording.instruction(problem)}</h2>
+  <div id={givens_id} class="givens">
     if problem.pair() is some(pair) {
       <Given name="σ" sigma={pair.left}/>
       <Given name="τ" sigma={pair.right}/>
