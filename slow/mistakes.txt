@@ -52,8 +52,8 @@ rules/cycles.stet
 
 rule: swaps go to the marker for disjoint cycles
 rules/marking.stet
-- if problem.form() == :into_swaps {
-+ if problem.form() == :into_cycles {
+- if problem.answered_as() == :into_swaps {
++ if problem.answered_as() == :into_cycles {
 
 rule: a wrong answer isn't diagnosed
 rules/marking.stet
@@ -102,7 +102,7 @@ rules/round.stet
 
 rule: a slip is put down to products
 rules/round.stet
-- events.push(:slipped(slip, @problem.form()))
+- events.push(:slipped(slip, @problem.answered_as()))
 + events.push(:slipped(slip, :product))
 
 rule: a pass pays off every shortcut
@@ -347,7 +347,7 @@ notebook.stet
 homework: the button drills her latest shortcut
 drill.stet
 - deal(aim: (slip, form))
-+ deal(aim: (@record.habits.first()?.slip else slip, form))
++ deal(aim: (@progress.habits.first()?.slip else slip, form))
 
 homework: the trace writes out an inverse
 rules/coaching.stet

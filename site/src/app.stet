@@ -129,6 +129,6 @@ view Drill(is_showing: Bool) {
         <Exercise key={drill.rounds_dealt} round={round} is_showing={is_showing}/>
       }
     </div>
-    <Shortcuts record={drill.record}/>
+    <Shortcuts progress={drill.progress}/>
   </tabs.Panel>
 }

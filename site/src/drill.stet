@@ -5,7 +5,7 @@ import ./rules/dealer { Level, questions_remembered }
 import ./rules/direction { Direction }
 import ./rules/marking { Mark }
 import ./rules/problem { Form, Question }
-import ./rules/progress { Event, Progress, Topic }
+import ./rules/progress { Event, Progress, Topic, topic_of }
 import ./rules/round { Choices, Round }
 import ./rules/slips { Slip }
 
@@ -25,7 +25,7 @@ pub const answer_id: HtmlName = "answer"
 live store = storage.slot("permutation-drill", Saved {})
 
 pub live course_direction = @store.value.direction
-pub live record = @store.value.progress
+pub live progress = @store.value.progress
 
 // Each tab has its own topic and level, and starts with the last that were chosen.
 pub var topic = @store.value.topic
@@ -37,7 +37,7 @@ var recent: List<Question> = []
 
 // After every event, the problem that's showing is in the course's direction and in her topic.
 tested claim if @current is some(round) and @course_direction is some(direction) {
-  round.problem.direction == direction and @topic.covers(round.problem.form())
+  round.problem.direction == direction and @topic.covers(round.problem.answered_as())
 }
 
 // This deals the first problem. It also deals a new one when the direction changes, even in another
@@ -55,7 +55,7 @@ pub fn next_problem() {
 }
 
 pub fn practice(slip: Slip, form: Form) {
-  set_topic(progress.topic_of(form))
+  set_topic(topic_of(form))
   deal(aim: (slip, form))
   Window.focus(answer_id)
 }
@@ -66,7 +66,7 @@ fn deal(aim: (Slip, Form)? = none) {
   seed = Random.below(1_000_000_000)
   next = match aim {
     some((slip, form)) => Round.aimed_at(slip, form, choices, @recent, seed)
-    none => Round.next(@record, choices, @recent, seed)
+    none => Round.next(@progress, choices, @recent, seed)
   }
 
   @recent = @recent.last_items(questions_remembered - 1).list() + [next.problem.question]

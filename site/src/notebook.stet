@@ -54,7 +54,7 @@ pub fn define(name: Name, text: Str) { @kept.change(saved => saved.entry.definit
 pub fn ask_for(asked: Asked) { @kept.change(saved => saved.entry.asked = asked) }
 
 pub fn check(typed: Str) {
-  // It changes her record only by `Progress.owe`, which keeps her score and all that she owes.
+  // It changes her progress only by `Progress.owe`, which keeps her score and all that she owes.
   claim never uses Progress.record except [Progress.owe]
   claim never uses drill.forget_progress
 

@@ -25,7 +25,7 @@ pub fn diagnosis(problem: Problem, mistake: Mistake) -> Text {
   lengths = cycles.lengths_of(problem.target()).map(length => "{length}")
   match slip {
     :backward => backward(problem)
-    :one_cycle => stopped_early(problem.form(), wording.subject(problem))
+    :one_cycle => stopped_early(problem.answered_as(), wording.subject(problem))
     :added_lengths => {
       :count(sum) = mistake.answer else panic("a sum of lengths is a count")
       fixed_points = " + 1".repeat(sum - cycles.lengths_of(problem.target()).sum())
@@ -42,7 +42,7 @@ pub fn diagnosis(problem: Problem, mistake: Mistake) -> Text {
 }
 
 fn backward(problem: Problem) -> Text {
-  match problem.form() {
+  match problem.answered_as() {
     :into_swaps => {
       "Those swaps make {wording.subject(problem)} if they're read {problem.direction.opposite().label}, but your course multiplies {problem.direction.label}."
     }
@@ -112,7 +112,7 @@ pub fn layer_in_full(problem: Problem, layer: Layer) -> Text {
   is_spelled_out = layer.label is not :named(_) and not layer.is_inverse
 
   // Writing out σ's cycles would answer the question that asks for them.
-  if is_spelled_out or problem.form() == :into_cycles { return layer.name() }
+  if is_spelled_out or problem.answered_as() == :into_cycles { return layer.name() }
   "{layer.name()} = {notation.write_cycles(cycles_shown(layer))}"
 }
 
@@ -131,7 +131,10 @@ fn hides_its_cycles(problem: Problem, layer: Layer) -> Bool {
 
 pub fn step_hint(problem: Problem, layer: Layer, from: Point) -> Text {
   to = layer.sigma.image(from)
-  if problem.form() == :into_cycles { return "Find {from} in the top row: {to} is below it." }
+  if problem.answered_as() == :into_cycles {
+    return "Find {from} in the top row: {to} is below it."
+  }
+
   is_hidden = hides_its_cycles(problem, layer)
   all = cycles_shown(if is_hidden { layer.undone() } else { layer })
   cycle = all.first_where(each => each.points.size > 1 and each.points.has(from))
@@ -149,7 +152,7 @@ pub fn step_hint(problem: Problem, layer: Layer, from: Point) -> Text {
 pub fn conclusion(problem: Problem, mistake: Mistake, trace: Journey) -> Text {
   (start, end) = (trace.start, trace.end())
   if mistake.answer is :count(count) { return count_conclusion(problem, count, trace) }
-  match problem.form() {
+  match problem.answered_as() {
     :inverse | :inverse_of_product =>
       "An inverse has to bring {start} back, but with yours it ends at {end}."
     :into_swaps => "Your product {sends(start, end)}, but {wording.subject(problem)} {sends(start, trace.expected)}."

@@ -119,9 +119,9 @@ fn hint_from_words(asked: Str, from: Int) -> Text {
 // Her answer is a count or some swaps, which are spelled either way round.
 fn expect_hints_follow_words(problem: Problem, swaps: [(Point, Point)], count: notation.Count) {
   hers = swaps.filter(((a, b)) => a != b and max(a, b) <= problem.size)
-  typed = if problem.form().asks_for_count() {
+  typed = if problem.answered_as().asks_for_count() {
     "{count}"
-  } else if problem.form() == :into_swaps {
+  } else if problem.answered_as() == :into_swaps {
     "()" + hers.map(((a, b)) => "({a} {b})").join("")
   } else {
     notation.write(permutation.from_swaps(hers))

@@ -26,7 +26,7 @@ const max_tries = 20_000
 
 // Returns a problem that isn't one of the `recent` ones.
 pub fn deal(request: Request, recent: [Question], seed: Int) -> Problem {
-  claim result.direction == request.direction and result.form() == request.form
+  claim result.direction == request.direction and result.answered_as() == request.form
   claim not recent.has(result.question)
 
   // Only homework can hold factors that commute, or swaps that read the same both ways.
@@ -82,7 +82,9 @@ fn is_worth_asking(problem: Problem) -> Bool {
 fn draw_question(edit rng: Rng, request: Request, size: Point) -> Question? {
   claim if result is some(question) {
     problem = Problem { question, size, direction: request.direction }
-    problem.form() == request.form and problem.fits_its_size() and question is not :homework(_)
+    problem.answered_as() == request.form
+      and problem.fits_its_size()
+      and question is not :homework(_)
   }
 
   sigma = draw_permutation(edit rng, size)

@@ -92,7 +92,7 @@ fn from_one_cycle(problem: Problem, cycle: Cycle) -> Text {
 }
 
 // The ways to take a shortcut with a pencil, starting from the question and not from its answer.
-fn by_hand(slip: Slip, problem: Problem) -> List<Text> {
+fn ways_to_take(slip: Slip, problem: Problem) -> List<Text> {
   subject = problem.subject()
   givens: List<Permutation> = if problem.pair() is some(pair) {
     [pair.left, pair.right]
@@ -135,7 +135,7 @@ test "however she takes a shortcut, it fails on every kind of problem that's aim
     slip = request.trap else continue
     for seed in 0..20 {
       problem = deal(request, [], seed)
-      for typed in by_hand(slip, problem) {
+      for typed in ways_to_take(slip, problem) {
         named = if marking.mark(problem, typed) is :wrong(mistake) { mistake.slip } else { none }
         expect (request, seed, typed, named) == (request, seed, typed, request.trap)
       }

@@ -14,7 +14,7 @@ import ./unrolling { is_written_in, layers_in, product_of, unroll, unroll_factor
 part homework_rules
 
 // She answers as she does for a dealt question of that form.
-pub table Asked | label: Str        | form: Form {
+pub table Asked | label: Str        | answered_as: Form {
   cycles        | "Disjoint cycles" | :product
   order         | "The order"       | :order
   swaps         | "Swaps"           | :into_swaps

@@ -1,7 +1,7 @@
 import random
 import ../student
 import ./formula_reader { any_row, defined }
-import ./unrolling { by_hand, shuffle_of }
+import ./unrolling { unroll_by_hand, shuffle_of }
 
 pub fn own_problem(typed: Str, asked: Asked = :cycles) -> Homework {
   row = formula_reader.read(typed, defined()) catch why { panic("{why.advice()}") }
@@ -12,7 +12,7 @@ pub fn entered(typed: Str, asked: Asked = :cycles) -> Problem {
   own_problem(typed, asked: asked).problem()
 }
 
-fn verdict(problem: Problem, answer: Str) -> Text {
+fn name_of_mark(problem: Problem, answer: Str) -> Text {
   match marking.mark(problem, answer) catch _ { return "unreadable" } {
     :right => "right"
     :wrong(mistake) => mistake.slip?.name else "wrong"
@@ -21,7 +21,7 @@ fn verdict(problem: Problem, answer: Str) -> Text {
 }
 
 fn marked(typed: Str, asked: Asked, answer: Str) -> Text {
-  verdict(entered(typed, asked: asked), answer)
+  name_of_mark(entered(typed, asked: asked), answer)
 }
 
 test marked {
@@ -72,21 +72,21 @@ test "with three factors, the order can be the other direction's" {
   expect marked("(1 2)(2 3)(1 2 3)", :order, "3") == "right"
 }
 
-// The verdict on a count, from the ticket's words.
+// A slow model of the mark for a count, from README.md's table of shortcuts.
 fn count_by_hand(row: [Factor], direction: Direction, count: Int) -> Text {
-  sigma = shuffle_of(by_hand(row, direction))
+  sigma = shuffle_of(unroll_by_hand(row, direction))
   lengths = student.cycles_in(sigma).map(cycle => cycle.size)
   written = Set.of(student.numbers_in(spelled_out(row))).keys()
   var product = 1, multiple = 1
   for length in lengths { product *= length }
   for factor in row {
-    order = student.order(shuffle_of(by_hand([factor], direction)))
+    order = student.order(shuffle_of(unroll_by_hand([factor], direction)))
     multiple = multiple * order / multiple.gcd(order)
   }
 
   first_that_fits([
     (count == student.order(sigma), "right"),
-    (count == student.order(shuffle_of(by_hand(row, direction.opposite()))), "backward"),
+    (count == student.order(shuffle_of(unroll_by_hand(row, direction.opposite()))), "backward"),
     (lengths.has(count), "one_cycle"),
     (
       not lengths.is_empty() and [lengths.sum(), written.size, written.max() else 0].has(count),
@@ -97,8 +97,8 @@ fn count_by_hand(row: [Factor], direction: Direction, count: Int) -> Text {
   ])
 }
 
-fn first_that_fits(verdicts: [(Bool, Str)]) -> Text {
-  verdicts.first_where(((fits, _)) => fits)?.1 else "wrong"
+fn first_that_fits(marks: [(Bool, Str)]) -> Text {
+  marks.first_where(((fits, _)) => fits)?.1 else "wrong"
 }
 
 // Its cycles and its definitions, without its exponents.
@@ -117,7 +117,8 @@ test "any count is marked as it would be by hand" (seed: Int, direction: Directi
   row = any_row(edit rng, defined())
   problem = pose(row, :order, direction)?.problem() else return
   for count in 1..=60 {
-    expect (count, verdict(problem, "{count}")) == (count, count_by_hand(row, direction, count))
+    expect (count, name_of_mark(problem, "{count}"))
+      == (count, count_by_hand(row, direction, count))
   }
 }
 
@@ -129,8 +130,8 @@ test "any likely cycles or swaps are marked as they would be by hand" (
   row = any_row(edit rng, defined())
   as_cycles = pose(row, :cycles, direction)?.problem() else return
   as_swaps = pose(row, :swaps, direction)?.problem() else panic("what's asked changed the layers")
-  sigma = shuffle_of(by_hand(row, direction))
-  other_way = shuffle_of(by_hand(row, direction.opposite()))
+  sigma = shuffle_of(unroll_by_hand(row, direction))
+  other_way = shuffle_of(unroll_by_hand(row, direction.opposite()))
   all = student.cycles_in(sigma)
   parts = all.map(cycle => student.shuffle_from(student.spell([cycle])))
     + all
@@ -140,14 +141,14 @@ test "any likely cycles or swaps are marked as they would be by hand" (
   others = [sigma, other_way, student.unshuffled, student.shuffle_from("(1 2)")] + parts
 
   for hers in others + others.map(student.undo) {
-    expect verdict(as_cycles, "()" + student.write(hers)) == first_that_fits([
+    expect name_of_mark(as_cycles, "()" + student.write(hers)) == first_that_fits([
       (hers == sigma, "right"),
       (hers == other_way, "backward"),
       (parts.has(hers), "one_cycle"),
       (has_minus and hers == student.undo(sigma), "wrong_way_round"),
     ])
 
-    expect verdict(as_swaps, "()" + student.swaps(hers, direction: direction.label))
+    expect name_of_mark(as_swaps, "()" + student.swaps(hers, direction: direction.label))
       == first_that_fits([
         (hers == sigma, "right"),
         ([sigma, other_way].has(student.undo(hers)), "backward"),

@@ -42,7 +42,7 @@ pub fn for_mistake(problem: Problem, mistake: Mistake) -> Journey {
     :count(count) => return for_count(problem, count)
   }
 
-  match problem.form() {
+  match problem.answered_as() {
     :inverse | :inverse_of_product => {
       there_and_back = layers_of_subject(problem) + [layer_named("yours", hers)]
       prove every point in 1..=last_point {

@@ -13,9 +13,9 @@ pub data Mistake { answer: Answer, written: List<Cycle>, slip: Slip? }
 // It's a wrong answer to this problem, of the kind that was asked for, and has the right diagnosis.
 pub fn Mistake.is_made_on(self, problem: Problem) -> Bool {
   @answer != problem.solution() and @slip == slips.diagnose(problem, @answer) and match @answer {
-    :count(count) => problem.form().asks_for_count() and 1 <= count <= 999
-    :permutation(hers) =>
-      not problem.form().asks_for_count() and hers == cycles.product(@written, problem.direction)
+    :count(count) => problem.answered_as().asks_for_count() and 1 <= count <= 999
+    :permutation(hers) => not problem.answered_as().asks_for_count()
+      and hers == cycles.product(@written, problem.direction)
   }
 }
 
@@ -53,9 +53,12 @@ pub fn mark(problem: Problem, typed: Str) -> Mark {
   claim never panics
   claim terminates
 
-  if problem.form().asks_for_count() { return mark_count(problem, notation.read_count(typed)) }
+  if problem.answered_as().asks_for_count() {
+    return mark_count(problem, notation.read_count(typed))
+  }
+
   written = notation.read_cycles(typed, problem.size)
-  if problem.form() == :into_swaps {
+  if problem.answered_as() == :into_swaps {
     mark_swaps(problem, written)
   } else {
     mark_cycles(problem, written)

@@ -53,7 +53,7 @@ pub type Question =
   | into_swaps(Asymmetric)
   | homework(Homework)
 
-// A question without its numbers.
+// A dealt question without its numbers.
 pub type Form =
   | product
   | inverse
@@ -72,7 +72,9 @@ pub data Problem { question: Question, size: Point, direction: Direction }
 // What an answer means, however it was written.
 pub type Answer = permutation(Permutation) | count(Int)
 
-pub fn Problem.form(self) -> Form {
+// A dealt question is answered as its own form. Her homework has no form, so it takes the one whose
+// answer is written the same way: (1 2 3)⁻¹ as disjoint cycles is answered as a product is.
+pub fn Problem.answered_as(self) -> Form {
   match @question {
     :product(_) => :product
     :inverse(_) => :inverse
@@ -82,7 +84,7 @@ pub fn Problem.form(self) -> Form {
     :order_of_product(_) => :order_of_product
     :into_cycles(_) => :into_cycles
     :into_swaps(_) => :into_swaps
-    :homework(own) => own.asked.form
+    :homework(own) => own.asked.answered_as
   }
 }
 
@@ -176,5 +178,5 @@ pub fn Problem.solution(self) -> Answer {
     :permutation(sigma) => not @is_about_order() and sigma == @target()
   }
 
-  if @form().asks_for_count() { :count(@target().order()) } else { :permutation(@target()) }
+  if @answered_as().asks_for_count() { :count(@target().order()) } else { :permutation(@target()) }
 }

@@ -83,7 +83,7 @@ pub fn Progress.record_all(edit self, events: [Event]) {
   for event in events { @record(event) }
 }
 
-// All that homework does to her record.
+// All that homework does to her progress.
 pub fn Progress.owe(edit self, slip: Slip, form: Form, is_repeat: Bool) {
   claim is_caught(self, old self, slip, form, is_repeat)
 

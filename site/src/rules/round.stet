@@ -34,20 +34,20 @@ fn Round.new(problem: Problem, trap: Slip?) -> Round {
 pub data Choices { topic: Topic, level: Level, direction: Direction }
 
 // Starts her next round, which is aimed at a shortcut if she owes problems for one in this topic.
-pub fn Round.next(record: Progress, choices: Choices, recent: [Question], seed: Int) -> Round {
+pub fn Round.next(progress: Progress, choices: Choices, recent: [Question], seed: Int) -> Round {
   claim result.problem.fits_its_size() and result.problem.target() != permutation.identity()
   claim slips.names_every_slip(result.problem)
   claim result.stage == :untried and not recent.has(result.problem.question)
   claim result.problem.direction == choices.direction
-    and choices.topic.covers(result.problem.form())
-  claim match record.due(choices.topic) {
-    some(habit) => result.trap == habit.slip and result.problem.form() == habit.form
+    and choices.topic.covers(result.problem.answered_as())
+  claim match progress.due(choices.topic) {
+    some(habit) => result.trap == habit.slip and result.problem.answered_as() == habit.form
     none => result.trap is none
   }
 
   var rng = random.new(seed)
   forms = choices.topic.forms(choices.level)
-  due = record.due(choices.topic)
+  due = progress.due(choices.topic)
   form = due?.form else forms[rng.below(forms.size)]
   request = Request { form, level: choices.level, direction: choices.direction, trap: due?.slip }
   Round(dealer.deal(request, recent, rng.below(1_000_000_000)), request.trap)
@@ -61,7 +61,7 @@ pub fn Round.aimed_at(
   recent: [Question],
   seed: Int,
 ) -> Round {
-  claim result.trap == slip and result.problem.form() == form
+  claim result.trap == slip and result.problem.answered_as() == form
   claim result.problem.fits_its_size() and result.problem.target() != permutation.identity()
   claim slips.names_every_slip(result.problem)
   claim result.stage == :untried and not recent.has(result.problem.question)
@@ -91,7 +91,7 @@ pub fn Round.answer(edit self, mark: Mark) -> List<Event> {
   // A shortcut is reported whenever she takes it, and as new only the first time on this problem.
   claim every slip: Slip {
     every form: Form {
-      is_taken = old @catches(mark, slip) and form == @problem.form()
+      is_taken = old @catches(mark, slip) and form == @problem.answered_as()
       result.has(:slipped(slip, form)) == (is_taken and not old @caught.has(slip))
         and result.has(:slipped_again(slip, form)) == (is_taken and old @caught.has(slip))
     }
@@ -123,10 +123,10 @@ pub fn Round.answer(edit self, mark: Mark) -> List<Event> {
       if is_first_try { events.push(:missed) }
       slip = mistake.slip else return events
       if @caught.has(slip) {
-        events.push(:slipped_again(slip, @problem.form()))
+        events.push(:slipped_again(slip, @problem.answered_as()))
       } else {
         @caught.push(slip)
-        events.push(:slipped(slip, @problem.form()))
+        events.push(:slipped(slip, @problem.answered_as()))
       }
     }
     :overlapping(_, _) | :not_a_swap(_) => {}

@@ -30,17 +30,17 @@ test "looking at the solution is a miss, and ends the round" {
 }
 
 test "a shortcut that's taken twice on a problem is counted once, and the latest one is next" {
-  var round = Round(posed(:inverse(notation.parse("(1 2 3)(4 5)"))), none), record = Progress {}
+  var round = Round(posed(:inverse(notation.parse("(1 2 3)(4 5)"))), none), progress = Progress {}
   for typed in ["(4 5)", "(1 2 3)(4 5)", "(1 3 2)"] {
     mark = marking.mark(round.problem, typed)
-    record = record_after(record, round, mark)
+    progress = progress_after(progress, round, mark)
     _ = round.answer(mark)
   }
 
-  expect record.habits.map(habit => (habit.slip, habit.times_caught, habit.owed))
+  expect progress.habits.map(habit => (habit.slip, habit.times_caught, habit.owed))
     == [(Slip.one_cycle, 1, 3), (Slip.wrong_way_round, 1, 3)]
   choices = Choices { topic: :mixed, level: :gentle, direction: :left_to_right }
-  expect Round.next(record, choices, [], 0).trap == Slip.one_cycle
+  expect Round.next(progress, choices, [], 0).trap == Slip.one_cycle
 }
 
 test "each topic asks every kind of question that it has, and no other" {
@@ -56,6 +56,7 @@ test "each topic asks every kind of question that it has, and no other" {
   )
 
   choices = Choices { topic, level, direction: :right_to_left }
-  asked = List.filled_by(40, seed => Round.next(Progress {}, choices, [], seed).problem.form())
+  asked =
+    List.filled_by(40, seed => Round.next(Progress {}, choices, [], seed).problem.answered_as())
   expect Form.all.filter(form => asked.has(form)).map(form => "{form.name}").join(" ") == forms
 }

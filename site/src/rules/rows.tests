@@ -32,7 +32,7 @@ test "her answer adds only the rows that its trace needs" {
 
 fn an_answer(problem: Problem, swaps: [(Point, Point)], count: Int) -> Text {
   sigma = from_swaps(swaps.filter(((a, b)) => max(a, b) <= problem.size))
-  match problem.form() {
+  match problem.answered_as() {
     :order | :order_of_product => "{count}"
     :into_swaps => notation.write_cycles(cycles.swaps_of(sigma, problem.direction))
     else => notation.write(sigma)

@@ -15,7 +15,7 @@ pub spec fn Slip.leads_to(self, problem: Problem, answer: Answer) -> Bool {
     :added_lengths =>
       problem.is_about_order() and answer is :count(count) and is_sum_of_lengths(problem, count)
     :multiplied_lengths =>
-      problem.is_about_order() and answer is :count(count) and count == product_of(lengths)
+      problem.is_about_order() and answer is :count(count) and count == multiplied_together(lengths)
     :wrong_way_round => answer is :permutation(hers) and is_wrong_way_round(problem, hers)
     :not_multiplied_out if problem.question is :homework(own) => own.asked == :order
       and answer is :count(count)
@@ -146,9 +146,9 @@ spec fn is_measured_as_written(problem: Problem, answer: Answer) -> Bool {
     and is_least_common_multiple(count, pair.left.order(), pair.right.order())
 }
 
-spec fn product_of(lengths: [Int]) -> Int {
+spec fn multiplied_together(lengths: [Int]) -> Int {
   last = lengths.last() else return 1
-  product_of(lengths[..lengths.size - 1]) * last
+  multiplied_together(lengths[..lengths.size - 1]) * last
 }
 
 spec fn is_least_common_multiple(count: Int, a: Int, b: Int) -> Bool {

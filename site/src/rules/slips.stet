@@ -1,4 +1,12 @@
 // The shortcuts that students take, and the answers that each one leads to.
+//
+// The page says "shortcut" for four things that the code keeps apart:
+// - A slip is the kind of shortcut, such as composing backward.
+// - A trap is the slip that a problem was dealt to defeat (dealer.stet and round.stet).
+// - A habit is what her progress keeps for a slip on one form of question: how often she has been
+//   caught, and how many problems she owes (progress.stet).
+// - A catch is a slip that she has taken on one problem of her own, which is kept so that it isn't
+//   counted twice (catches.stet). In the drill, a Round keeps these itself, as `caught`.
 import ./cycles { Cycle }
 import ./direction { Direction }
 import ./homework { Homework }
@@ -28,12 +36,12 @@ pub table can_happen(slip: Slip, form: Form) -> Bool {
 
 // The form of question in which she owes problems for taking this shortcut.
 pub fn Slip.owed_in(self, problem: Problem) -> Form {
-  if problem.question is not :homework(_) { return problem.form() }
+  if problem.question is not :homework(_) { return problem.answered_as() }
   match self {
     :backward => :product
     :wrong_way_round => :inverse
     :not_multiplied_out => :order_of_product
-    else => problem.form()
+    else => problem.answered_as()
   }
 }
 
@@ -44,7 +52,7 @@ pub fn Slip.answers(self, problem: Problem) -> List<Answer> {
   claim terminates
 
   if problem.question is :homework(own) { return @answers_to_homework(problem, own) }
-  if not can_happen(self, problem.form()) { return [] }
+  if not can_happen(self, problem.answered_as()) { return [] }
   match self {
     :backward => [composed_backward(problem)]
     :one_cycle => stopped_early(problem)
@@ -97,13 +105,14 @@ fn first_common_multiple(orders: [Size]) -> List<Answer> {
 }
 
 fn composed_backward(problem: Problem) -> Answer {
-  proved require can_happen(:backward, problem.form()) and problem.question is not :homework(_)
+  proved require can_happen(:backward, problem.answered_as())
+    and problem.question is not :homework(_)
   claim every answer: Answer {
     (answer == result) == (answer is :permutation(hers) and is_backward(problem, hers))
   }
 
   // Swaps that make the target in the other direction make its inverse in this one.
-  if problem.form() == :into_swaps { return :permutation(problem.target().inverse()) }
+  if problem.answered_as() == :into_swaps { return :permutation(problem.target().inverse()) }
   mirrored = Problem { ..problem, direction: problem.direction.opposite() }
   proof if problem.question is :inverse_of_product(pair) {
     only_one_undoes(pair, mirrored.direction, mirrored.target())
@@ -120,7 +129,7 @@ fn stopped_early(problem: Problem) -> List<Answer> {
     return some_cycles_of(problem.target()) + each_cycle_raised(sigma, exponent)
   }
 
-  if not problem.form().asks_for_count() { return some_cycles_of(problem.target()) }
+  if not problem.answered_as().asks_for_count() { return some_cycles_of(problem.target()) }
   cycles.cycles_of(problem.target()).map(cycle => Answer.count(cycle.points.size))
 }
 
@@ -206,12 +215,12 @@ fn product_of_lengths(problem: Problem) -> Answer {
 fn multiply_all(lengths: [Int]) -> Int {
   proved require lengths.size <= last_point
     and every length in lengths { 1 <= length <= last_point }
-  claim result == product_of(lengths)
+  claim result == multiplied_together(lengths)
   claim never panics
 
   var total = 1
   for at, length in lengths {
-    invariant total == product_of(lengths[..at]) and 1 <= total <= 9.power(at)
+    invariant total == multiplied_together(lengths[..at]) and 1 <= total <= 9.power(at)
 
     total *= length
   }
@@ -221,7 +230,7 @@ fn multiply_all(lengths: [Int]) -> Int {
 
 // She didn't reverse the cycles, dropped an exponent's sign, or read two rows from the bottom up.
 fn gone_the_wrong_way(problem: Problem) -> List<Answer> {
-  proved require can_happen(:wrong_way_round, problem.form())
+  proved require can_happen(:wrong_way_round, problem.answered_as())
   claim every answer: Answer {
     result.has(answer) == (answer is :permutation(hers) and is_wrong_way_round(problem, hers))
   }
@@ -232,7 +241,7 @@ fn gone_the_wrong_way(problem: Problem) -> List<Answer> {
 
 // She takes the least common multiple of the factors' cycle lengths, though the cycles overlap.
 fn measured_as_written(problem: Problem) -> List<Answer> {
-  proved require problem.form() == :order_of_product
+  proved require problem.answered_as() == :order_of_product
   claim every answer: Answer {
     result.has(answer) == is_measured_as_written(problem, answer)
   }

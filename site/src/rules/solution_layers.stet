@@ -16,7 +16,7 @@ pub fn layers_of_solution(problem: Problem) -> List<Layer> {
   match problem.question {
     :inverse(_) | :inverse_of_product(_) => undone(given)
     :power(sigma, exponent) => layers_of_power(sigma, exponent)
-    _ if problem.form() == :into_swaps => {
+    _ if problem.answered_as() == :into_swaps => {
       layers_of_cycles(cycles.swaps_of(problem.target(), problem.direction), problem.direction)
     }
     :homework(own) => own.layers

@@ -46,15 +46,15 @@ test "a tower of powers is worked out without being unrolled" {
   expect found.layers is none and notation.write(found.sigma) == "(1 2 3 4)(5 6 7 8 9)"
 }
 
-// A slow model, from the ticket's words and with the pretend student's arithmetic. It returns each
-// layer's name and shuffle, in the order in which they act.
-pub fn by_hand(row: [Factor], direction: Direction) -> List<(Text, List<Int>)> {
+// A slow model of README.md's rules for layers, with the pretend student's arithmetic. It returns
+// each layer's name and shuffle, in the order in which they act.
+pub fn unroll_by_hand(row: [Factor], direction: Direction) -> List<(Text, List<Int>)> {
   var all = List<(Text, List<Int>)>()
   for factor in if direction == :right_to_left { row.reversed() } else { row.list() } {
     var once: List<(Text, List<Int>)> = match factor.base {
       :cycle(cycle) => [(spelled([cycle]), student.shuffle_from(spelled([cycle])))]
       :named(given) => [(given.name.symbol, student.shuffle_from(spelled(given.written)))]
-      :group(_, inside) => by_hand(inside, direction)
+      :group(_, inside) => unroll_by_hand(inside, direction)
     }
 
     var repeats = 1
@@ -90,7 +90,7 @@ fn as_shuffle(sigma: Permutation) -> List<Int> {
 test "any problem unrolls as it does by hand" (seed: Int, direction: Direction) {
   var rng = random.new(seed)
   row = any_row(edit rng, defined(rho: "(1 2 3 4)(5 6 7 8 9)"))
-  (found, expected) = (unroll(row, direction), by_hand(row, direction))
+  (found, expected) = (unroll(row, direction), unroll_by_hand(row, direction))
   expect as_shuffle(found.sigma) == shuffle_of(expected)
   expect found.layers?.map(layer => (layer.name(), as_shuffle(layer.sigma)))
     == if expected.size <= 60 { some(expected) } else { none }

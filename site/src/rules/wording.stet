@@ -14,7 +14,7 @@ pub fn unknown(problem: Problem) -> Text {
     :inverse(_) => "σ⁻¹"
     :inverse_of_product(_) => "(στ)⁻¹"
     :power(_, exponent) => "σ{notation.superscript(exponent)}"
-    _ if problem.form().asks_for_count() => "order of {subject(problem)}"
+    _ if problem.answered_as().asks_for_count() => "order of {subject(problem)}"
     else => subject(problem)
   }
 }
@@ -28,7 +28,7 @@ pub fn subject(problem: Problem) -> Text {
 }
 
 pub fn instruction(problem: Problem) -> Text {
-  match problem.form() {
+  match problem.answered_as() {
     :product | :inverse | :inverse_of_product | :power =>
       "Write {unknown(problem)} as disjoint cycles."
     :order | :order_of_product =>
@@ -44,7 +44,7 @@ pub fn solution(problem: Problem) -> Text {
 
   target = problem.target()
   proof if problem.fits_its_size() { answer_fits_too(problem) }
-  match problem.form() {
+  match problem.answered_as() {
     :order | :order_of_product => "{target.order()}"
     :into_swaps => notation.write_cycles(cycles.swaps_of(target, problem.direction))
     else => {

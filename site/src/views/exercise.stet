@@ -35,13 +35,13 @@ pub view Exercise(round: Round, is_showing: Bool) {
 
   <section class="sheet" aria-label="Problem">
     <div id={posed_id} class="posed">
-      <TrapBanner round={round} record={drill.record}/>
+      <TrapBanner round={round} progress={drill.progress}/>
       <Question problem={problem}/>
     </div>
     <AnswerForm
       id={drill.answer_id}
       unknown={wording.unknown(problem)}
-      is_count={problem.form().asks_for_count()}
+      is_count={problem.answered_as().asks_for_count()}
       size={problem.size}
       advice={@advice}
       is_over={round.is_over()}

@@ -42,7 +42,7 @@ pub view Homework(on.drill) {
         <Marked key={notebook.answers_marked} outcome={outcome} on.drill={on.drill()}/>
       }
     </div>
-    <Tally record={drill.record}>
+    <Tally progress={drill.progress}>
       view whereabouts(topic) { <span class="owed-in">"Owed in {topic.label}"</span> }
       view actions() {}
     </Tally>

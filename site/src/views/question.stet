@@ -21,7 +21,7 @@ pub view Question(problem: Problem) {
     if problem.pair() is some(pair) {
       <Given name="σ" sigma={pair.left}/>
       <Given name="τ" sigma={pair.right}/>
-    } else if problem.form() == :into_cycles {
+    } else if problem.answered_as() == :into_cycles {
       <TwoRows sigma={problem.subject()} size={problem.size}/>
     } else {
       <Given name="σ" sigma={problem.subject()}/>

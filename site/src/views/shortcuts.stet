@@ -2,11 +2,11 @@
 import icons { Icon }
 import widgets/dialog
 import ../drill
-import ../rules/progress { Habit, Progress, Topic, problems_to_clear }
+import ../rules/progress { Habit, Progress, Topic, problems_to_clear, topic_of }
 import ../rules/round { Round }
 import ../rules/slips { Slip }
 
-pub view Shortcuts(record: Progress) {
+pub view Shortcuts(progress: Progress) {
   action start_over() {
     skip if running
 
@@ -21,7 +21,7 @@ pub view Shortcuts(record: Progress) {
     }
   }
 
-  <Tally record={record}>
+  <Tally progress={progress}>
     view whereabouts(topic) {
       if drill.topic != topic and drill.topic != :mixed {
         <button class="link small" on.click={drill.choose_topic(topic)}>
@@ -31,7 +31,7 @@ pub view Shortcuts(record: Progress) {
     }
     view actions() {
       // Homework can leave her with shortcuts and no score.
-      if record.tried > 0 or not record.habits.is_empty() {
+      if progress.tried > 0 or not progress.habits.is_empty() {
         <button class="link small" on.click={start_over()}>"Start over"</button>
       }
     }
@@ -39,7 +39,7 @@ pub view Shortcuts(record: Progress) {
 }
 
 // `whereabouts` follows each shortcut that she owes problems for, given the topic that they're in.
-pub view Tally(record: Progress, whereabouts: view(Topic), actions: view()) {
+pub view Tally(progress: Progress, whereabouts: view(Topic), actions: view()) {
   <aside class="sheet" aria-label="Your progress">
     <div>
       <h2>"Tempting shortcuts"</h2>
@@ -49,12 +49,14 @@ pub view Tally(record: Progress, whereabouts: view(Topic), actions: view()) {
     </div>
     <ul>
       for slip in Slip.all {
-        <Shortcut slip={slip} habit={record.habit(slip)} whereabouts={whereabouts}/>
+        <Shortcut slip={slip} habit={progress.habit(slip)} whereabouts={whereabouts}/>
       }
     </ul>
     <footer>
-      if record.tried > 0 {
-        <p class="score"><strong>"{record.right} of {record.tried}"</strong>" right first time"</p>
+      if progress.tried > 0 {
+        <p class="score">
+          <strong>"{progress.right} of {progress.tried}"</strong>" right first time"
+        </p>
       }
       actions()
     </footer>
@@ -77,16 +79,16 @@ view Shortcut(slip: Slip, habit: Habit?, whereabouts: view(Topic)) {
           "Caught {caught.times_caught.with_noun("time", "times")} · "
           if caught.owed == 0 { "cleared" } else { "{caught.owed} to go" }
         </small>
-        if caught.owed > 0 { whereabouts(progress.topic_of(caught.form)) }
+        if caught.owed > 0 { whereabouts(topic_of(caught.form)) }
       }
     </div>
   </li>
 }
 
 // Says which shortcut a problem was chosen to defeat, and how far she is from clearing it.
-pub view TrapBanner(round: Round, record: Progress) {
+pub view TrapBanner(round: Round, progress: Progress) {
   slip = round.trap else return
-  passed = problems_to_clear - (record.habit(slip)?.owed else return)
+  passed = problems_to_clear - (progress.habit(slip)?.owed else return)
 
   <p class="trap" class.cleared={passed == problems_to_clear}>
     if passed == problems_to_clear {

@@ -76,7 +76,7 @@ test "a shortcut waits in its own topic, and comes up in Mixed" {
   expect text_of(tab, ".trap") == "On this one, adding the lengths won't work."
 }
 
-test "two tabs add to the same record" {
+test "two tabs add to the same progress" {
   first = start()
   second = open_tab("/")
   answer(first, work_out(first))

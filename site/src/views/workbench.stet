@@ -9,14 +9,15 @@ import ../rules/permutation { Permutation, Point, last_point }
 import ./explorer { Explorer }
 import ./rings { Rings }
 
-type Reading = cycles(List<Cycle>) | advice(Text)
+// What its field holds.
+type Contents = cycles(List<Cycle>) | advice(Text)
 
 // Each tab keeps its own, while she's back at the drill and through a reload.
 live kept = storage.slot<Text>("permutation-workbench", "(1 3 2)(2 4 5)(5 6)(1 4)", area: :session)
 live typed = @kept.value
-live reading = read_product(@typed)
+live contents = read_product(@typed)
 
-fn read_product(text: Str) -> Reading {
+fn read_product(text: Str) -> Contents {
   if text.is_blank() { return :advice("Write some cycles, such as (1 2)(2 3).") }
   written = fields.read_cycles(text) catch unreadable { return :advice(unreadable.advice()) }
   :cycles(written)
@@ -37,7 +38,7 @@ pub view Workbench(direction: Direction) {
           on.input={@kept.set(value)}
         />
       </div>
-      match @reading {
+      match @contents {
         :cycles(written) => {
           <Explorer
             key={@typed}
@@ -49,7 +50,7 @@ pub view Workbench(direction: Direction) {
         :advice(advice) => <p class="muted" role="status">{advice}</p>
       }
     </section>
-    if @reading is :cycles(written) { <Facts written={written} direction={direction}/> }
+    if @contents is :cycles(written) { <Facts written={written} direction={direction}/> }
   </div>
 }
 
