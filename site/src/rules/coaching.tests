@@ -4,14 +4,10 @@ import ./dealer
 import ./direction { Direction }
 import ./formula_reader { any_row, defined }
 import ./homework { Asked }
+import ./marking { an_answer, mistake_in }
 import ./notation { parse }
 import ./problem { pair, posed, swaps_question }
 import ./slips
-
-pub fn mistake_in(problem: Problem, typed: Str) -> Mistake {
-  :wrong(mistake) = marking.mark(problem, typed) else panic("that isn't a wrong answer")
-  mistake
-}
 
 test "a hint points at the place in the cycle" {
   problem = posed(:product(pair("(1 3 2)", "(2 4)")))
@@ -116,17 +112,7 @@ fn hint_from_words(asked: Str, from: Int) -> Text {
   }
 }
 
-// Her answer is a count or some swaps, which are spelled either way round.
-fn expect_hints_follow_words(problem: Problem, swaps: [(Point, Point)], count: notation.Count) {
-  hers = swaps.filter(((a, b)) => a != b and max(a, b) <= problem.size)
-  typed = if problem.answered_as().asks_for_count() {
-    "{count}"
-  } else if problem.answered_as() == :into_swaps {
-    "()" + hers.map(((a, b)) => "({a} {b})").join("")
-  } else {
-    notation.write(permutation.from_swaps(hers))
-  }
-
+fn expect_hints_follow_words(problem: Problem, typed: Str) {
   :wrong(mistake) = marking.mark(problem, typed) else return
   for layer in journey.for_mistake(problem, mistake).layers {
     for from in permutation.points_up_to(problem.size) {
@@ -144,11 +130,8 @@ test "every hint on her own problem is true of the cycle as its question spells 
   (asked, direction) = request
   var rng = random.new(seed)
   row = any_row(edit rng, defined(sigma: "(3 1 2)", tau: "(5 2)(9)(4 1)"))
-  expect_hints_follow_words(
-    homework.pose(row, asked, direction)?.problem() else return,
-    swaps,
-    count,
-  )
+  problem = homework.pose(row, asked, direction)?.problem() else return
+  expect_hints_follow_words(problem, an_answer(problem, swaps, count))
 }
 
 test "every hint in the drill is true of the cycle as its question spells it" (
@@ -162,5 +145,5 @@ test "every hint in the drill is true of the cycle as its question spells it" (
   // That question shows two rows, and no cycles.
   if form == :into_cycles { return }
   problem = dealer.deal(dealer.Request { form, level, direction }, [], seed)
-  expect_hints_follow_words(problem, swaps, count)
+  expect_hints_follow_words(problem, an_answer(problem, swaps, count))
 }

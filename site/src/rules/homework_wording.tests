@@ -1,6 +1,7 @@
-import ./coaching { conclusion, layer_in_full, mistake_in, setup, step_hint }
+import ./coaching { conclusion, layer_in_full, setup, step_hint }
 import ./homework { Asked, entered, own_problem }
-import ./journey
+import ./journey { traced }
+import ./marking { mistake_in }
 import ./solution_layers { layers_of_solution }
 
 test "the solution says when the direction made no difference, and only then" {
@@ -110,7 +111,7 @@ test "the trace of her own inverse doesn't write out the solution" {
 
 test "the repeats of her own product are given multiplied out, as in the drill" {
   problem = entered("(1 2)(2 3)", asked: :order)
-  trace = journey.for_mistake(problem, mistake_in(problem, "2"))
+  trace = traced(problem, "2")
   expect layer_in_full(problem, trace.layers[0]) == "π = (1 2 3)"
 }
 

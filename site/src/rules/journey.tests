@@ -3,14 +3,12 @@ import ./dealer { Level, Request }
 import ./direction { Direction }
 import ./formula_reader { any_row, defined }
 import ./homework { Asked, entered }
-import ./marking
+import ./marking { an_answer, mistake_in }
 import ./notation { parse }
-import ./permutation { from_swaps }
 import ./problem { Form, pair, posed, swaps_question }
 
 pub fn traced(problem: Problem, typed: Str) -> Journey {
-  :wrong(mistake) = marking.mark(problem, typed) else panic("that isn't a wrong answer")
-  for_mistake(problem, mistake)
+  for_mistake(problem, mistake_in(problem, typed))
 }
 
 fn Journey.names(self) -> List<Text> { @layers.map(layer => layer.name()) }
@@ -73,13 +71,7 @@ test "every wrong answer has a journey" (
   problem = dealer.deal(Request { form, level, direction }, [], seed)
   expect combined(layers_of_solution(problem)) == problem.target()
 
-  sigma = from_swaps(swaps.filter(((a, b)) => max(a, b) <= problem.size))
-  typed = match form {
-    :order | :order_of_product => "{count}"
-    :into_swaps => notation.write_cycles(cycles.swaps_of(sigma, direction))
-    else => notation.write(sigma)
-  }
-
+  typed = an_answer(problem, swaps, count)
   if marking.mark(problem, typed) is :right { return }
   journey = traced(problem, typed)
   is_multiple = form.asks_for_count() and count % problem.target().order() == 0
@@ -121,12 +113,7 @@ test "every wrong answer to her own problem has a journey" (
   (asked, direction) = request
   var rng = random.new(seed)
   problem = homework.pose(any_row(edit rng, defined()), asked, direction)?.problem() else return
-  typed = match asked {
-    :order => "{count}"
-    :swaps => notation.write_cycles(cycles.swaps_of(from_swaps(swaps), direction))
-    :cycles => notation.write(from_swaps(swaps))
-  }
-
+  typed = an_answer(problem, swaps, count)
   if marking.mark(problem, typed) is :right { return }
   journey = traced(problem, typed)
   is_multiple = asked == :order and count % problem.target().order() == 0

@@ -4,6 +4,22 @@ import ./notation { parse }
 import ./permutation { Permutation, from_swaps }
 import ./problem { pair, posed, swaps_question }
 
+pub fn mistake_in(problem: Problem, typed: Str) -> Mistake {
+  :wrong(mistake) = mark(problem, typed) else panic("that isn't a wrong answer")
+  mistake
+}
+
+// Makes up an answer of the kind that's asked for, which may happen to be right. Swaps are written
+// as they come, so they may be spelled either way round.
+pub fn an_answer(problem: Problem, swaps: [(Point, Point)], count: notation.Count) -> Text {
+  hers = swaps.filter(((a, b)) => a != b and max(a, b) <= problem.size)
+  match problem.answered_as() {
+    :order | :order_of_product => "{count}"
+    :into_swaps => "()" + hers.map(((a, b)) => "({a} {b})").join("")
+    else => notation.write(from_swaps(hers))
+  }
+}
+
 // Writes a permutation with its cycles in any order, from any starting points, and with any of its
 // fixed points.
 fn any_spelling(sigma: Permutation, seed: Int) -> Text {

@@ -5,9 +5,8 @@ import ./direction { Direction }
 import ./formula_reader { any_row, defined }
 import ./homework { Asked, entered, spelled_out }
 import ./journey { traced }
-import ./marking
+import ./marking { an_answer }
 import ./notation
-import ./permutation { from_swaps }
 import ./problem { Form }
 
 fn rows_for(typed: Str, asked: Asked, answer: Str) -> List<Point> {
@@ -28,15 +27,6 @@ test "her answer adds only the rows that its trace needs" {
   expect rows_for("s", :cycles, "(1 9 8)") == [1, 2, 3, 9]
   expect rows_for("s", :cycles, "(1 3 2)(8 9)") == [1, 2, 3]
   expect rows_for("s", :swaps, "(1 2)(5 6)(5 6)(9)") == [1, 2, 3, 5, 6]
-}
-
-fn an_answer(problem: Problem, swaps: [(Point, Point)], count: Int) -> Text {
-  sigma = from_swaps(swaps.filter(((a, b)) => max(a, b) <= problem.size))
-  match problem.answered_as() {
-    :order | :order_of_product => "{count}"
-    :into_swaps => notation.write_cycles(cycles.swaps_of(sigma, problem.direction))
-    else => notation.write(sigma)
-  }
 }
 
 test "her problem has the rows that are written in it, and a trace adds only numbers that she wrote" (
