@@ -22,7 +22,7 @@ test "right answers are accepted, in every topic and both directions" {
 
 test "the other direction's product is named as composing backward" {
   tab = start(direction: "left to right")
-  answer(tab, work_out(tab, direction: "right to left"))
+  student.compose_backward(tab, course: "left to right")
   expect text_of(tab, ".verdict") == "Composing backward"
 }
 
@@ -109,7 +109,7 @@ test "a question isn't asked again until eleven others have been" {
 test "text of any length stays in its field, and is either used whole or refused as too long" {
   set_time_limit(120s)
   tab = start(topic: "Factoring", level: "Hard")
-  while not text_of(tab, ".instruction").contains("swaps") { tab.click("Skip") }
+  student.skip_to_swaps(tab)
   (sigma, swaps) = (student.given(tab), work_out(tab))
 
   // These cancel in pairs, so the swaps that matter come last.

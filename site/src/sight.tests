@@ -1,9 +1,13 @@
 // What she can see and touch without scrolling, for the page tests.
 import test_tabs { BoundingBox, BrowserTab, css }
 
-// The target is wholly inside a window of that height.
-pub fn is_in_sight(tab: BrowserTab, target: Str, height: Int) -> Bool {
-  tab.bounding_boxes(target).all(box => box.y >= 0.0 and box.y + box.height <= F64(height))
+// The target is there, and is wholly inside a window of that width and height.
+pub fn is_in_sight(tab: BrowserTab, target: Str, window: (Int, Int)) -> Bool {
+  (width, height) = (F64(window.0), F64(window.1))
+  boxes = tab.bounding_boxes(target)
+  not boxes.is_empty()
+    and boxes.all(box => box.x >= 0.0 and box.x + box.width <= width)
+    and boxes.all(box => box.y >= 0.0 and box.y + box.height <= height)
 }
 
 // Scrolls until the target is `top` pixels down the window, or as near as the page allows.

@@ -41,6 +41,20 @@ pub fn verdict(tab: BrowserTab, text: Str) -> Text {
   text_of(tab, ".verdict")
 }
 
+// She answers a product or swaps as if her course multiplied the other way.
+pub fn compose_backward(tab: BrowserTab, course: Str = "right to left") {
+  answer(tab, work_out(tab, direction: opposite(course)))
+}
+
+pub fn opposite(direction: Str) -> Text {
+  if direction == "right to left" { "left to right" } else { "right to left" }
+}
+
+// Factoring also deals two rows to write as cycles.
+pub fn skip_to_swaps(tab: BrowserTab) {
+  while not text_of(tab, ".instruction").contains("swaps") { tab.click("Skip") }
+}
+
 pub fn change_direction(tab: BrowserTab, from: Str, to: Str) {
   tab.click("Multiplying {from}")
   tab.click("Multiply {to}")

@@ -1,4 +1,5 @@
 import test_tabs { BrowserTab, css }
+import ../sight { is_in_sight }
 import ../student {
   answer, change_direction, drawn_layer, drawn_rows, given, shuffle_from, start, start_homework,
   text_of, verdict,
@@ -39,9 +40,7 @@ test "on a small phone, the verdict, the whole diagram and its button are in sig
   answer(tab, "(1 2 3)")
   diagram = css(".homework .diagram")
   for shown in [css(".homework .verdict"), diagram, "Walk it for me"] {
-    box = tab.bounding_box(shown)
-    expect box.y >= 0.0 and box.y + box.height <= 667.0
-    expect box.x >= 0.0 and box.x + box.width <= 360.0
+    expect is_in_sight(tab, shown, (360, 667))
   }
 
   expect not tab.overflows_horizontally(diagram)

@@ -1,5 +1,7 @@
 import test_tabs { css, open_tab }
-import ../student { answer, drawn_direction, start, text_of, work_out }
+import ../student {
+  answer, change_direction, compose_backward, drawn_direction, start, text_of, work_out,
+}
 
 with test_tabs
 
@@ -27,7 +29,7 @@ test "the trace, the solution and the workbench are all drawn in the course's di
   (direction, other, side) =
     each(("right to left", "left to right", "right"), ("left to right", "right to left", "left"))
   tab = start(direction: direction)
-  answer(tab, work_out(tab, direction: other))
+  compose_backward(tab, course: direction)
   expect drawn_direction(tab, "#trace") == direction
   expect text_of(tab, ".layer-head small") == "1st|2nd"
   tab.click("Show the solution")
@@ -40,9 +42,8 @@ test "the trace, the solution and the workbench are all drawn in the course's di
 
 test "changing the direction in the middle of a trace leaves nothing in the old one" {
   tab = start()
-  answer(tab, work_out(tab, direction: "left to right"))
-  tab.click("Multiplying right to left")
-  tab.click("Multiply left to right")
+  compose_backward(tab)
+  change_direction(tab, "right to left", "left to right")
   expect tab.count(css(".verdict, dialog")) == 0 and tab.value("Your answer") == ""
   expect tab.is_visible("Multiplying left to right")
   answer(tab, work_out(tab, direction: "left to right"))
@@ -52,8 +53,7 @@ test "changing the direction in the middle of a trace leaves nothing in the old 
 test "keeping the direction keeps the problem and what's typed" {
   tab = start()
   tab.type("Your answer", "(1 2")
-  tab.click("Multiplying right to left")
-  tab.click("Multiply right to left")
+  change_direction(tab, "right to left", "right to left")
   tab.click("Multiplying right to left")
   tab.press("escape")
   expect tab.value("Your answer") == "(1 2" and tab.count(css("dialog")) == 0
@@ -62,8 +62,7 @@ test "keeping the direction keeps the problem and what's typed" {
 test "another tab follows a change of direction" {
   first = start()
   second = open_tab("/")
-  second.click("Multiplying right to left")
-  second.click("Multiply left to right")
+  change_direction(second, "right to left", "left to right")
   expect first.is_visible("Multiplying left to right")
   answer(first, work_out(first, direction: "left to right"))
   expect text_of(first, ".verdict") == "Right"

@@ -1,6 +1,6 @@
 import test_tabs { BrowserTab, css, open_tab }
 import ../sight
-import ../student { start, text_of }
+import ../student { compose_backward, start, text_of }
 
 with test_tabs
 
@@ -53,7 +53,7 @@ test "the keypad has each of the level's numbers" {
 
 test "there's room for the longest answers" {
   tab = start(topic: "Factoring", level: "Hard")
-  while not text_of(tab, ".instruction").contains("swaps") { tab.click("Skip") }
+  student.skip_to_swaps(tab)
   swaps = student.work_out(tab)
   student.answer(tab, swaps + "(1 9)".repeat((20 - swaps.count("(")) / 2 * 2))
   expect text_of(tab, ".verdict") == "Right"
@@ -74,7 +74,7 @@ test "two rows are read aloud as they're drawn" {
 
 test "a right answer isn't marked wrong for having more than twenty swaps" {
   tab = start(topic: "Factoring", level: "Hard")
-  while not text_of(tab, ".instruction").contains("swaps") { tab.click("Skip") }
+  student.skip_to_swaps(tab)
   tab.paste("Your answer", "(1 9)".repeat(20) + student.work_out(tab))
   tab.click("Check")
   expect text_of(tab, ".verdict") == "Right"
@@ -128,7 +128,7 @@ test "on a phone, the fresh problem after a trace, a shortcut or a solution is i
   tab.resize(width, height)
   match each("trace", "shortcut", "solution") {
     "trace" => {
-      student.answer(tab, student.work_out(tab, direction: "left to right"))
+      compose_backward(tab)
       for step in ["Walk it for me", "Try a fresh problem"] { tab.tap(step) }
     }
     "shortcut" => {
@@ -144,76 +144,76 @@ test "on a phone, the fresh problem after a trace, a shortcut or a solution is i
     }
   }
 
-  expect sight.is_in_sight(tab, css(".instruction, .given, #answer"), height)
+  expect sight.is_in_sight(tab, css(".instruction, .given, #answer"), (width, height))
 }
 
 // The question and its permutations are in sight, and so is the field if they'd all fit.
-fn shows_question(tab: BrowserTab, height: Int) -> Bool {
+fn shows_question(tab: BrowserTab, window: (Int, Int)) -> Bool {
   field = tab.bounding_box("Your answer")
-  is_room = field.y + field.height - tab.bounding_box(css(".instruction")).y <= F64(height - 2)
-  sight.is_in_sight(tab, css(".instruction, .given"), height)
-    and (not is_room or sight.is_in_sight(tab, "Your answer", height))
+  is_room = field.y + field.height - tab.bounding_box(css(".instruction")).y <= F64(window.1 - 2)
+  sight.is_in_sight(tab, css(".instruction, .given"), window)
+    and (not is_room or sight.is_in_sight(tab, "Your answer", window))
 }
 
 // She presses the button when it's `top` pixels down the window.
-fn deals_in_sight(tab: BrowserTab, button: Str, top: Int, height: Int) -> Bool {
+fn deals_in_sight(tab: BrowserTab, button: Str, top: Int, window: (Int, Int)) -> Bool {
   sight.scroll_until(tab, button, top)
   tab.click(button)
-  shows_question(tab, height)
+  shows_question(tab, window)
 }
 
 test "however a problem is dealt, and wherever the page was scrolled, its question is in sight" {
   set_time_limit(120s)
-  (width, height) = each((320, 568), (412, 667), (1280, 400))
-  top = each(0, height - 60)
+  window = each((320, 568), (412, 667), (1280, 400))
+  top = each(0, window.1 - 60)
   tab = open_tab("/")
-  tab.resize(width, height)
+  tab.resize(window.0, window.1)
   other = open_tab("/")
 
   for step in ["Multiply right to left", "Hard", "Skip"] {
-    expect deals_in_sight(tab, step, top, height)
+    expect deals_in_sight(tab, step, top, window)
   }
 
   student.answer(tab, student.work_out(tab))
-  expect deals_in_sight(tab, "Next problem", top, height)
+  expect deals_in_sight(tab, "Next problem", top, window)
 
-  student.answer(tab, student.work_out(tab, direction: "left to right"))
+  compose_backward(tab)
   tab.click("Walk it for me")
   for step in ["Try a fresh problem", "Order", "Practice in Products"] {
-    expect deals_in_sight(tab, step, top, height)
+    expect deals_in_sight(tab, step, top, window)
   }
 
   tab.click("Homework")
   tab.type("Your problem", "(1 2)(1 3)")
   student.answer(tab, "(1 2 3)")
-  expect deals_in_sight(tab, "Drill this shortcut", top, height)
+  expect deals_in_sight(tab, "Drill this shortcut", top, window)
 
   tab.click("Start over")
-  expect deals_in_sight(tab, "Forget them", top, height)
+  expect deals_in_sight(tab, "Forget them", top, window)
 
   direction_button = css(".masthead > button")
   tab.click(direction_button)
-  expect deals_in_sight(tab, "Multiply left to right", top, height)
+  expect deals_in_sight(tab, "Multiply left to right", top, window)
 
   // A problem that's dealt while she's on another screen is in sight when she comes back.
   tab.click("Homework")
   for step in [direction_button, "Multiply right to left"] { other.click(step) }
-  expect deals_in_sight(tab, "Drill", top, height)
+  expect deals_in_sight(tab, "Drill", top, window)
 
   sight.scroll_until(tab, css(".drill aside h2"), top)
   for step in [direction_button, "Multiply left to right"] { other.click(step) }
-  expect shows_question(tab, height)
+  expect shows_question(tab, window)
 
   sight.scroll_until(tab, css(".drill aside h2"), top)
   tab.reload()
-  expect shows_question(tab, height)
+  expect shows_question(tab, window)
 }
 
 test "a fresh problem shows its banner if there's room, and its instruction even if there's none" {
   (height, shown) = each((667, ".trap, .instruction, .given, #answer"), (250, ".instruction"))
   tab = start()
   tab.resize(360, height)
-  student.answer(tab, student.work_out(tab, direction: "left to right"))
+  compose_backward(tab)
   for step in ["Walk it for me", "Try a fresh problem"] { tab.click(step) }
-  expect tab.count(css(".trap")) == 1 and sight.is_in_sight(tab, css(shown), height)
+  expect tab.count(css(".trap")) == 1 and sight.is_in_sight(tab, css(shown), (360, height))
 }

@@ -1,6 +1,7 @@
 import test_tabs { BrowserTab, css, open_tab }
 import ../student {
-  answer, change_direction, drawn_direction, drawn_layer, start_homework, text_of, verdict,
+  answer, change_direction, compose_backward, drawn_direction, drawn_layer, start_homework, text_of,
+  verdict,
 }
 
 with test_tabs
@@ -335,7 +336,7 @@ test "the button deals a fresh problem for its own shortcut, though she has take
 test "homework in one tab leaves the score and the debts that the drill makes in another" {
   homework = start_homework("(1 2)(2 3)")
   drilling = open_tab("/")
-  answer(drilling, student.work_out(drilling, direction: "left to right"))
+  compose_backward(drilling)
   drilling.click("Skip")
   answer(drilling, student.work_out(drilling))
   for (text, tally) in [

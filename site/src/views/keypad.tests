@@ -33,7 +33,7 @@ test "after advice, two taps on one spot erase twice, and give nothing up" {
   question = text_of(tab, ".given .math, .as-read")
   tap_keys(tab, "(1 2 1)")
   tab.tap("Check")
-  expect is_in_sight(tab, css(".advice", showing: "1 is in the same cycle twice."), height)
+  expect is_in_sight(tab, css(".advice", showing: "1 is in the same cycle twice."), (width, height))
   erase_on_one_spot(tab, 2)
   expect tab.value("Your answer") == "(1 2" and text_of(tab, ".score, .verdict") == ""
   expect text_of(tab, ".given .math, .as-read") == question
@@ -43,7 +43,7 @@ test "when she's asked to multiply out, three taps on one spot erase a cycle" {
   tab = start_at("Homework", 360, 667)
   tap_keys(tab, "(1 3 2)(1)")
   tab.tap("Check")
-  expect is_in_sight(tab, css(".advice", showing: "Multiply them out"), 667)
+  expect is_in_sight(tab, css(".advice", showing: "Multiply them out"), (360, 667))
   erase_on_one_spot(tab, 3)
   expect tab.value("Your answer") == "(1 3 2)" and text_of(tab, ".verdict") == ""
   tab.tap("Check")
@@ -125,7 +125,7 @@ test "if she can reach a key, she can see the field, and the key doesn't have to
   sight.scroll_until(tab, css(".keypad"), 10)
   spot = tab.bounding_box("Open a cycle")
   tap_spot(tab, spot)
-  expect tab.value("Your answer") == "(" and is_in_sight(tab, "Your answer", 500)
+  expect tab.value("Your answer") == "(" and is_in_sight(tab, "Your answer", (360, 500))
   expect tab.bounding_box("Open a cycle") == spot
 }
 
@@ -136,6 +136,6 @@ test "when she goes back to correct her answer, the field and all its keys are i
   student.answer(tab, each("(1 9)(2 8)", "(1 9)(2 8)(3)(4)(5)(6)(7)"))
   for step in ["Walk it for me", "Correct my answer"] { tab.click(step) }
   field = tab.bounding_box("Your answer")
-  expect tab.is_focused("Your answer") and is_in_sight(tab, css(".answer, .keypad"), 500)
+  expect tab.is_focused("Your answer") and is_in_sight(tab, css(".answer, .keypad"), (360, 500))
   expect tab.bounding_box(css(".keypad")).y > field.y + field.height
 }

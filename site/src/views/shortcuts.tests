@@ -1,6 +1,6 @@
 import random
 import test_tabs { BrowserTab, css, open_tab }
-import ../student { answer, cycles_in, given, start, text_of, work_out }
+import ../student { answer, compose_backward, cycles_in, given, start, text_of, work_out }
 
 with test_tabs
 
@@ -9,8 +9,8 @@ fn solve_and_go_on(tab: BrowserTab) {
   tab.click("Next problem")
 }
 
-fn compose_backward(tab: BrowserTab) {
-  answer(tab, work_out(tab, direction: "left to right"))
+fn compose_backward_and_go_on(tab: BrowserTab) {
+  compose_backward(tab)
   tab.click("Walk it for me")
   tab.click("Try a fresh problem")
 }
@@ -18,7 +18,7 @@ fn compose_backward(tab: BrowserTab) {
 test "a shortcut brings fresh problems, until three are solved at the first try" {
   tab = start()
   expect tab.count(css(".trap")) == 0
-  compose_backward(tab)
+  compose_backward_and_go_on(tab)
   for owed in reverse 1..=3 {
     expect text_of(tab, ".trap") == "On this one, composing backward won't work."
     expect text_of(tab, ".owing small") == "Caught 1 time · {owed} to go"
@@ -38,7 +38,7 @@ test "a shortcut brings fresh problems, until three are solved at the first try"
 
 test "skipping, peeking and correcting don't clear a shortcut" {
   tab = start()
-  compose_backward(tab)
+  compose_backward_and_go_on(tab)
   tab.click("Skip")
   tab.click("Show the solution")
   tab.click("Next problem")
@@ -80,7 +80,7 @@ test "two tabs add to the same progress" {
   first = start()
   second = open_tab("/")
   answer(first, work_out(first))
-  answer(second, work_out(second, direction: "left to right"))
+  compose_backward(second)
   for tab in [first, second] { expect text_of(tab, ".score") == "1 of 2 right first time" }
 }
 
@@ -142,7 +142,7 @@ test "whatever she does in two tabs, her score and her shortcut agree with a pla
 fn make(tab: BrowserTab, move: Move, is_over: Bool = false) {
   match move {
     :solve => answer(tab, work_out(tab))
-    :compose_backward => answer(tab, work_out(tab, direction: "left to right"))
+    :compose_backward => compose_backward(tab)
     :guess => answer(tab, "e")
     :mistype => answer(tab, "(1 2)(2 3)")
     :peek => tab.click("Show the solution")
@@ -153,7 +153,7 @@ fn make(tab: BrowserTab, move: Move, is_over: Bool = false) {
 
 test "starting over asks first" {
   tab = start()
-  compose_backward(tab)
+  compose_backward_and_go_on(tab)
   tab.click("Start over")
   tab.press("escape")
   expect tab.count(css(".owing")) == 1
@@ -164,10 +164,10 @@ test "starting over asks first" {
 
 test "a shortcut that's taken in a second topic is still drilled in the first" {
   tab = start()
-  compose_backward(tab)
+  compose_backward_and_go_on(tab)
   tab.click("Factoring")
-  while not text_of(tab, ".instruction").contains("swaps") { tab.click("Skip") }
-  compose_backward(tab)
+  student.skip_to_swaps(tab)
+  compose_backward_and_go_on(tab)
   for topic in ["Products", "Factoring", "Products"] {
     tab.click(topic)
     expect text_of(tab, ".trap") == "On this one, composing backward won't work."
@@ -181,18 +181,18 @@ test "a shortcut that's taken in a second topic is still drilled in the first" {
 test "the fresh problem is for the shortcut that she has just traced, even if it's a repeat" {
   tab = start()
   while cycles_in(student.product(tab)).size < 2 { tab.click("Skip") }
-  answer(tab, work_out(tab, direction: "left to right"))
-  answer(tab, student.spell(cycles_in(student.product(tab))[..1]))
   compose_backward(tab)
+  answer(tab, student.spell(cycles_in(student.product(tab))[..1]))
+  compose_backward_and_go_on(tab)
   expect text_of(tab, ".trap") == "On this one, composing backward won't work."
   expect text_of(tab, ".owing small") == "Caught 1 time · 3 to go|Caught 1 time · 3 to go"
 }
 
 test "a shortcut that she repeats is owed again, though another tab has cleared it" {
   first = start()
-  answer(first, work_out(first, direction: "left to right"))
+  compose_backward(first)
   second = open_tab("/")
   for _ in 0..3 { solve_and_go_on(second) }
-  compose_backward(first)
+  compose_backward_and_go_on(first)
   expect text_of(first, ".trap") == "On this one, composing backward won't work."
 }

@@ -1,5 +1,5 @@
 import test_tabs { BrowserTab, css }
-import ../student { answer, cycles_in, given, start, text_of, work_out }
+import ../student { answer, compose_backward, cycles_in, given, start, text_of, work_out }
 
 with test_tabs
 
@@ -11,12 +11,11 @@ fn sends(from: Int, to: Int) -> Text {
 
 test "she walks a number through the factors, and sees her answer part from it" {
   direction = each("right to left", "left to right")
-  other = if direction == "right to left" { "left to right" } else { "right to left" }
   tab = start(direction: direction, level: "Standard")
   (sigma, tau) = (given(tab), given(tab, at: 1))
   (first, second) = if direction == "right to left" { (tau, sigma) } else { (sigma, tau) }
-  answer(tab, work_out(tab, direction: other))
-  expect text_of(tab, ".hers") == work_out(tab, direction: other)
+  compose_backward(tab, course: direction)
+  expect text_of(tab, ".hers") == work_out(tab, direction: student.opposite(direction))
   from = followed(tab)
   (middle, end) = (first[from - 1], second[first[from - 1] - 1])
   hers = first[second[from - 1] - 1]
@@ -35,7 +34,7 @@ test "she walks a number through the factors, and sees her answer part from it" 
 
 test "a wrong step gets a hint and goes nowhere, and the number keys work" {
   tab = start()
-  answer(tab, work_out(tab, direction: "left to right"))
+  compose_backward(tab)
   from = followed(tab)
   middle = given(tab, at: 1)[from - 1]
   tab.click("Go to {middle % 5 + 1}")
@@ -56,7 +55,7 @@ test "a second wrong answer starts its own trace, and a right one ends the round
   tab.click("Walk it for me")
   tab.click("Correct my answer")
   expect tab.is_focused("Your answer")
-  answer(tab, work_out(tab, direction: "left to right"))
+  compose_backward(tab)
   expect text_of(tab, ".verdict") == "Composing backward" and tab.count(css(".filled")) == 1
   answer(tab, work_out(tab))
   expect text_of(tab, ".verdict") == "Right"
@@ -102,7 +101,7 @@ test "a wrong inverse fails to bring its number back" {
 
 test "swaps in the other direction are traced through her own swaps" {
   tab = start(topic: "Factoring")
-  while not text_of(tab, ".instruction").contains("swaps") { tab.click("Skip") }
+  student.skip_to_swaps(tab)
   sigma = given(tab)
   typed = student.swaps(sigma, direction: "left to right")
   answer(tab, typed)
@@ -126,7 +125,7 @@ test "on a phone, a long diagram keeps the traveling number in sight" {
 
 test "a number that's pressed to change the browser's tab takes no step" {
   (tab, modifier) = (start(), each("ctrl", "alt", "meta"))
-  answer(tab, work_out(tab, direction: "left to right"))
+  compose_backward(tab)
   before = text_of(tab, ".coach")
   for number in 1..=9 {
     tab.press("{modifier}+{number}")

@@ -1,5 +1,5 @@
 import test_tabs { css, open_tab }
-import ../student { start, text_of }
+import ../student { change_direction, start, text_of }
 
 with test_tabs
 
@@ -13,8 +13,7 @@ test "the workbench multiplies in the course's direction, and follows a change" 
   tab.click("Follow 3")
   expect text_of(tab, ".route") == "3 → 3 → 2 → 1"
 
-  tab.click("Multiplying right to left")
-  tab.click("Multiply left to right")
+  change_direction(tab, "right to left", "left to right")
   expect tab.texts(css("dd.math"))
     == ["(1 3 2)(5 6)", "(1 2 3)(5 6)", "6", "(1 3)(1 2)(5 6)", "(1 2 3)(5 6)"]
   expect text_of(tab, ".route") == "3 → 3 → 2 → 2"
