@@ -1,7 +1,6 @@
 # Mistakes for slow/planted.py. Each has a title, a file under site/src, the right text and the wrong.
 
-# The kinds that got past the tests while the page was being built, going by the tests that commit
-# d407bd5 added for them.
+# Mistakes in what's drawn or said, of kinds that once got past the tests.
 
 built: strings start on the wrong side
 views/diagram.stet

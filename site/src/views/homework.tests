@@ -277,7 +277,7 @@ test "text that can't be marked leaves her trace and her shortcut as they were" 
 
 data Slipped { problem: Text, asked: Text, answer: Text, title: Text, topic: Text }
 
-fn each_way_to_slip() -> List<Slipped> {
+fn ways_to_slip() -> List<Slipped> {
   (three_cycles, cycles, order) = ("(1 2 3)(3 4 5)(6 7)", "Disjoint cycles", "The order")
   [
     ("[(1 2)(2 3)]^-1", cycles, "(1 2 3)", "Composing backward", "Products"),
@@ -300,7 +300,7 @@ fn each_way_to_slip() -> List<Slipped> {
 }
 
 test "each shortcut is owed and drilled in its own topic, and no other is owed with it" {
-  slipped = each_way_to_slip()[each(0..10)]
+  slipped = each(ways_to_slip())
   tab = start_homework(slipped.problem, asked: slipped.asked)
   answer(tab, slipped.answer)
   expect owing(tab) == "{slipped.title}|Caught 1 time · 3 to go|Owed in {slipped.topic}"

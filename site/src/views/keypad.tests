@@ -4,6 +4,73 @@ import ../student { start, start_homework, text_of }
 
 with test_tabs
 
+test "an answer can be written on the keypad alone" {
+  tab = start()
+  for cycle in student.cycles_in(student.product(tab)) {
+    for number in cycle { tab.click(css(".number-key", text: "{number}")) }
+    tab.click("Close the cycle")
+  }
+
+  tab.click("Open a cycle")
+  tab.click("Erase")
+  tab.click("Check")
+  expect text_of(tab, ".verdict") == "Right" and tab.count(css(".keypad")) == 0
+}
+
+test "a count has no keypad, and its own advice" {
+  tab = start(topic: "Order")
+  expect tab.count(css(".keypad")) == 0
+  student.answer(tab, "(1 2)")
+  expect text_of(tab, ".advice") == "Write a whole number of repeats, from 1 to 999."
+}
+
+test "the keypad has each of the level's numbers" {
+  (level, keys) =
+    each(("Gentle", "1|2|3|4|5"), ("Standard", "1|2|3|4|5|6|7"), ("Hard", "1|2|3|4|5|6|7|8|9"))
+  expect text_of(start(level: level), ".number-key") == keys
+}
+
+test "the keypad corrects the number at the caret" {
+  tab = start()
+  tab.type("Your answer", "(1 2 4)(4 5)")
+  for _ in 0..6 { tab.press("left") }
+  tab.click("Erase")
+  tab.click(css(".number-key", text: "3"))
+  expect tab.value("Your answer") == "(1 2 3)(4 5)"
+}
+
+test "wherever the caret or the selection is, the keypad changes the numbers there and no others" {
+  set_time_limit(120s)
+  (text, selected, erased) = each(
+    ("(1 2)(3 4)", 0, "(1 2)(3 "),
+    ("(1 2)(3 4)", 2, "(1 2)(3 "),
+    ("(123)∘(4)", 0, "(1 2 3)∘("),
+  )
+  tab = start(level: "Standard")
+  for start_at in 0..=text.char_count() - selected {
+    tab.type("Your answer", text)
+    for _ in start_at..text.char_count() { tab.press("left") }
+    for _ in 0..selected { tab.press("shift+right") }
+    for number in ["6", "7"] { tab.click(css(".number-key", text: number)) }
+
+    (before, after) =
+      (text.first_chars(start_at), text[text.first_chars(start_at + selected).size..])
+    numbers = tab.value("Your answer")
+      .replace("(", " ")
+      .replace(")", " ")
+      .replace("∘", " ")
+      .words()
+      .list()
+      .filter_map(word => word.to_int())
+    expect numbers == student.numbers_in("{before}67{after}")
+  }
+
+  tab.type("Your answer", text)
+  for _ in 0..2 { tab.press("shift+left") }
+  tab.click("Erase")
+  expect tab.value("Your answer") == erased
+}
+
 // `place` is Homework, or a level of the drill.
 fn start_at(place: Str, width: Int, height: Int) -> BrowserTab {
   tab = if place == "Homework" { start_homework("(1 2)(1 3)") } else { start(level: place) }
