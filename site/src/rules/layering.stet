@@ -48,7 +48,7 @@ pub fn Layer.name(self) -> Text {
 }
 
 pub spec fn Layer.is_named(self, name: Str, sigma: Permutation) -> Bool {
-  @label is :named(given) and given == name and not @is_inverse and @sigma == sigma
+  @label is :named(_) and not @is_inverse and @name() == name and @sigma == sigma
 }
 
 // Where a point is once it has been through all the layers.
