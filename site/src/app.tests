@@ -3,6 +3,26 @@ import ./student { answer, start, text_of, work_out }
 
 with test_tabs
 
+test "the README's example runs as it's shown" {
+  tab = open_tab("/")
+  for step in ["Multiply right to left", "Homework"] { tab.click(step) }
+  tab.type("Your problem", "(1 2)(1 3)")
+  expect student.verdict(tab, "(1 2 3)") == "Composing backward"
+  expect text_of(tab, ".step") == "Where does (1 3) send 1?"
+  tab.click("Go to 3")
+  expect text_of(tab, ".step") == "Where does (1 2) send 3?"
+  tab.press("3")
+  expect text_of(tab, ".conclusion") == "So (1 2)(1 3) sends 1 to 3, but your answer sends 1 to 2."
+  tab.click("Drill this shortcut")
+  for _ in 0..3 {
+    expect text_of(tab, ".trap") == "On this one, composing backward won't work."
+    answer(tab, work_out(tab))
+    tab.click("Next problem")
+  }
+
+  expect text_of(tab, ".drill .cleared small") == "Caught 1 time · cleared"
+}
+
 test "right answers are accepted, in every topic and both directions" {
   set_time_limit(120s)
   for direction in ["right to left", "left to right"] {
